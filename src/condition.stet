@@ -1,0 +1,70 @@
+// Conditions on a line, and what they mean. A query's filter and an index's predicate are both
+// conditions.
+import ./line { Line }
+
+// A priority or a status is compared by its position among its type's cases.
+pub type NumberField = id | quantity | priority | status
+pub type TextField = item | shelf
+
+// The columns say whether it accepts a field that's below, equal to or above the value.
+pub table Operator | below: Bool | same: Bool | above: Bool {
+  equal            | false       | true       | false
+  not_equal        | true        | false      | true
+  less             | true        | false      | false
+  at_most          | true        | true       | false
+  greater          | false       | false      | true
+  at_least         | false       | true       | true
+}
+
+pub type Comparison = number(NumberField, Operator, Int) | text(TextField, Operator, Text)
+
+pub type Condition = compare(Comparison) | all_of(List<Condition>) | any_of(List<Condition>)
+
+// The condition that every line satisfies.
+pub fn Condition.anything() -> Condition { :all_of([]) }
+
+fn NumberField.value_in(self, line: Line) -> Int {
+  match self {
+    :id => line.id
+    :quantity => line.pick.quantity
+    :priority => Int(line.pick.priority)
+    :status => Int(line.pick.status)
+  }
+}
+
+fn TextField.value_in(self, line: Line) -> Str {
+  match self {
+    :item => line.pick.item
+    :shelf => line.pick.shelf
+  }
+}
+
+fn Operator.accepts<T: Ordered + Equal>(self, found: T, value: T) -> Bool {
+  if found == value { @same } else if found < value { @below } else { @above }
+}
+
+pub fn Comparison.matches(self, line: Line) -> Bool {
+  match self {
+    :number(field, operator, value) => operator.accepts(field.value_in(line), value)
+    :text(field, operator, value) => operator.accepts(field.value_in(line), value[..])
+  }
+}
+
+// What a condition means. The claims about implication and indexes are in these terms.
+pub spec fn satisfies(line: Line, condition: Condition) -> Bool {
+  match condition {
+    :compare(comparison) => comparison.matches(line)
+    :all_of(parts) => every part in parts { satisfies(line, part) }
+    :any_of(parts) => any part in parts { satisfies(line, part) }
+  }
+}
+
+pub fn Condition.matches(self, line: Line) -> Bool {
+  claim result == satisfies(line, self)
+
+  match self {
+    :compare(comparison) => comparison.matches(line)
+    :all_of(parts) => parts.all(part => part.matches(line))
+    :any_of(parts) => parts.any(part => part.matches(line))
+  }
+}

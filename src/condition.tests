@@ -1,0 +1,44 @@
+import ./line { Label, Pick }
+
+fn bolts() -> Line {
+  pick = Pick { item: "bolt", shelf: "B-2", quantity: 5, priority: :high, status: :open }
+  Line { id: 7, pick }
+}
+
+fn plainly<T: Ordered + Equal>(left: T, operator: Operator, right: T) -> Bool {
+  match operator {
+    :equal => left == right
+    :not_equal => left != right
+    :less => left < right
+    :at_most => left <= right
+    :greater => left > right
+    :at_least => left >= right
+  }
+}
+
+test "each operator compares each number" {
+  operator = each(Operator.all)
+  value = each(-1..=8)
+  (field, found) = each((NumberField.id, 7), (:quantity, 5), (:priority, 2), (:status, 0))
+  expect Comparison.number(field, operator, value).matches(bolts())
+    == plainly(found, operator, value)
+}
+
+test "each operator compares each text" {
+  operator = each(Operator.all)
+  value: Str = each("", "B", "B-2", "B-20", "Bolt", "bolt", "nut")
+  expect Comparison.text(:item, operator, value).matches(bolts())
+    == plainly("bolt", operator, value)
+  expect Comparison.text(:shelf, operator, value).matches(bolts())
+    == plainly("B-2", operator, value)
+}
+
+test "a conjunction needs all its parts, and an alternative needs one" {
+  yes = Condition.compare(:number(:id, :equal, 7))
+  no = Condition.compare(:number(:id, :equal, 8))
+  expect Condition.all_of([yes, yes]).matches(bolts())
+  expect not Condition.all_of([yes, no]).matches(bolts())
+  expect Condition.any_of([no, yes]).matches(bolts())
+  expect not Condition.any_of([no, no]).matches(bolts())
+  expect Condition.anything().matches(bolts())
+}
