@@ -1,4 +1,5 @@
 // A pick line: an instruction to fetch some quantity of an item from a shelf.
+import bytes { Bytes }
 
 pub type Id = Int where it >= 1
 pub type Quantity = Int where it >= 1
@@ -14,6 +15,10 @@ pub data Pick { item: Label, shelf: Label, quantity: Quantity, priority: Priorit
 
 // A pick that has been given its place in the history.
 pub data Line { id: Id, pick: Pick }
+
+// Some lines, as they're written to a file.
+pub data Batch { lines: List<Line> }
+pub Batch is Bytes { is_saved = true }
 
 // A tab or a line break in a label could pass for another column or row of a query's answer.
 pub fn is_label(text: Str) -> Bool {
