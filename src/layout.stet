@@ -1,0 +1,82 @@
+// The files in a store's folder:
+//
+//     manifest      names the files below that are in use
+//     data/N.page   one page of lines, which never changes once a manifest names it
+//     data/N.log    the changes that the pages don't have yet
+import bytes
+import file_changes
+import io
+import ./change_log { Replay }
+import ./frame { Damaged }
+import ./line { Batch, Line }
+import ./manifest { Manifest, PageFile }
+
+// Stands for the manifest in its checksum. The other files are numbered from 1.
+const manifest_file = 0
+
+pub data Layout { folder: Path }
+
+pub fn Layout.manifest_path(self) -> Path { "{@folder}/manifest" }
+pub fn Layout.data_folder(self) -> Path { "{@folder}/data" }
+pub fn Layout.log_path(self, number: Size) -> Path { @data_path(log_name(number)) }
+pub fn Layout.page_path(self, file: PageFile) -> Path { @data_path(page_name(file)) }
+
+fn Layout.data_path(self, name: Str) -> Path { "{@data_folder()}/{name}" }
+fn log_name(number: Size) -> Text { "{number}.log" }
+fn page_name(file: PageFile) -> Text { "{file.number}.page" }
+
+pub fn Layout.read_manifest(self) -> Manifest {
+  path = @manifest_path()
+  contents = io.read(path)
+  payload = frame.decode(contents, manifest_file, 0) else fail damaged(path)
+  bytes.try_decode<Manifest>(payload) else fail damaged(path)
+}
+
+pub fn Layout.read_page(self, file: PageFile) -> List<Line> {
+  path = @page_path(file)
+  contents = io.read(path)
+  payload = frame.decode(contents, file.number, 0) else fail damaged(path)
+  batch = bytes.try_decode<Batch>(payload) else fail damaged(path)
+  batch.lines
+}
+
+pub fn Layout.read_log(self, number: Size) -> Replay {
+  path = @log_path(number)
+  change_log.replay(io.read(path), number) else fail damaged(path)
+}
+
+fn damaged(path: Path) -> Damaged { Damaged { path: path.display() } }
+
+// The page isn't durable until `publish`. It replaces any file that a crash left with its number.
+pub fn Layout.write_page(self, number: Size, page: Batch) -> PageFile {
+  file = PageFile { number, line_count: page.lines.size }
+  io.save(@page_path(file), frame.encode(bytes.encode(page), number, 0), durable: false)
+  file
+}
+
+pub fn Layout.write_empty_log(self, number: Size) { io.save(@log_path(number), []) }
+
+// Switches the store to a manifest whose page files from `first_new_file` on were just written.
+pub fn Layout.publish(self, manifest: Manifest, first_new_file: Size) {
+  claim before io.save(_, _, is_durable) {
+    is_durable and io.sync_all returned _ and io.sync returned _
+  }
+
+  new_files = manifest.page_files().filter(file => file.number >= first_new_file)
+  io.sync_all(new_files.map(file => @page_path(file)))
+  io.sync(@data_folder())
+  io.save(@manifest_path(), frame.encode(bytes.encode(manifest), manifest_file, 0))
+}
+
+// Removes the pages and logs that the published manifest doesn't name.
+pub fn Layout.remove_unused(self, manifest: Manifest) {
+  var used = Set.of(manifest.page_files().map(page_name))
+  used.add(log_name(manifest.log_file))
+  for name in io.list_names(@data_folder()) {
+    (number, kind) = name.cut('.')
+    is_ours = number.to_u64() is not none and (kind == "page" or kind == "log")
+    if is_ours and not used.has(name) { io.remove(@data_path(name), durable: false) }
+  }
+
+  _ = file_changes.remove_temps(@data_folder())
+}

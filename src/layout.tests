@@ -1,0 +1,43 @@
+import system { FakeDisk }
+import ./line { Pick }
+
+with Fs, Disk, FileInfo, FileControl = FakeDisk.new()
+
+fn one_line() -> Batch {
+  pick = Pick { item: "bolt", shelf: "A-1", quantity: 5, priority: :high, status: :open }
+  Batch { lines: [Line { id: 1, pick }] }
+}
+
+fn publish_one_page(layout: Layout) -> Manifest {
+  io.make_folders(layout.data_folder())
+  var manifest = Manifest(10)
+  layout.write_empty_log(manifest.log_file)
+  number = manifest.new_file_number()
+  manifest.history[0] = layout.write_page(number, one_line())
+  layout.publish(manifest, number)
+  manifest
+}
+
+test "what's published survives a power cut" {
+  layout = Layout { folder: "db" }
+  manifest = publish_one_page(layout)
+  Disk.restart(each(0..10))
+  expect layout.read_manifest() == manifest
+  expect layout.read_page(manifest.history[0]) == one_line().lines
+  expect layout.read_log(manifest.log_file) == Replay { lines: [], is_sealed: true }
+}
+
+test "a page under another page's name is damage" {
+  layout = Layout { folder: "db" }
+  _ = publish_one_page(layout)
+  io.rename("db/data/2.page", "db/data/3.page")
+  expect layout.read_page(PageFile { number: 3, line_count: 1 }) fails Damaged { .. }
+}
+
+test "only the store's own unused files are removed" {
+  layout = Layout { folder: "db" }
+  manifest = publish_one_page(layout)
+  for name in ["7.page", "8.log", "notes.log", "2.page.bak"] { io.save("db/data/{name}", "x") }
+  layout.remove_unused(manifest)
+  expect io.list_names("db/data") == ["1.log", "2.page", "2.page.bak", "notes.log"]
+}

@@ -1,0 +1,38 @@
+// The manifest says which files make up a store. Saving a new one switches all of them at once.
+import bytes { Bytes }
+import ./line { Id }
+
+pub type PageLines = Int where it >= 1, "has to be at least 1"
+
+pub data PageFile { number: Size, line_count: Size }
+
+// The file for each page, by the page's number. A page with no lines has no file.
+pub type Pages = Map<Int, PageFile>
+
+pub data Manifest {
+  page_lines: PageLines,  // how many ids each page covers
+  next_file: Size,        // no saved manifest has named this file, or any after it
+  log_file: Size,
+  history: Pages,
+}
+
+pub Manifest is Bytes { is_saved = true }
+
+pub fn Manifest.new(page_lines: PageLines) -> Manifest {
+  Manifest { page_lines, next_file: 2, log_file: 1, history: Map() }
+}
+
+pub fn Manifest.page_of(self, id: Id) -> Int { (id - 1) / @page_lines }
+
+pub fn Manifest.new_file_number(edit self) -> Size {
+  @next_file += 1
+  @next_file - 1
+}
+
+pub fn Manifest.page_files(self) -> List<PageFile> { @history.values() }
+
+pub fn count_lines(pages: Pages) -> Size { pages.values().sum(file => file.line_count) }
+
+test "the first page begins at id 1" {
+  expect [1, 3, 4, 6, 7].map(id => Manifest(3).page_of(id)) == [0, 0, 1, 1, 2]
+}
