@@ -1,0 +1,125 @@
+// Changes a store. Each command has the store to itself from when it opens it until it drops it.
+import io
+import ./change_log
+import ./layout { Layout }
+import ./line { Batch, Id, Line, Pick, Status }
+import ./manifest { Manifest, PageLines }
+import ./snapshot { Snapshot }
+
+// The reasons to refuse a request. Nothing has been changed after any of them.
+pub type Refusal = no_store | store_exists | no_line(Id)
+
+pub unique type Store { _turn: io.Lock, snapshot: Snapshot }
+
+// A snapshot that no longer holds up other commands. Its files aren't removed until it's dropped.
+pub unique type View { _pin: io.Lock, pub readonly snapshot: Snapshot }
+
+pub fn create(folder: Path, page_lines: PageLines) {
+  layout = Layout { folder }
+  manifest = Manifest(page_lines)
+  io.make_folders(folder)
+  _turn = io.lock("{folder}/")
+  io.make_folders(layout.data_folder())
+
+  // A store that has lost its manifest still has data, which a new one would remove.
+  has_data = io.list(layout.data_folder()).any(entry => entry.stat.size > 0)
+  if has_data or io.exists(layout.manifest_path()) { fail Refusal.store_exists }
+
+  layout.write_empty_log(manifest.log_file)
+  layout.publish(manifest, manifest.next_file)
+}
+
+// Waits for this command's turn, and recovers from any crash of an earlier one. Recovery is just a
+// checkpoint, which copies the log's whole changes to new files, so it's safe to interrupt.
+pub fn Store.open(folder: Path) -> Store {
+  var (store, is_sealed) = load(folder)
+  if not is_sealed { store.checkpoint() }
+  store
+}
+
+// Recovers too, so that what it shows can't be lost later. It can still read from a full disk.
+pub fn View.open(folder: Path) -> View {
+  var (store, is_sealed) = load(folder)
+  if not is_sealed { store.try_checkpoint() }
+  pin = io.lock("{store.snapshot.layout.data_folder()}/", shared: true)
+  View { _pin: pin, snapshot: take store.snapshot }
+}
+
+// Also returns whether the log is sealed.
+fn load(folder: Path) -> (Store, Bool) {
+  layout = Layout { folder }
+  if not io.exists(layout.manifest_path()) { fail Refusal.no_store }
+  turn = io.lock("{folder}/")
+
+  // The last command may have been killed between renaming a new manifest and syncing its name.
+  io.sync(folder)
+
+  var snapshot = Snapshot(layout, layout.read_manifest())
+  replay = layout.read_log(snapshot.manifest.log_file)
+  snapshot.apply(take replay.lines)
+  (Store { _turn: turn, snapshot }, replay.is_sealed)
+}
+
+// Adds all of the picks or none, and returns the first one's id. The others' ids follow it.
+pub fn Store.add(take self, take picks: List<Pick>) -> Id {
+  first_id = @snapshot.last_id + 1
+  var lines = List<Line>()
+  for pick in take picks { lines.push(Line { id: first_id + lines.size, pick }) }
+  @commit(Batch { lines })
+  first_id
+}
+
+// Changes all of the lines or none.
+pub fn Store.set_status(take self, ids: Set<Id>, status: Status) {
+  var pages = Set<Int>()
+  for id in ids {
+    if id > @snapshot.last_id { fail Refusal.no_line(id) }
+    pages.add(@snapshot.manifest.page_of(id))
+  }
+
+  var lines =
+    pages.keys().flat_map(number => @snapshot.current_page(number).filter(line => ids.has(line.id)))
+  for edit line in lines { line.pick.status = status }
+  @commit(Batch { lines })
+}
+
+// Uses up the store, since a failure may leave the log unsealed, and only `open` recovers from
+// that.
+fn Store.commit(take self, take change: Batch) {
+  log_file = @snapshot.manifest.log_file
+  change_log.append(@snapshot.layout.log_path(log_file), log_file, change)
+  @snapshot.apply(take change.lines)
+  if @snapshot.logged_lines >= @snapshot.manifest.page_lines { @try_checkpoint() }
+}
+
+// For a command that has done its job whether or not the checkpoint works.
+fn Store.try_checkpoint(edit self) {
+  @checkpoint() catch e { Log.line("picks: warning: a checkpoint failed: {e}") }
+}
+
+// Writes the changed pages to new files, and switches to them and to an empty log.
+fn Store.checkpoint(edit self) {
+  layout = @snapshot.layout
+  var next = copy @snapshot.manifest
+  for number in @snapshot.changed_pages() {
+    page = Batch { lines: @snapshot.current_page(number) }
+    next.history[number] = layout.write_page(next.new_file_number(), page)
+  }
+
+  next.log_file = next.new_file_number()
+  layout.write_empty_log(next.log_file)
+  @switch_to(Snapshot(layout, next))
+}
+
+fn Store.switch_to(edit self, take next: Snapshot) {
+  next.layout.publish(next.manifest, @snapshot.manifest.next_file)
+  @snapshot = next
+  @remove_unused() catch e { Log.line("picks: warning: old files weren't removed: {e}") }
+}
+
+// If a view is open, it may need the old files, so they're left for a later command to remove.
+fn Store.remove_unused(self) {
+  layout = @snapshot.layout
+  _no_views = io.lock("{layout.data_folder()}/", 0s) catch io.Error { reason: :busy, .. } { return }
+  layout.remove_unused(@snapshot.manifest)
+}

@@ -1,0 +1,70 @@
+import system { FakeDisk }
+import ./syntax { parse }
+
+with Fs, Disk, FileInfo, FileControl = FakeDisk.new()
+
+fn add_open(count: Size) -> Id {
+  pick = Pick { item: "bolt", shelf: "A-1", quantity: 5, priority: :high, status: :open }
+  Store.open("db").add(List.filled(count, pick))
+}
+
+fn mark_picked(ids: [Id]) { Store.open("db").set_status(Set.of(ids), :picked) }
+
+fn View.open_ids(self) -> List<Int> {
+  var ids = List<Int>()
+  @snapshot.each_match(
+    @snapshot.manifest.history,
+    parse("status = open"),
+    line => ids.push(line.id),
+  )
+  ids
+}
+
+test "changes survive a power cut, in the log or in pages" {
+  create("db", each(1, 2, 3, 100))
+  expect add_open(3) == 1 and add_open(2) == 4
+  mark_picked([5, 1])
+  Disk.restart(each(0..5))
+  expect View.open("db").open_ids() == [2, 3, 4]
+  expect add_open(1) == 6
+}
+
+test "one unknown id refuses the whole change" {
+  create("db", 2)
+  _ = add_open(3)
+  expect mark_picked([1, 4]) fails Refusal.no_line(4)
+  expect View.open("db").open_ids() == [1, 2, 3]
+}
+
+test "a view keeps its lines and its files while the store changes" {
+  create("db", 2)
+  _ = add_open(2)
+  view = View.open("db")
+  mark_picked([1, 2])
+  expect view.open_ids() == [1, 2]
+  expect View.open("db").open_ids().is_empty()
+
+  _ = take view
+  mark_picked([1, 2])
+  expect io.list_names("db/data") == ["6.page", "7.log"]
+}
+
+test "a full disk refuses changes, but can be read even before recovery" {
+  create("db", 10)
+  _ = add_open(2)
+  io.open_to_write("db/data/1.log").add("torn")
+  Fs.free_bytes = 0
+  expect add_open(1) fails io.Error { reason: :full, .. }
+  expect View.open("db").open_ids() == [1, 2]
+
+  Fs.free_bytes = 1_000_000
+  expect add_open(1) == 3
+}
+
+test "a store isn't created over another, even one that has lost its manifest" {
+  create("db", 10)
+  expect create("db", 10) fails Refusal.store_exists
+  _ = add_open(1)
+  io.remove("db/manifest")
+  expect create("db", 10) fails Refusal.store_exists
+}
