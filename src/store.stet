@@ -9,6 +9,16 @@ import ./snapshot { Snapshot }
 // The reasons to refuse a request. Nothing has been changed after any of them.
 pub type Refusal = no_store | store_exists | no_line(Id)
 
+pub Refusal is Shown {
+  fn text(self) -> LogLine {
+    match self {
+      :no_store => "there's no store in that folder (init creates one)"
+      :store_exists => "that folder already has a store's files"
+      :no_line(id) => "there's no line {id}"
+    }
+  }
+}
+
 pub unique type Store { _turn: io.Lock, snapshot: Snapshot }
 
 // A snapshot that no longer holds up other commands. Its files aren't removed until it's dropped.
