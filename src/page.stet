@@ -10,6 +10,10 @@ spec fn is_current(line: Line, stored: [Line], changes: Changes) -> Bool {
   changes.values().has(line) or (stored.has(line) and not changes.has(line.id))
 }
 
+pub spec fn unchanged_matches(stored: [Line], changes: Changes, filter: Condition) -> [Line] {
+  stored.filter(line => satisfies(line, filter) and not changes.has(line.id))
+}
+
 // Returns a page's current lines that match the filter.
 pub fn select(stored: [Line], changes: Changes, filter: Condition) -> List<Line> {
   claim every line: Line {
@@ -18,7 +22,12 @@ pub fn select(stored: [Line], changes: Changes, filter: Condition) -> List<Line>
 
   claim every at in 1..result.size { result[at - 1].id <= result[at].id }
 
-  var lines = stored.filter(line => filter.matches(line) and not changes.has(line.id))
+  unchanged = stored.filter(line => filter.matches(line) and not changes.has(line.id))
+  prove unchanged == unchanged_matches(stored, changes, filter)
+  with_changed_matches(unchanged, changes, filter)
+}
+
+fn with_changed_matches(take lines: List<Line>, changes: Changes, filter: Condition) -> List<Line> {
   lines.append(changes.values().filter(line => filter.matches(line)))
   lines.sort_by(line => line.id)
   lines

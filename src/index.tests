@@ -1,0 +1,24 @@
+import ./manifest { PageFile }
+
+fn index_of(name: Label, predicate: Str, line_count: Size) -> Index {
+  pages = Map.of_pairs([(0, PageFile { number: 1, line_count })])
+  Index { name, predicate: Predicate(predicate), pages }
+}
+
+fn chosen_for(filter: Str) -> Text? {
+  indexes = [
+    index_of("open", "status = open", 50),
+    index_of("rush", "status = open and priority >= high", 5),
+    index_of("bulk", "quantity > 100", 5),
+  ]
+  choose(indexes, syntax.parse(filter))?.name
+}
+
+test "the smallest index that covers the filter is chosen, and the oldest wins a tie" {
+  expect chosen_for("status = open") == "open"
+  expect chosen_for("status = open and priority = urgent") == "rush"
+  expect chosen_for("status = open and quantity = 500") == "bulk"
+  expect chosen_for("status = open and quantity = 500 and priority = urgent") == "rush"
+  expect chosen_for("priority = urgent") is none
+  expect chosen_for("status = open or quantity > 100") is none
+}
