@@ -3,10 +3,12 @@
 // The command line: reads the arguments, calls the store, and prints what happened.
 import cli
 import io
+import printf
 import scan
 import system { unquoted_line }
 import ./condition { Condition }
 import ./frame { Damaged }
+import ./index { Predicate }
 import ./line { Id, Label, Pick, Priority, Quantity, Status }
 import ./manifest { PageLines }
 import ./store { Refusal, Store, View }
@@ -24,13 +26,21 @@ type Command =
   | init(InitOptions)  // create an empty store
   | add(item: Label, shelf: Label, quantity: Quantity, AddOptions)  // add a line
   | set_status(status: Status, ids: Ids)  // change the status of some lines
-  | query(filter: Text?)  // print the lines that match a condition
+  | query(filter: Text?, QueryOptions)  // print the lines that match a condition
+  | create_index(name: Label, predicate: Text)  // index the lines that match a condition
+  | drop_index(name: Label)  // remove an index
+  | indexes  // list each index's name, size and predicate
 
 data InitOptions {
   page_lines: PageLines = 4096,  // lines in a page, and in the log before a checkpoint
 }
 
 data AddOptions { priority: Priority = :normal, status: Status = :open }
+
+data QueryOptions {
+  scan: Bool,  // don't use an index
+}
+
 type Ids = List<Id> where it.size > 0
 
 Options is cli.Cli { store as "STORE", command as "COMMAND" }
@@ -51,24 +61,46 @@ fn run(folder: Path, command: Command) {
       Store.open(folder).set_status(distinct_ids, status)
       acknowledge("set {distinct_ids.size.with_noun("line", "lines")} to {status.name}")
     }
-    :query(filter) => query(folder, filter)
+    :query(filter, options) => query(folder, filter, options)
+    :create_index(name, source) => {
+      predicate = Predicate(source)
+      Store.open(folder).create_index(name, predicate)
+      acknowledge("created index {name}")
+    }
+    :drop_index(name) => {
+      Store.open(folder).drop_index(name)
+      acknowledge("dropped index {name}")
+    }
+    :indexes => list_indexes(folder)
   }
 }
 
 fn acknowledge(message: Str) { io.write_stdout("{message}\n") }
 
-fn query(folder: Path, filter_text: Text?) {
+fn query(folder: Path, filter_text: Text?, options: QueryOptions) {
   filter = if filter_text is some(text) { syntax.parse(text) } else { Condition.anything() }
   view = View.open(folder)
   io.with_stdout(print => {
     var matched = 0
-    view.snapshot.each_match(view.snapshot.manifest.history, filter, line => {
+    used = view.snapshot.query(filter, not options.scan, line => {
       print("{line.row()}\n")
       matched += 1
     })
 
-    print("# {matched} matched, scanned everything\n")
+    // This comes last, so that a reader can tell a whole answer from one that was cut short.
+    method = if used is some(index) { "used index {index.name}" } else { "scanned everything" }
+    print("# {matched} matched, {method}\n")
   })
+}
+
+fn list_indexes(folder: Path) {
+  view = View.open(folder)
+  for index in view.snapshot.manifest.indexes {
+    var size = 0
+    view.snapshot.each_match(index.pages, index.predicate.condition, _ => size += 1)
+    predicate = printf.replace_control_chars(index.predicate.text())
+    io.write_stdout("{index.name}\t{size}\t{predicate}\n")
+  }
 }
 
 fn main() -> u8 {

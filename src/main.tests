@@ -56,3 +56,56 @@ test "a bad request changes nothing" with scenarios {
     expect picks("query") == before
   })
 }
+
+fn with_indexed_store(scene: fn()) {
+  with_store(() => {
+    expect picks("create-index open 'status = open'") == "created index open\n"
+    expect picks("create-index rush 'status = open and priority >= high'") == "created index rush\n"
+    scene()
+  })
+}
+
+test "a query uses an index only when its filter implies the predicate" with scenarios {
+  with_indexed_store(() => {
+    expect picks("query 'status = open'")
+      == "{bolts}{washers}{screws}# 3 matched, used index open\n"
+    expect picks("query 'priority > normal and status = open'")
+      == "{bolts}{screws}# 2 matched, used index rush\n"
+    expect picks("query 'status = open' --scan")
+      == "{bolts}{washers}{screws}# 3 matched, scanned everything\n"
+
+    // Every line that matches happens to be in an index, but the next one might not be.
+    expect picks("query 'priority >= high'") == "{bolts}{screws}# 2 matched, scanned everything\n"
+  })
+}
+
+test "lines leave and join an index as their status changes" with scenarios {
+  with_indexed_store(() => {
+    _ = picks("set-status picked 1")
+    expect picks("indexes")
+      == "open\t2\tstatus = open\nrush\t1\tstatus = open and priority >= high\n"
+    _ = picks("set-status canceled 3 4")
+    expect picks("query 'status = open'") == "# 0 matched, used index open\n"
+    _ = picks("set-status open 1")
+    expect picks("query 'status = open'") == "{bolts}# 1 matched, used index open\n"
+  })
+}
+
+test "an index's name is free once it's dropped" with scenarios {
+  with_indexed_store(() => {
+    expect run_command("db create-index open 'id = 1'")
+      == failure(1, "there's already an index named open")
+    expect picks("drop-index open") == "dropped index open\n"
+    expect run_command("db drop-index open") == failure(1, "there's no index named open")
+    expect picks("query 'status = open'").ends_with("# 3 matched, scanned everything\n")
+    _ = picks("create-index open 'id = 2'")
+    expect picks("query 'id = 2'") == "{nuts}# 1 matched, used index open\n"
+  })
+}
+
+test "a predicate that spans lines is listed on one" with scenarios {
+  with_store(() => {
+    _ = picks("create-index two 'id = 1\nor id = 2'")
+    expect picks("indexes").lines().size == 1
+  })
+}

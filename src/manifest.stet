@@ -1,5 +1,6 @@
 // The manifest says which files make up a store. Saving a new one switches all of them at once.
 import bytes { Bytes }
+import ./index { Index }
 import ./line { Id }
 
 pub type PageLines = Int where it >= 1, "has to be at least 1"
@@ -14,12 +15,13 @@ pub data Manifest {
   next_file: Size,        // no saved manifest has named this file, or any after it
   log_file: Size,
   history: Pages,
+  indexes: List<Index>,
 }
 
 pub Manifest is Bytes { is_saved = true }
 
 pub fn Manifest.new(page_lines: PageLines) -> Manifest {
-  Manifest { page_lines, next_file: 2, log_file: 1, history: Map() }
+  Manifest { page_lines, next_file: 2, log_file: 1, history: Map(), indexes: [] }
 }
 
 pub fn Manifest.page_of(self, id: Id) -> Int { (id - 1) / @page_lines }
@@ -29,7 +31,13 @@ pub fn Manifest.new_file_number(edit self) -> Size {
   @next_file - 1
 }
 
-pub fn Manifest.page_files(self) -> List<PageFile> { @history.values() }
+pub fn Manifest.page_files(self) -> List<PageFile> {
+  @history.values() + @indexes.flat_map(index => index.pages.values())
+}
+
+pub fn Manifest.find_index(self, name: Str) -> Size? {
+  @indexes.find_where(index => index.name == name)
+}
 
 pub fn count_lines(pages: Pages) -> Size { pages.values().sum(file => file.line_count) }
 

@@ -1,6 +1,7 @@
 // A store as it was at one moment. Only the manifest and the log are held in memory, and pages are
 // read one at a time.
 import ./condition { Condition }
+import ./index { Index, choose, covers }
 import ./layout { Layout }
 import ./line { Line }
 import ./manifest { Manifest, Pages, count_lines }
@@ -28,11 +29,38 @@ pub fn Snapshot.apply(edit self, take lines: List<Line>) {
   }
 }
 
+// The same log, over a manifest that has the same history.
+pub fn Snapshot.with_manifest(self, manifest: Manifest) -> Snapshot {
+  Snapshot { ..self, manifest }
+}
+
 pub fn Snapshot.changed_pages(self) -> List<Int> { @changes.keys() }
 
 // Returns every line of one page, as it is now.
 pub fn Snapshot.current_page(self, number: Int) -> List<Line> {
   @select(@manifest.history, number, Condition.anything())
+}
+
+// Visits the lines that match a filter, in order of id. Returns the index that it used, or none if
+// it scanned everything.
+pub fn Snapshot.query<E>(
+  self,
+  filter: Condition,
+  may_use_index: Bool,
+  visit: fn(Line) fails E,
+) -> Index? {
+  // It searches the pages that it reports, and an index's only if that covers the filter.
+  claim if succeeds {
+    every Snapshot.each_match(_, pages, _, _) returned _ {
+      if result is some(index) { pages == index.pages } else { pages == @manifest.history }
+    }
+  } except [visit]
+
+  claim if succeeds and result is some(index) { may_use_index and covers(index, filter) }
+
+  chosen = if may_use_index { choose(@manifest.indexes, filter) } else { none }
+  @each_match(chosen?.pages else @manifest.history, filter, visit)
+  chosen
 }
 
 // Visits the lines that match a filter, in order of id, out of those in `pages` and in the log.

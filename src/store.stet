@@ -1,13 +1,14 @@
 // Changes a store. Each command has the store to itself from when it opens it until it drops it.
 import io
 import ./change_log
+import ./index { Index, Predicate, entries }
 import ./layout { Layout }
-import ./line { Batch, Id, Line, Pick, Status }
+import ./line { Batch, Id, Label, Line, Pick, Status }
 import ./manifest { Manifest, PageLines }
 import ./snapshot { Snapshot }
 
 // The reasons to refuse a request. Nothing has been changed after any of them.
-pub type Refusal = no_store | store_exists | no_line(Id)
+pub type Refusal = no_store | store_exists | no_line(Id) | no_index(Label) | index_exists(Label)
 
 pub Refusal is Shown {
   fn text(self) -> LogLine {
@@ -15,6 +16,8 @@ pub Refusal is Shown {
       :no_store => "there's no store in that folder (init creates one)"
       :store_exists => "that folder already has a store's files"
       :no_line(id) => "there's no line {id}"
+      :no_index(name) => "there's no index named {name}"
+      :index_exists(name) => "there's already an index named {name}"
     }
   }
 }
@@ -93,6 +96,28 @@ pub fn Store.set_status(take self, ids: Set<Id>, status: Status) {
   @commit(Batch { lines })
 }
 
+// Builds an index from the history's pages. The log applies to it as it does to them.
+pub fn Store.create_index(take self, name: Label, predicate: Predicate) {
+  var next = copy @snapshot.manifest
+  if next.find_index(name) is not none { fail Refusal.index_exists(name) }
+  position = next.indexes.size
+  next.indexes.push(Index { name, predicate, pages: Map() })
+
+  history = @snapshot.manifest.history
+  for number, _ in history {
+    @write_index_page(edit next, position, number, @snapshot.stored_page(history, number))
+  }
+
+  @switch_to(@snapshot.with_manifest(next))
+}
+
+pub fn Store.drop_index(take self, name: Label) {
+  var next = copy @snapshot.manifest
+  position = next.find_index(name) else fail Refusal.no_index(name)
+  _ = next.indexes.remove(position)
+  @switch_to(@snapshot.with_manifest(next))
+}
+
 // Uses up the store, since a failure may leave the log unsealed, and only `open` recovers from
 // that.
 fn Store.commit(take self, take change: Batch) {
@@ -107,18 +132,33 @@ fn Store.try_checkpoint(edit self) {
   @checkpoint() catch e { Log.line("picks: warning: a checkpoint failed: {e}") }
 }
 
-// Writes the changed pages to new files, and switches to them and to an empty log.
+// Writes the changed pages of the history and of every index to new files, and switches to them and
+// to an empty log.
 fn Store.checkpoint(edit self) {
   layout = @snapshot.layout
   var next = copy @snapshot.manifest
   for number in @snapshot.changed_pages() {
     page = Batch { lines: @snapshot.current_page(number) }
     next.history[number] = layout.write_page(next.new_file_number(), page)
+    for position in 0..next.indexes.size {
+      @write_index_page(edit next, position, number, page.lines)
+    }
   }
 
   next.log_file = next.new_file_number()
   layout.write_empty_log(next.log_file)
   @switch_to(Snapshot(layout, next))
+}
+
+// Makes one page of the index at `position` agree with `lines`, which are that page of the history.
+fn Store.write_index_page(self, edit next: Manifest, position: Size, number: Int, lines: [Line]) {
+  page = Batch { lines: entries(lines, next.indexes[position].predicate.condition) }
+  if page.lines.is_empty() {
+    _ = next.indexes[position].pages.swap_remove(number)
+  } else {
+    file = @snapshot.layout.write_page(next.new_file_number(), page)
+    next.indexes[position].pages[number] = file
+  }
 }
 
 fn Store.switch_to(edit self, take next: Snapshot) {

@@ -12,11 +12,7 @@ fn mark_picked(ids: [Id]) { Store.open("db").set_status(Set.of(ids), :picked) }
 
 fn View.open_ids(self) -> List<Int> {
   var ids = List<Int>()
-  @snapshot.each_match(
-    @snapshot.manifest.history,
-    parse("status = open"),
-    line => ids.push(line.id),
-  )
+  _ = @snapshot.query(parse("status = open"), may_use_index: true, line => ids.push(line.id))
   ids
 }
 
@@ -47,6 +43,17 @@ test "a view keeps its lines and its files while the store changes" {
   _ = take view
   mark_picked([1, 2])
   expect io.list_names("db/data") == ["6.page", "7.log"]
+}
+
+test "a query that uses an index reads none of the history" {
+  create("db", 2)
+  Store.open("db").create_index("open", Predicate("status = open"))
+  _ = add_open(4)
+  mark_picked([1, 2, 3])
+
+  view = View.open("db")
+  for _, file in view.snapshot.manifest.history { io.remove(view.snapshot.layout.page_path(file)) }
+  expect view.open_ids() == [4]
 }
 
 test "a full disk refuses changes, but can be read even before recovery" {
