@@ -11,6 +11,7 @@ import ./frame { Damaged }
 import ./index { Predicate }
 import ./line { Id, Label, Pick, Priority, Quantity, Status }
 import ./manifest { PageLines }
+import ./pick_list { BadRow }
 import ./store { Refusal, Store, View }
 import ./syntax
 
@@ -25,6 +26,7 @@ data Options { store: cli.File, command: Command }
 type Command =
   | init(InitOptions)  // create an empty store
   | add(item: Label, shelf: Label, quantity: Quantity, AddOptions)  // add a line
+  | add_all  // add a line for each row of standard input
   | set_status(status: Status, ids: Ids)  // change the status of some lines
   | query(filter: Text?, QueryOptions)  // print the lines that match a condition
   | create_index(name: Label, predicate: Text)  // index the lines that match a condition
@@ -56,6 +58,7 @@ fn run(folder: Path, command: Command) {
       id = Store.open(folder).add([Pick { item, shelf, quantity, priority, status }])
       acknowledge("added line {id}")
     }
+    :add_all => add_all(folder)
     :set_status(status, ids) => {
       distinct_ids = Set.of(ids)
       Store.open(folder).set_status(distinct_ids, status)
@@ -76,6 +79,24 @@ fn run(folder: Path, command: Command) {
 }
 
 fn acknowledge(message: Str) { io.write_stdout("{message}\n") }
+
+// Reads all of the input first, so that a slow writer doesn't hold up other commands.
+fn add_all(folder: Path) {
+  var picks = List<Pick>()
+  io.each_stdin_line(row => {
+    pick = pick_list.parse_row(row) catch problem {
+      fail BadRow { number: picks.size + 1, problem }
+    }
+
+    picks.push(pick)
+  })
+
+  count = picks.size
+  first = Store.open(folder).add(picks)
+  acknowledge(
+    if count == 0 { "added no lines" } else { "added lines {first} to {first + count - 1}" }
+  )
+}
 
 fn query(folder: Path, filter_text: Text?, options: QueryOptions) {
   filter = if filter_text is some(text) { syntax.parse(text) } else { Condition.anything() }
@@ -112,6 +133,7 @@ fn main() -> u8 {
         exit_bad_input,
         "picks: column {e.column} of the condition: {unquoted_line(e.message)}",
       )
+      BadRow(row) => io.report(exit_bad_input, "picks: row {row.number}: {row.problem.message}")
       io.Error(e) => io.report(exit_io_failed, "picks: {e}")
       Damaged(e) => io.report(exit_damaged, "picks: {e}")
     }

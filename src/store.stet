@@ -121,6 +121,7 @@ pub fn Store.drop_index(take self, name: Label) {
 // Uses up the store, since a failure may leave the log unsealed, and only `open` recovers from
 // that.
 fn Store.commit(take self, take change: Batch) {
+  if change.lines.is_empty() { return }
   log_file = @snapshot.manifest.log_file
   change_log.append(@snapshot.layout.log_path(log_file), log_file, change)
   @snapshot.apply(take change.lines)

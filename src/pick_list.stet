@@ -1,0 +1,43 @@
+// Reads a list of picks. Each row has an item, a shelf and a quantity, and then maybe a priority
+// and a status, with tabs between them.
+import ./line { Label, Pick, Priority, Quantity, Status }
+
+pub table Problem | message: LogLine {
+  not_utf8        | "it isn't UTF-8"
+  columns         | "expected 3 to 5 columns, with tabs between them"
+  bad_label       | "an item or a shelf can't be empty or have control characters"
+  bad_quantity    | "the quantity has to be a whole number from 1 up, of at most 64 bits"
+  bad_priority    | "the priority has to be low, normal, high or urgent"
+  bad_status      | "the status has to be open, picked, short or canceled"
+}
+
+pub data BadRow { number: Int, problem: Problem }
+
+pub fn parse_row(row: [u8]) -> Pick {
+  text = row.utf8() else fail Problem.not_utf8
+  columns = text.split('\t').list()
+  if not (3 <= columns.size <= 5) { fail Problem.columns }
+  quantity = columns[2].to_int() else fail Problem.bad_quantity
+  Pick {
+    item: Label.of(columns[0]) else fail Problem.bad_label,
+    shelf: Label.of(columns[1]) else fail Problem.bad_label,
+    quantity: Quantity.of(quantity) else fail Problem.bad_quantity,
+    priority: Priority.from_name(columns.get(3) else "normal") else fail Problem.bad_priority,
+    status: Status.from_name(columns.get(4) else "open") else fail Problem.bad_status,
+  }
+}
+
+test "the last two columns are optional" {
+  pick = Pick { item: "M8 bolt", shelf: "A-1", quantity: 5, priority: :normal, status: :open }
+  expect parse_row("M8 bolt\tA-1\t5") == pick
+  expect parse_row("M8 bolt\tA-1\t5\tlow\tshort") == Pick { ..pick, priority: :low, status: :short }
+}
+
+test "each kind of mistake is refused" {
+  expect parse_row([0xff]) fails :not_utf8
+  expect parse_row(each("", "a b 1", "a\tb\t1\tlow\topen\tx")) fails :columns
+  expect parse_row(each("\tb\t1", "a\t\u{7}\t1")) fails :bad_label
+  expect parse_row("a\tb\t{each("0", "-1", "1.5", "9223372036854775808")}") fails :bad_quantity
+  expect parse_row("a\tb\t1\t") fails :bad_priority
+  expect parse_row("a\tb\t1\tlow\tdone") fails :bad_status
+}
