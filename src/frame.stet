@@ -6,13 +6,6 @@ import crc
 
 pub const header_size = 16
 
-// A file doesn't hold what was written to it.
-pub data Damaged { path: Text }
-
-pub Damaged is Shown {
-  fn text(self) -> LogLine { "{@path} is damaged" }
-}
-
 pub fn encode(payload: [u8], file: Size, offset: Size) -> List<u8> {
   var frame = List<u8>()
   frame.put_le64(u64(payload.size))

@@ -7,12 +7,23 @@ import bytes
 import file_changes
 import io
 import ./change_log { Replay }
-import ./frame { Damaged }
+import ./frame
 import ./line { Batch, Line }
 import ./manifest { Manifest, PageFile }
 
 // Stands for the manifest in its checksum. The other files are numbered from 1.
 const manifest_file = 0
+
+pub type Damaged = file(path: Text) | index(name: Text)
+
+pub Damaged is Shown {
+  fn text(self) -> LogLine {
+    match self {
+      :file(path) => "{path} is damaged"
+      :index(name) => "the index {name} doesn't agree with the history"
+    }
+  }
+}
 
 pub data Layout { folder: Path }
 
@@ -45,7 +56,7 @@ pub fn Layout.read_log(self, number: Size) -> Replay {
   change_log.replay(io.read(path), number) else fail damaged(path)
 }
 
-fn damaged(path: Path) -> Damaged { Damaged { path: path.display() } }
+fn damaged(path: Path) -> Damaged { :file(path.display()) }
 
 // The page isn't durable until `publish`. It replaces any file that a crash left with its number.
 pub fn Layout.write_page(self, number: Size, page: Batch) -> PageFile {

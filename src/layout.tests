@@ -31,7 +31,9 @@ test "a page under another page's name is damage" {
   layout = Layout { folder: "db" }
   _ = publish_one_page(layout)
   io.rename("db/data/2.page", "db/data/3.page")
-  expect layout.read_page(PageFile { number: 3, line_count: 1 }) fails Damaged { .. }
+  expect layout.read_page(PageFile { number: 3, line_count: 1 }) fails Damaged.file(
+    "db/data/3.page"
+  )
 }
 
 test "only the store's own unused files are removed" {

@@ -6,9 +6,10 @@ import io
 import printf
 import scan
 import system { unquoted_line }
+import ./audit
 import ./condition { Condition }
-import ./frame { Damaged }
 import ./index { Predicate }
+import ./layout { Damaged }
 import ./line { Id, Label, Pick, Priority, Quantity, Status }
 import ./manifest { PageLines }
 import ./pick_list { BadRow }
@@ -32,6 +33,7 @@ type Command =
   | create_index(name: Label, predicate: Text)  // index the lines that match a condition
   | drop_index(name: Label)  // remove an index
   | indexes  // list each index's name, size and predicate
+  | verify  // check every file, and compare each index with the history
 
 data InitOptions {
   page_lines: PageLines = 4096,  // lines in a page, and in the log before a checkpoint
@@ -75,6 +77,7 @@ fn run(folder: Path, command: Command) {
       acknowledge("dropped index {name}")
     }
     :indexes => list_indexes(folder)
+    :verify => verify(folder)
   }
 }
 
@@ -122,6 +125,14 @@ fn list_indexes(folder: Path) {
     predicate = printf.replace_control_chars(index.predicate.text())
     io.write_stdout("{index.name}\t{size}\t{predicate}\n")
   }
+}
+
+fn verify(folder: Path) {
+  view = View.open(folder)
+  audit.verify(view.snapshot)
+  lines = view.snapshot.last_id.with_noun("line", "lines")
+  indexes = view.snapshot.manifest.indexes.size.with_noun("index", "indexes")
+  io.write_stdout("ok: {lines}, {indexes}\n")
 }
 
 fn main() -> u8 {

@@ -1,5 +1,6 @@
 // These tests run the real main on a simulated machine.
-import server/scenarios { CommandResult, run_command }
+import server/scenarios { CommandResult, read_file_bytes, remove_file, run_command, write_file }
+import ./frame
 
 // Runs a command that has to succeed with no warning, and returns what it prints.
 fn picks(arguments: Str, input: Str = "") -> Text {
@@ -118,5 +119,28 @@ test "add-all adds every row or none" with scenarios {
     expect picks("add-all", "pin\tD-1\t2\r\nclip\tD-2\t3\tlow\tshort") == "added lines 5 to 6\n"
     expect picks("query 'id > 4'")
       == "5\tpin\tD-1\t2\tnormal\topen\n6\tclip\tD-2\t3\tlow\tshort\n# 2 matched, scanned everything\n"
+  })
+}
+
+test "a changed or missing file is reported, and never gives a wrong answer" with scenarios {
+  name: Str = each("manifest", "data/2.page", "data/3.log", "data/4.page")
+  with_indexed_store(() => {
+    expect picks("verify") == "ok: 4 lines, 2 indexes\n"
+    path = "db/{name}"
+    query = "db query 'status = open' {if name == "data/2.page" { "--scan" } else { "" }}"
+    contents = read_file_bytes(path) else panic("the store has no {name}")
+
+    // A log's last seal holds no data. The log's own tests cover it.
+    end = contents.size - if name.ends_with(".log") { frame.header_size } else { 0 }
+    for at in 0..end {
+      var changed = copy contents
+      changed[at] ^= 1
+      write_file(path, changed)
+      expect run_command(query) == failure(4, "\"{path}\" is damaged")
+    }
+
+    expect run_command("db verify") == failure(4, "\"{path}\" is damaged")
+    remove_file(path)
+    expect run_command(query).exit_code == if name == "manifest" { 1 } else { 3 }
   })
 }
