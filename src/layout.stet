@@ -90,4 +90,5 @@ pub fn Layout.remove_unused(self, manifest: Manifest) {
   }
 
   _ = file_changes.remove_temps(@data_folder())
+  io.sync(@data_folder())
 }

@@ -1,5 +1,9 @@
 // These tests run the real main on a simulated machine.
-import server/scenarios { CommandResult, read_file_bytes, remove_file, run_command, write_file }
+import tasks
+import server/scenarios {
+  CommandResult, check_all_or_nothing, check_concurrent, count_files_containing, power_loss,
+  read_file_bytes, remove_file, run_command, write_file,
+}
 import ./frame
 
 // Runs a command that has to succeed with no warning, and returns what it prints.
@@ -142,5 +146,111 @@ test "a changed or missing file is reported, and never gives a wrong answer" wit
     expect run_command("db verify") == failure(4, "\"{path}\" is damaged")
     remove_file(path)
     expect run_command(query).exit_code == if name == "manifest" { 1 } else { 3 }
+  })
+}
+
+// Each kind of write, on the store that `with_indexed_store` makes.
+table Write  | arguments: Str                         | input: Str {
+  log_only   | "db add pin D-1 2 --priority high"     | ""
+  new_pages  | "db add-all"                           | "pin\tD-1\t2\nclip\tD-2\t3\thigh\ntack\tD-3\t4\n"
+  old_pages  | "db set-status picked 1 4"             | ""
+  new_index  | "db create-index small 'quantity < 9'" | ""
+  drop_index | "db drop-index open"                   | ""
+}
+
+const reads: List<Text> = ["db query", "db query 'status = open'", "db indexes", "db verify"]
+
+test "each write happens in full or not at all, whatever fails" with scenarios {
+  set_time_limit(300s)
+  write = each(Write.all)
+
+  // A fault may leave files that the manifest doesn't name, until the next checkpoint. Those that
+  // it does name are all checked by `reads`.
+  data_files =
+    ["page", "log"].flat_map(kind => List.filled_by(40, number => "db/data/{number}.{kind}"))
+  with_indexed_store(
+    () => check_all_or_nothing(write.arguments, write.input, reads, ignored_files: data_files)
+  )
+}
+
+test "the next checkpoint removes any old pages and logs that a fault left" with scenarios {
+  with_store(() => {
+    _ = simulate(() => run_command("db set-status picked 1 4"))
+    _ = picks("set-status short 1 2 4")
+    expect count_files_containing("bolt") == 1 and count_files_containing("wood screw") == 1
+  })
+}
+
+// Leaves the log as a crash does, with its last change whole and half of that change's seal.
+fn tear_log() {
+  contents = read_file_bytes("db/data/3.log") else panic("the log has another number")
+  write_file("db/data/3.log", contents[..contents.size - frame.header_size / 2])
+}
+
+test "nothing is lost when recovery itself is interrupted" with scenarios {
+  set_time_limit(120s)
+  with_indexed_store(() => {
+    before = reads.map(command => run_command(command))
+    tear_log()
+    simulate(() => for _ in 0..2 { _ = run_command("db query") })
+    power_loss()
+    expect reads.map(command => run_command(command)) == before
+  })
+}
+
+test "an interrupted init can be run again" with scenarios {
+  scenarios.run(main, autostart: false, () => {
+    first = simulate(() => run_command("db init"))
+    if first.exit_code != 0 { _ = run_command("db init") }
+    expect picks("add bolt A-1 5 --priority high") == "added line 1\n"
+    power_loss()
+    expect picks("query") == "{bolts}# 1 matched, scanned everything\n"
+  })
+}
+
+// Returns the row that the line should have, if it was acknowledged.
+fn try_add(item: Str) -> Text? {
+  id = try run_command("db add {item} D-1 2").stdout.strip_prefix("added line ")
+  "{id.trim()}\t{item}\tD-1\t2\tnormal\topen"
+}
+
+test "among several writers and any fault, what was acknowledged or shown survives" with scenarios {
+  set_time_limit(120s)
+  with_indexed_store(() => {
+    var acknowledged = simulate(() => tasks.map_index(3, writer => try_add("part-{writer}")))
+    if each(false, true) {
+      acknowledged.push(try_add("last") else panic("the store doesn't work after the fault"))
+    }
+
+    shown = picks("query")
+    power_loss()
+    expect picks("query") == shown
+    for row in acknowledged.filter_map(row => row) { expect shown.lines().has(row) }
+    _ = picks("verify")
+  })
+}
+
+test "two writes at once act as if one ran after the other" with scenarios {
+  set_time_limit(300s)
+  (first, second) = (each(Write.all), each(Write.all))
+  with_indexed_store(
+    () => check_concurrent(
+      first.arguments,
+      second.arguments,
+      reads,
+      first_input: first.input,
+      second_input: second.input,
+    )
+  )
+}
+
+test "a query beside a write sees all of it or none" with scenarios {
+  set_time_limit(120s)
+  write = each(Write.all)
+  query: Str = each("db query", "db query 'status = open'")
+  with_indexed_store(() => if each(true, false) {
+    check_concurrent(query, write.arguments, reads, second_input: write.input)
+  } else {
+    check_concurrent(write.arguments, query, reads, first_input: write.input)
   })
 }
