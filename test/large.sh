@@ -1,0 +1,44 @@
+#!/bin/sh
+# Runs each command of the built program on a million lines, of which one in a hundred is open.
+set -eu
+
+expect() {
+  [ "$1" = "$2" ] || { echo "expected '$2', but got '$1'"; exit 1; }
+}
+
+picks() { "$PROGRAM" db "$@"; }
+
+awk 'BEGIN {
+  for (id = 1; id <= 1000000; id++)
+    printf "SKU-%d\tA-%d\t%d\tnormal\t%s\n", id % 50021, id % 907, id % 41 + 1, id % 100 ? "picked" : "open"
+}' > rows
+
+picks init > /dev/null
+expect "$(picks add-all < rows)" 'added lines 1 to 1000000'
+picks create-index open 'status = open' > /dev/null
+
+awk '/open$/ { print NR "\t" $0 }' rows > open
+picks query 'status = open' > answer
+echo '# 10000 matched, used index open' | cat open - | cmp - answer
+picks query 'status = open' --scan > answer
+echo '# 10000 matched, scanned everything' | cat open - | cmp - answer
+
+# Conditions nearly as long as an argument can be.
+some_ids() { seq 100 100 "$1" | awk '{ printf "%sid=%d", (NR > 1 ? " or " : ""), $1 }'; }
+expect "$(picks query "status = open and ($(some_ids 900000))" | tail -n 1)" '# 9000 matched, used index open'
+"$PROGRAM" empty init > /dev/null
+"$PROGRAM" empty create-index listed "$(some_ids 900000)" > /dev/null
+expect "$("$PROGRAM" empty query "$(some_ids 899900)")" '# 0 matched, scanned everything'
+
+# A query whose answer overfills its pipe doesn't hold up the changes that it feeds.
+picks query 'status = open' | while read -r id _; do
+  if [ "$id" != '#' ] && [ $((id % 100000)) = 100 ]; then
+    timeout 120 "$PROGRAM" db set-status picked $(seq "$id" 100 $((id + 99900))) > /dev/null
+  fi
+done
+expect "$(picks indexes | cut -f 2)" 0
+expect "$(picks verify)" 'ok: 1,000,000 lines, 1 index'
+
+# That leaves 245 pages and a log.
+picks drop-index open > /dev/null
+expect "$(ls -A db/data | grep -c .)" 246
