@@ -9,7 +9,7 @@ import system { unquoted_line }
 import ./audit
 import ./condition { Condition }
 import ./index { Predicate }
-import ./layout { Damaged }
+import ./layout { Damaged, Layout }
 import ./line { Id, Label, Pick, Priority, Quantity, Status }
 import ./manifest { PageLines }
 import ./pick_list { BadRow }
@@ -51,6 +51,9 @@ Options is cli.Cli { store as "STORE", command as "COMMAND" }
 AddOptions is cli.Cli { priority as "--priority", status as "--status" }
 
 fn run(folder: Path, command: Command) {
+  // Nothing is acknowledged until a change has been committed or a manifest published.
+  claim before acknowledge(_) { Store.commit returned _ or Layout.publish returned _ }
+
   match command {
     :init(options) => {
       store.create(folder, options.page_lines)

@@ -121,6 +121,12 @@ pub fn Store.drop_index(take self, name: Label) {
 // Uses up the store, since a failure may leave the log unsealed, and only `open` recovers from
 // that.
 fn Store.commit(take self, take change: Batch) {
+  // It only succeeds once this very change is in the log.
+  claim if succeeds {
+    (old change).lines.is_empty()
+      or any change_log.append(_, _, logged) returned _ { logged == old change }
+  }
+
   if change.lines.is_empty() { return }
   log_file = @snapshot.manifest.log_file
   change_log.append(@snapshot.layout.log_path(log_file), log_file, change)
@@ -163,6 +169,11 @@ fn Store.write_index_page(self, edit next: Manifest, position: Size, number: Int
 }
 
 fn Store.switch_to(edit self, take next: Snapshot) {
+  // Files are only removed once the manifest that does without them has been published.
+  claim before Layout.remove_unused(_, kept) {
+    last Layout.publish(_, published, _) returned _ and identical(published, kept)
+  }
+
   next.layout.publish(next.manifest, @snapshot.manifest.next_file)
   @snapshot = next
   @remove_unused() catch e { Log.line("picks: warning: old files weren't removed: {e}") }
