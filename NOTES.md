@@ -4,6 +4,7 @@
 - SPEC.md doesn't list the statuses or the priorities. They are `open`, `picked`, `short` and `canceled`, and `low`, `normal`, `high` and `urgent`.
 - It doesn't say which changes of status are allowed. All are, so that a line closed by mistake can be reopened.
 - It doesn't say who numbers the lines. The engine does, so an `add` that was never acknowledged should be looked for before it's sent again.
+- "Changes go to a log" is taken to mean changes to lines. An index is declared or dropped by durably replacing the manifest before it's acknowledged.
 
 ## Rules that must always hold
 1. A change that was acknowledged is never lost, whenever the process is killed, even during recovery.
@@ -13,3 +14,13 @@
 5. Each index holds exactly the lines that satisfy its predicate, as they are now.
 6. Commands that run at the same time act as if they had taken turns.
 7. A damaged file is reported, and never turned into a wrong answer.
+
+## Other rules
+- Ids count from 1 with no gaps. Lines are never removed, and only their status changes.
+- A quantity is at least 1. A new line is `open` and `normal` unless it says otherwise.
+- An item, a shelf or an index's name can't be empty or have control characters. Case matters, there and in conditions.
+- Of the indexes that cover a query, it uses the one that was smallest at the last checkpoint or when it was built, and the oldest if they tie.
+- The search for an implication gives up after 5,000 cases, and that index isn't used. Parentheses nest at most 200 deep.
+- Writers wait for each other. A query waits for its turn too, but then holds nobody up, and answers as of that moment.
+- If a checkpoint fails after a change is logged, the command warns and still succeeds. If recovery fails, as on a full disk, changes are refused, and a query warns and still answers.
+- Files that a crash left behind, or that a running query needed, are removed at a later checkpoint.
