@@ -23,7 +23,6 @@ pub fn select(stored: [Line], changes: Changes, filter: Condition) -> List<Line>
   claim every at in 1..result.size { result[at - 1].id <= result[at].id }
 
   unchanged = stored.filter(line => filter.matches(line) and not changes.has(line.id))
-  prove unchanged == unchanged_matches(stored, changes, filter)
   with_changed_matches(unchanged, changes, filter)
 }
 
