@@ -22,6 +22,12 @@ pub fn decode(contents: [u8], file: Size, offset: Size) -> [u8]? {
   if checksum(payload, file, offset) == expected { payload } else { none }
 }
 
+// Returns the payload of a file that's one frame and nothing else.
+pub fn decode_file(contents: [u8], file: Size) -> [u8]? {
+  payload = try decode(contents, file, 0)
+  if header_size + payload.size == contents.size { payload } else { none }
+}
+
 fn checksum(payload: [u8], file: Size, offset: Size) -> u64 {
   var sum: u64 = 0
   for number in [file, offset, payload.size] { sum = crc.crc64(sum, u64(number).le_bytes()) }

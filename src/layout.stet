@@ -39,14 +39,14 @@ fn page_name(file: PageFile) -> Text { "{file.number}.page" }
 pub fn Layout.read_manifest(self) -> Manifest {
   path = @manifest_path()
   contents = io.read(path)
-  payload = frame.decode(contents, manifest_file, 0) else fail damaged(path)
+  payload = frame.decode_file(contents, manifest_file) else fail damaged(path)
   bytes.try_decode<Manifest>(payload) else fail damaged(path)
 }
 
 pub fn Layout.read_page(self, file: PageFile) -> List<Line> {
   path = @page_path(file)
   contents = io.read(path)
-  payload = frame.decode(contents, file.number, 0) else fail damaged(path)
+  payload = frame.decode_file(contents, file.number) else fail damaged(path)
   batch = bytes.try_decode<Batch>(payload) else fail damaged(path)
   batch.lines
 }

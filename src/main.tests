@@ -149,6 +149,19 @@ test "a changed or missing file is reported, and never gives a wrong answer" wit
   })
 }
 
+test "a page or a manifest of another length is reported" with scenarios {
+  path = "db/{each("manifest", "data/2.page")}"
+  with_store(() => {
+    contents = read_file_bytes(path) else panic("the store has no {path}")
+    longer = contents + [0]
+    for size in 0..=longer.size {
+      if size == contents.size { continue }
+      write_file(path, longer[..size])
+      expect run_command("db query") == failure(4, "\"{path}\" is damaged")
+    }
+  })
+}
+
 // Each kind of write, on the store that `with_indexed_store` makes.
 table Write  | arguments: Str                         | input: Str {
   log_only   | "db add pin D-1 2 --priority high"     | ""
