@@ -51,6 +51,7 @@ A comparison is a field, one of `=`, `!=`, `<`, `<=`, `>` and `>=`, and a value.
 
 ## The files
 - `data/N.log` has the recent changes. Each is synced there before it's acknowledged.
+- `data/N.receipt` says where that log's last change ends, and is synced next. It tells a log that has lost its end from one that a crash interrupted.
 - `data/N.page` has the lines of one range of 4,096 ids (`init --page-lines`), either all of them or those in one index. A query reads the history's pages or one index's, and applies the log as it goes.
 - `manifest` names the log, the pages and the indexes.
 
@@ -68,6 +69,6 @@ On ten million lines, of which 10,000 were open, finding the open ones took 0.02
 ## What's only tested
 - That acknowledged changes survive, that others are whole or absent, and that the indexes on disk stay in step with the history. The tests simulate kills, power cuts and failing disks at the file operations of each kind of write and of recovery, compare the store with a plain list, and kill the real program at random.
 - That commands which run at once take turns.
-- That a changed byte is reported. Checksums are checked on every read, and `verify` reads everything and compares each index with the history. A log that something else has cut short looks like a crash, and isn't noticed.
+- That a changed byte is reported, and so is a file that's been cut short or a log whose end is zeroed. Checksums are checked on every read, and `verify` reads everything and compares each index with the history.
 - That true implications are found. On small conditions, that's compared with trying every kind of line.
 - Reading conditions and rows, what each operator means, and printing.

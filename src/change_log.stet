@@ -1,8 +1,12 @@
 // The write-ahead log. A change is one frame, which holds the new state of each line that it
-// touches.
+// touches. Appending one takes three steps:
 //
-// Once a change has been synced, an empty frame called a seal is written after it. A seal shows
-// that everything before it reached the disk, which tells two things apart:
+// 1. The change is written and synced.
+// 2. Where it ends is written to the log's receipt, which is a file of its own, and synced. By
+//    itself, a log that has lost its end looks like one that a crash interrupted.
+// 3. An empty frame called a seal is written after the change.
+//
+// A seal shows that everything before it reached the disk, which tells two things apart:
 // - A bad frame with a seal somewhere after it is damage, and not the torn end of a crash.
 // - A log that doesn't end with a seal may have bytes that read back but aren't on the disk, as
 //   after a failed sync. Nothing may be added to such a log.
@@ -16,39 +20,70 @@ import ./line { Batch, Line }
 // `lines` are in the order that they were written, so a later one replaces any with its id.
 pub data Replay { lines: List<Line>, is_sealed: Bool }
 
-pub fn append(path: Path, file: Size, change: Batch) {
-  // It only succeeds once the change has been written and then synced.
-  claim if succeeds { io.File.sync returned _ }
-  claim before io.File.sync(_) { io.File.write_at returned _ }
+// Which of the two files is damaged.
+pub type Damage = log | receipt
 
-  // The second write, which is the seal, follows that sync.
-  claim before io.File.write_at(_, _, _) { not io.File.write_at called or io.File.sync returned _ }
+pub fn append(log_path: Path, receipt_path: Path, file: Size, change: Batch) {
+  // It only succeeds once the change and its receipt have been written and then synced.
+  claim if succeeds { io.File.sync.calls.size == 2 and io.File.sync never failed }
+  claim before io.File.sync(synced) {
+    last io.File.write_at(written, _, _) returned _ and identical(written, synced)
+  }
 
-  log = io.open_to_write(path, create: false)
+  // Each write follows the sync of the one before it.
+  claim before io.File.write_at(_, _, _) {
+    io.File.write_at.calls.size == io.File.sync.calls.size and io.File.sync never failed
+  }
+
+  log = io.open_to_write(log_path, create: false)
+  receipt = io.open_to_write(receipt_path, create: false)
   start = log.size()
   record = frame.encode(bytes.encode(change), file, start)
   log.write_at(start, record)
   log.sync()
 
-  // The change is safe by now. Without its seal, the next command just runs a needless recovery.
   end = start + record.size
+  receipt.write_at(0, frame.encode(u64(end).le_bytes(), file, 0))
+  receipt.sync()
+
+  // The change is safe by now. Without its seal, the next command just runs a needless recovery.
   log.write_at(end, frame.encode([], file, end)) catch _ {}
 }
 
-// Returns none if the log is damaged.
-pub fn replay(contents: [u8], file: Size) -> Replay? {
-  var lines = List<Line>(), offset: Size = 0, is_sealed = true
+// A log that an earlier version wrote has no receipt. It counts as unsealed, so that recovery
+// replaces it with one that has.
+pub fn replay(contents: [u8], receipt: [u8]?, file: Size) -> Replay {
+  var lines = List<Line>(), offset: Size = 0, changes_end: Size = 0, is_sealed = true
   while frame.decode(contents, file, offset) is some(payload) {
-    is_sealed = payload.is_empty()
-    if not is_sealed { lines.append((try bytes.try_decode<Batch>(payload)).lines) }
     offset += frame.header_size + payload.size
+    is_sealed = payload.is_empty()
+    if not is_sealed {
+      lines.append((bytes.try_decode<Batch>(payload) else fail Damage.log).lines)
+      changes_end = offset
+    }
   }
 
   for later in offset..contents.size {
-    if is_seal_at(contents, file, later) { return none }
+    if is_seal_at(contents, file, later) { fail Damage.log }
   }
 
-  Replay { lines, is_sealed: is_sealed and offset == contents.size }
+  if receipt is some(written) {
+    confirmed = confirmed_end(written, file)
+    if confirmed is some(end) and end > changes_end { fail Damage.log }
+
+    // A crash can only leave the receipt old or torn between a change and its seal.
+    is_awaiting_seal = not is_sealed and offset == contents.size
+    if confirmed != changes_end and not is_awaiting_seal { fail Damage.receipt }
+  }
+
+  Replay { lines, is_sealed: is_sealed and offset == contents.size and receipt is not none }
+}
+
+// Returns where a receipt says that the log's last change ends. A new log's receipt is empty.
+fn confirmed_end(receipt: [u8], file: Size) -> Size? {
+  if receipt.is_empty() { return 0 }
+  payload = try frame.decode_file(receipt, file)
+  Size.of(try payload.le64(0))
 }
 
 fn is_seal_at(contents: [u8], file: Size, offset: Size) -> Bool {

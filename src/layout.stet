@@ -1,8 +1,9 @@
 // The files in a store's folder:
 //
-//     manifest      names the files below that are in use
-//     data/N.page   one page of lines, which never changes once a manifest names it
-//     data/N.log    the changes that the pages don't have yet
+//     manifest        names the files below that are in use
+//     data/N.page     one page of lines, which never changes once a manifest names it
+//     data/N.log      the changes that the pages don't have yet
+//     data/N.receipt  where that log's last change ends
 import bytes
 import file_changes
 import io
@@ -29,11 +30,13 @@ pub data Layout { folder: Path }
 
 pub fn Layout.manifest_path(self) -> Path { "{@folder}/manifest" }
 pub fn Layout.data_folder(self) -> Path { "{@folder}/data" }
-pub fn Layout.log_path(self, number: Size) -> Path { @data_path(log_name(number)) }
 pub fn Layout.page_path(self, file: PageFile) -> Path { @data_path(page_name(file)) }
 
+pub fn Layout.log_path(self, number: Size) -> Path { @data_path(log_name(number)) }
+pub fn Layout.receipt_path(self, number: Size) -> Path { @data_path(receipt_name(number)) }
 fn Layout.data_path(self, name: Str) -> Path { "{@data_folder()}/{name}" }
 fn log_name(number: Size) -> Text { "{number}.log" }
+fn receipt_name(number: Size) -> Text { "{number}.receipt" }
 fn page_name(file: PageFile) -> Text { "{file.number}.page" }
 
 pub fn Layout.read_manifest(self) -> Manifest {
@@ -52,8 +55,18 @@ pub fn Layout.read_page(self, file: PageFile) -> List<Line> {
 }
 
 pub fn Layout.read_log(self, number: Size) -> Replay {
-  path = @log_path(number)
-  change_log.replay(io.read(path), number) else fail damaged(path)
+  contents = io.read(@log_path(number))
+  receipt = @read_receipt(number)
+  change_log.replay(contents, receipt, number) catch damage {
+    fail damaged(match damage {
+      :log => @log_path(number)
+      :receipt => @receipt_path(number)
+    })
+  }
+}
+
+fn Layout.read_receipt(self, number: Size) -> List<u8>? {
+  io.read(@receipt_path(number)) catch io.Error { reason: :missing, .. } { return none }
 }
 
 fn damaged(path: Path) -> Damaged { :file(path.display()) }
@@ -65,7 +78,10 @@ pub fn Layout.write_page(self, number: Size, page: Batch) -> PageFile {
   file
 }
 
-pub fn Layout.write_empty_log(self, number: Size) { io.save(@log_path(number), []) }
+pub fn Layout.write_empty_log(self, number: Size) {
+  io.save(@log_path(number), [])
+  io.save(@receipt_path(number), [])
+}
 
 // Switches the store to a manifest whose page files from `first_new_file` on were just written.
 pub fn Layout.publish(self, manifest: Manifest, first_new_file: Size) {
@@ -80,13 +96,14 @@ pub fn Layout.publish(self, manifest: Manifest, first_new_file: Size) {
   io.save(@manifest_path(), frame.encode(bytes.encode(manifest), manifest_file, 0))
 }
 
-// Removes the pages and logs that the published manifest doesn't name.
+// Removes the pages, logs and receipts that the published manifest doesn't name.
 pub fn Layout.remove_unused(self, manifest: Manifest) {
   var used = Set.of(manifest.page_files().map(page_name))
   used.add(log_name(manifest.log_file))
+  used.add(receipt_name(manifest.log_file))
   for name in io.list_names(@data_folder()) {
     (number, kind) = name.cut('.')
-    is_ours = number.to_u64() is not none and (kind == "page" or kind == "log")
+    is_ours = number.to_u64() is not none and (kind == "page" or kind == "log" or kind == "receipt")
     if is_ours and not used.has(name) { io.remove(@data_path(name), durable: false) }
   }
 

@@ -127,7 +127,7 @@ test "add-all adds every row or none" with scenarios {
 }
 
 test "a changed or missing file is reported, and never gives a wrong answer" with scenarios {
-  name: Str = each("manifest", "data/2.page", "data/3.log", "data/4.page")
+  name: Str = each("manifest", "data/2.page", "data/3.log", "data/3.receipt", "data/4.page")
   with_indexed_store(() => {
     expect picks("verify") == "ok: 4 lines, 2 indexes\n"
     path = "db/{name}"
@@ -145,7 +145,34 @@ test "a changed or missing file is reported, and never gives a wrong answer" wit
 
     expect run_command("db verify") == failure(4, "\"{path}\" is damaged")
     remove_file(path)
-    expect run_command(query).exit_code == if name == "manifest" { 1 } else { 3 }
+    expect run_command(query).exit_code == match name {
+      "manifest" => 1
+      "data/3.receipt" => 0  // The log has every change without it.
+      else => 3
+    }
+  })
+}
+
+test "a log whose end is zeroed or cut off is reported, and left as it is" with scenarios {
+  scenarios.run(main, autostart: false, () => {
+    path = "db/data/1.log"
+    _ = picks("init")
+    _ = picks("add bolt A-1 5")
+    var damaged = read_file_bytes(path) else panic("the log has another number")
+    for _ in 0..2 { _ = picks("add nut B-2 40") }
+    if each(false, true) { power_loss() }
+
+    whole = read_file_bytes(path) else panic("the log has another number")
+    if each(false, true) { damaged.clear() }
+    if each(false, true) { damaged.grow_to(whole.size, 0) }
+    write_file(path, damaged)
+    for command in ["verify", "query", "add pin D-1 2"] {
+      expect run_command("db {command}") == failure(4, "\"{path}\" is damaged")
+    }
+
+    expect read_file_bytes(path) == damaged
+    write_file(path, whole)
+    expect picks("add pin D-1 2") == "added line 4\n"
   })
 }
 
@@ -179,8 +206,9 @@ test "each write happens in full or not at all, whatever fails" with scenarios {
 
   // A fault may leave files that the manifest doesn't name, until the next checkpoint. Those that
   // it does name are all checked by `reads`.
-  data_files =
-    ["page", "log"].flat_map(kind => List.filled_by(40, number => "db/data/{number}.{kind}"))
+  data_files = ["page", "log", "receipt"].flat_map(
+    kind => List.filled_by(40, number => "db/data/{number}.{kind}")
+  )
   with_indexed_store(
     () => check_all_or_nothing(write.arguments, write.input, reads, ignored_files: data_files)
   )

@@ -124,12 +124,13 @@ fn Store.commit(take self, take change: Batch) {
   // It only succeeds once this very change is in the log.
   claim if succeeds {
     (old change).lines.is_empty()
-      or any change_log.append(_, _, logged) returned _ { logged == old change }
+      or any change_log.append(_, _, _, logged) returned _ { logged == old change }
   }
 
   if change.lines.is_empty() { return }
+  layout = @snapshot.layout
   log_file = @snapshot.manifest.log_file
-  change_log.append(@snapshot.layout.log_path(log_file), log_file, change)
+  change_log.append(layout.log_path(log_file), layout.receipt_path(log_file), log_file, change)
   @snapshot.apply(take change.lines)
   if @snapshot.logged_lines >= @snapshot.manifest.page_lines { @try_checkpoint() }
 }

@@ -42,7 +42,7 @@ test "a view keeps its lines and its files while the store changes" {
 
   _ = take view
   mark_picked([1, 2])
-  expect io.list_names("db/data") == ["6.page", "7.log"]
+  expect io.list_names("db/data") == ["6.page", "7.log", "7.receipt"]
 }
 
 test "a query that uses an index reads none of the history" {
@@ -74,4 +74,13 @@ test "a store isn't created over another, even one that has lost its manifest" {
   _ = add_open(1)
   io.remove("db/manifest")
   expect create("db", 10) fails Refusal.store_exists
+}
+
+test "a store from before there were receipts keeps its lines, and is given one" {
+  create("db", 10)
+  _ = add_open(2)
+  io.remove("db/data/1.receipt")
+  expect add_open(1) == 3
+  expect View.open("db").open_ids() == [1, 2, 3]
+  expect io.list_names("db/data") == ["2.page", "3.log", "3.receipt"]
 }

@@ -39,6 +39,6 @@ done
 expect "$(picks indexes | cut -f 2)" 0
 expect "$(picks verify)" 'ok: 1,000,000 lines, 1 index'
 
-# That leaves 245 pages and a log.
+# That leaves 245 pages, a log and its receipt.
 picks drop-index open > /dev/null
-expect "$(ls -A db/data | grep -c .)" 246
+expect "$(ls -A db/data | grep -c .)" 247
