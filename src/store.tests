@@ -84,3 +84,20 @@ test "a store from before there were receipts keeps its lines, and is given one"
   expect View.open("db").open_ids() == [1, 2, 3]
   expect io.list_names("db/data") == ["2.page", "3.log", "3.receipt"]
 }
+
+test "a checkpoint keeps every one of many indexes in step" {
+  create("db", 25)
+  for id in 1..=70 {
+    Store.open("db").create_index("only-{id}", Predicate("id = {id}"))
+  }
+
+  _ = add_open(70)
+
+  view = View.open("db")
+  expect view.snapshot.logged_lines == 0
+  for id in 1..=70 {
+    var ids = List<Int>()
+    used = view.snapshot.query(parse("id = {id}"), true, line => ids.push(line.id))
+    expect ids == [id] and used?.name == "only-{id}"
+  }
+}

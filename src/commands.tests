@@ -1,0 +1,199 @@
+// Compares what the commands print with a plain list of rows, over drawn lines and conditions.
+//
+// A condition is drawn as its text together with a meaning that shares no code with the program.
+// So it's checked on its whole way: parsed, saved as a predicate, read back and answered.
+import random { Rng }
+import server/scenarios { power_loss, run_command }
+import ./main
+
+// Each field's values, in rising order. A row or a comparison holds a position in one of these.
+const labels: List<Text> = ["5\" nail", "A-1", "A-10", "A-2", "Bolt", "bolt", "it's", "or", "écrou"]
+const quantities: List<Text> = ["1", "2", "3", "9", "10", "4294967297", "9223372036854775807"]
+const priorities: List<Text> = ["low", "normal", "high", "urgent"]
+const statuses: List<Text> = ["open", "picked", "short", "canceled"]
+
+type Field = id | item | shelf | quantity | priority | status
+
+data Row { id: Int, item: Int, shelf: Int, quantity: Int, priority: Int, status: Int }
+
+fn Row.draw(edit rng: Rng, id: Int) -> Row {
+  Row {
+    id,
+    item: rng.below(labels.size),
+    shelf: rng.below(labels.size),
+    quantity: rng.below(quantities.size),
+    priority: rng.below(priorities.size),
+    status: rng.below(statuses.size),
+  }
+}
+
+fn Row.columns(self) -> Text {
+  place = "{labels[@item]}\t{labels[@shelf]}"
+  "{place}\t{quantities[@quantity]}\t{priorities[@priority]}\t{statuses[@status]}"
+}
+
+type Rule = compare(Field, Text, Int) | both(List<Rule>) | either(List<Rule>)
+
+const operators: List<Text> = ["=", "!=", "<", "<=", ">", ">="]
+
+fn Rule.draw(edit rng: Rng, depth: Int) -> Rule {
+  if depth > 0 and rng.below(3) > 0 {
+    parts = List.filled_by(2 + rng.below(2), _ => Rule.draw(edit rng, depth - 1))
+    return if rng.below(2) == 0 { :both(parts) } else { :either(parts) }
+  }
+
+  field = Field.all[rng.below(Field.all.size)]
+  operator = operators[rng.below(if field is :status { 2 } else { operators.size })]
+  :compare(field, operator, Row.draw(edit rng, rng.below(20) - 1).value_of(field))
+}
+
+fn Row.value_of(self, field: Field) -> Int {
+  match field {
+    :id => @id
+    :item => @item
+    :shelf => @shelf
+    :quantity => @quantity
+    :priority => @priority
+    :status => @status
+  }
+}
+
+fn Rule.accepts(self, row: Row) -> Bool {
+  match self {
+    :both(parts) => parts.all(part => part.accepts(row))
+    :either(parts) => parts.any(part => part.accepts(row))
+    :compare(field, operator, value) => {
+      found = row.value_of(field)
+      match operator {
+        "=" => found == value
+        "!=" => found != value
+        "<" => found < value
+        "<=" => found <= value
+        ">" => found > value
+        else => found >= value
+      }
+    }
+  }
+}
+
+// Varies the spaces, the quotes and the parentheses that aren't needed.
+fn Rule.write(self, edit rng: Rng, is_in_conjunction: Bool = false) -> Text {
+  space = " ".repeat(rng.below(2))
+  text = match self {
+    :both(parts) => parts.map(part => part.write(edit rng, true)).join(" and ")
+    :either(parts) => parts.map(part => part.write(edit rng)).join(" or ")
+    :compare(field, operator, value) =>
+      "{field.name}{space}{operator}{space}{write_value(edit rng, field, value)}"
+  }
+
+  needs_parentheses = is_in_conjunction and self is :either(_)
+  if needs_parentheses or rng.below(5) == 0 { "({space}{text}{space})" } else { text }
+}
+
+fn write_value(edit rng: Rng, field: Field, value: Int) -> Text {
+  match field {
+    :id => "{value}"
+    :quantity => quantities[value]
+    :priority => priorities[value]
+    :status => statuses[value]
+    :item | :shelf => {
+      label = labels[value]
+      is_word = label.bytes.all(byte => byte.is_letter() or byte.is_digit() or byte == '-')
+      if is_word and rng.below(2) == 0 { return label }
+      quote: Str = if rng.below(2) == 0 { "'" } else { `"` }
+      "{quote}{label.replace(quote, quote.repeat(2))}{quote}"
+    }
+  }
+}
+
+fn picks(arguments: Str, input: Str = "") -> Text {
+  outcome = run_command("db {arguments}", input: input)
+  expect outcome.exit_code == 0 and outcome.stderr == ""
+  outcome.stdout
+}
+
+fn as_argument(text: Str) -> Text { "'{text.replace("'", `'"'"'`)}'" }
+
+data Declared { name: Text, rule: Rule, source: Text }
+data Model { rows: List<Row> = [], indexes: List<Declared> = [], names_used: Int = 0 }
+
+fn Model.add_rows(edit self, edit rng: Rng) {
+  rows = List.filled_by(1 + rng.below(6), at => Row.draw(edit rng, @rows.size + at + 1))
+  expect picks("add-all", rows.map(row => row.columns()).join("\n"))
+    == "added lines {@rows.size + 1} to {@rows.size + rows.size}\n"
+  @rows.append(rows)
+}
+
+fn Model.set_status(edit self, edit rng: Rng) {
+  ids = List.filled_by(1 + rng.below(4), _ => 1 + rng.below(@rows.size))
+  status = rng.below(statuses.size)
+  _ = picks("set-status {statuses[status]} {ids.map(id => "{id}").join(" ")}")
+  for id in ids { @rows[id - 1].status = status }
+}
+
+fn Model.create_index(edit self, edit rng: Rng) {
+  rule = Rule.draw(edit rng, 2)
+  index = Declared { name: "index-{@names_used}", rule, source: rule.write(edit rng) }
+  _ = picks("create-index {index.name} {as_argument(index.source)}")
+  @names_used += 1
+  @indexes.push(index)
+}
+
+fn Model.drop_index(edit self, edit rng: Rng) {
+  if @indexes.is_empty() { return }
+  _ = picks("drop-index {@indexes.remove(rng.below(@indexes.size)).name}")
+}
+
+// Returns whether the query used an index.
+fn Model.compare_query(self, edit rng: Rng, filter: Rule) -> Bool {
+  rows = @rows.filter(row => filter.accepts(row)).map(row => "{row.id}\t{row.columns()}\n")
+  answer = "{rows.join("")}# {rows.size} matched,"
+  command = "query {as_argument(filter.write(edit rng))}"
+  scanned = "{answer} scanned everything\n"
+  expect picks("{command} --scan") == scanned
+
+  printed = picks(command)
+  if printed == scanned { return false }
+  expect @indexes.any(index => printed == "{answer} used index {index.name}\n")
+  true
+}
+
+fn Model.compare(self, edit rng: Rng) {
+  listing = @indexes.map(index => {
+    "{index.name}\t{@rows.count(row => index.rule.accepts(row))}\t{index.source}\n"
+  })
+
+  expect picks("indexes") == listing.join("")
+  _ = picks("verify")
+  _ = @compare_query(edit rng, Rule.draw(edit rng, 3))
+  if rng.choice(@indexes) is some(index) {
+    expect @compare_query(edit rng, index.rule)
+    expect @compare_query(edit rng, :both([Rule.draw(edit rng, 1), index.rule]))
+  }
+}
+
+test "the commands agree with a plain list, for any lines and conditions" (seed: u64)
+    with scenarios {
+  set_time_limit(120s)
+  scenarios.run(main.main, autostart: false, () => {
+    var rng = random.new(seed), model = Model {}
+    _ = picks("init --page-lines {1 + rng.below(8)}")
+    for _ in 0..rng.below(12) { model.create_index(edit rng) }
+    model.add_rows(edit rng)
+    for _ in 0..10 {
+      match rng.below(9) {
+        0..=2 => model.add_rows(edit rng)
+        3..=5 => model.set_status(edit rng)
+        6 => model.create_index(edit rng)
+        7 => model.drop_index(edit rng)
+        else => power_loss()
+      }
+
+      model.compare(edit rng)
+    }
+  })
+}
+
+test "the model's values are in the order that the README gives" {
+  expect labels.is_sorted() and quantities.filter_map(quantity => quantity.to_int()).is_sorted()
+}
