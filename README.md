@@ -60,6 +60,7 @@ When the log holds a page's worth of lines, a checkpoint writes the changed page
 On ten million lines, of which 10,000 were open, finding the open ones took 0.02 s by index and 0.7 s by scan, each in under 15 MB. `add-all` holds its input in memory, at about 240 MB for a million rows.
 
 ## What's proved
+- Each comparison reads the field that it names, and its operator has the usual meaning.
 - The check that a filter implies a predicate never says yes wrongly, for any conditions and any line. It says yes if the filter is the predicate.
 - A query searches an index only if every line that could match belongs in it. The index that it names is the one that it searched, and if it names none, it searched the history.
 - The function that makes an index's page keeps exactly the qualifying lines of the page that it's given.
@@ -71,4 +72,4 @@ On ten million lines, of which 10,000 were open, finding the open ones took 0.02
 - That commands which run at once take turns.
 - That a changed byte is reported, and so is a file that's been cut short or a log whose end is zeroed. Checksums are checked on every read, and `verify` reads everything and compares each index with the history.
 - That true implications are found. On small conditions, that's compared with trying every kind of line.
-- Reading conditions and rows, what each operator means, and printing.
+- Reading conditions and rows, and printing.

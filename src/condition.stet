@@ -43,7 +43,28 @@ fn Operator.accepts<T: Ordered + Equal>(self, found: T, value: T) -> Bool {
   if found == value { @same } else if found < value { @below } else { @above }
 }
 
+spec fn Operator.means<T: Ordered + Equal>(self, found: T, value: T) -> Bool {
+  match self {
+    :equal => found == value
+    :not_equal => found != value
+    :less => found < value
+    :at_most => found <= value
+    :greater => found > value
+    :at_least => found >= value
+  }
+}
+
 pub fn Comparison.matches(self, line: Line) -> Bool {
+  // Each comparison reads the field that it names, and its operator has the usual meaning.
+  claim result == match self {
+    :number(:id, operator, value) => operator.means<Int>(line.id, value)
+    :number(:quantity, operator, value) => operator.means<Int>(line.pick.quantity, value)
+    :number(:priority, operator, value) => operator.means(Int(line.pick.priority), value)
+    :number(:status, operator, value) => operator.means(Int(line.pick.status), value)
+    :text(:item, operator, value) => operator.means(line.pick.item[..], value[..])
+    :text(:shelf, operator, value) => operator.means(line.pick.shelf[..], value[..])
+  }
+
   match self {
     :number(field, operator, value) => operator.accepts(field.value_in(line), value)
     :text(field, operator, value) => operator.accepts(field.value_in(line), value[..])
