@@ -64,7 +64,7 @@ On ten million lines, of which 10,000 were open, finding the open ones took 0.02
 - The check that a filter implies a predicate never says yes wrongly, for any conditions and any line. It says yes if the filter is the predicate.
 - A query searches an index only if every line that could match belongs in it. The index that it names is the one that it searched, and if it names none, it searched the history.
 - The function that makes an index's page keeps exactly the qualifying lines of the page that it's given.
-- For any page and any changes in the log, a query selects just the current lines that match, in order of id. A covering index's page, made from that page, gives the same list.
+- If the indexes on disk are in step with the history, a query finds exactly the current lines that match its filter, once each and in order of id, whether it uses an index or scans.
 - Committing a change of lines succeeds only after appending it to the log has, which needs a write and then a sync. A checkpoint clears out old files only after its manifest has been saved.
 
 ## What's only tested

@@ -13,6 +13,7 @@ import ./layout { Damaged, Layout }
 import ./line { Id, Label, Pick, Priority, Quantity, Status }
 import ./manifest { PageLines }
 import ./pick_list { BadRow }
+import ./snapshot { Snapshot }
 import ./store { Refusal, Store, View }
 import ./syntax
 
@@ -105,6 +106,21 @@ fn add_all(folder: Path) {
 }
 
 fn query(folder: Path, filter_text: Text?, options: QueryOptions) {
+  // It asks once, of the store that it opened, with the filter and the option that it was given.
+  claim if succeeds { Snapshot.query returned _ }
+  claim before Snapshot.query(snapshot, asked, may_use_index, _) {
+    not Snapshot.query called
+      and may_use_index == not options.scan
+      and (any View.open(opened) returned view {
+        opened == folder and identical(view.snapshot, snapshot)
+      })
+      and if filter_text is some(text) {
+        any syntax.parse(source) returned parsed { source == text and identical(parsed, asked) }
+      } else {
+        asked == Condition.anything()
+      }
+  }
+
   filter = if filter_text is some(text) { syntax.parse(text) } else { Condition.anything() }
   view = View.open(folder)
   io.with_stdout(print => {

@@ -26,6 +26,14 @@ pub fn Manifest.new(page_lines: PageLines) -> Manifest {
 
 pub fn Manifest.page_of(self, id: Id) -> Int { (id - 1) / @page_lines }
 
+pub proof fn pages_are_in_order(manifest: Manifest) {
+  claim every first: Id {
+    every second: Id {
+      if first <= second { manifest.page_of(first) <= manifest.page_of(second) }
+    }
+  }
+}
+
 pub fn Manifest.new_file_number(edit self) -> Size {
   @next_file += 1
   @next_file - 1

@@ -6,7 +6,18 @@ import ./line { Id, Line }
 // The latest state of each of a page's lines that's in the log.
 pub type Changes = Map<Id, Line>
 
-spec fn is_current(line: Line, stored: [Line], changes: Changes) -> Bool {
+pub spec fn is_keyed_by_id(changes: Changes) -> Bool {
+  every id, line in changes { line.id == id }
+}
+
+// The ids rise, so none is repeated.
+pub spec fn is_in_order(lines: [Line]) -> Bool {
+  every later in 0..lines.size {
+    every earlier in 0..later { lines[earlier].id < lines[later].id }
+  }
+}
+
+pub spec fn is_current(line: Line, stored: [Line], changes: Changes) -> Bool {
   changes.values().has(line) or (stored.has(line) and not changes.has(line.id))
 }
 
@@ -21,13 +32,32 @@ pub fn select(stored: [Line], changes: Changes, filter: Condition) -> List<Line>
   }
 
   claim every at in 1..result.size { result[at - 1].id <= result[at].id }
+  claim if is_in_order(stored) and is_keyed_by_id(changes) { is_in_order(result) }
 
   unchanged = stored.filter(line => filter.matches(line) and not changes.has(line.id))
   with_changed_matches(unchanged, changes, filter)
 }
 
 fn with_changed_matches(take lines: List<Line>, changes: Changes, filter: Condition) -> List<Line> {
-  lines.append(changes.values().filter(line => filter.matches(line)))
+  claim if is_in_order(old lines)
+      and is_keyed_by_id(changes)
+      and every line in old lines { not changes.has(line.id) } {
+    is_in_order(result)
+  }
+
+  spec is_fit = is_in_order(lines)
+    and is_keyed_by_id(changes)
+    and every line in lines { not changes.has(line.id) }
+  prove if is_fit { changes.values().all_distinct(line => line.id) }
+  changed = changes.values().filter(line => filter.matches(line))
+  prove if is_fit { changed.all_distinct(line => line.id) }
+  prove if is_fit {
+    every line in changed { changes.has(line.id) }
+  }
+
+  lines.append(changed)
+  prove if is_fit { lines.all_distinct(line => line.id) }
   lines.sort_by(line => line.id)
+  prove if is_fit { lines.all_distinct(line => line.id) }
   lines
 }

@@ -1,11 +1,12 @@
 // A store as it was at one moment. Only the manifest and the log are held in memory, and pages are
 // read one at a time.
-import ./condition { Condition }
+import ./condition { Condition, satisfies }
+import ./contents { Contents, is_on_disk, is_paged, is_sound, stored }
 import ./index { Index, choose, covers }
 import ./layout { Layout }
-import ./line { Line }
-import ./manifest { Manifest, Pages, count_lines }
-import ./page { Changes }
+import ./line { Id, Line }
+import ./manifest { Manifest, Pages, count_lines, pages_are_in_order }
+import ./page { Changes, is_in_order }
 
 pub type Snapshot {
   pub readonly layout: Layout,
@@ -13,6 +14,27 @@ pub type Snapshot {
   pub readonly last_id: Size,       // every id from 1 to this one has a line
   pub readonly logged_lines: Size,  // counts a line each time that it's in the log
   changes: Map<Int, Changes>,       // by page
+}
+  // Each logged line is kept under its own id and page.
+  claim every number, of_page in @changes {
+    every id, line in of_page { line.id == id and @manifest.page_of(id) == number }
+  }
+
+// The state that the log gives a line, if it has any.
+pub spec fn Snapshot.logged(self, id: Id) -> Line? { @changes.get(@manifest.page_of(id))?.get(id) }
+
+// Whether a line is in the log, or else in `pages` with nothing in the log to replace it.
+pub spec fn Snapshot.finds(self, line: Line, pages: Pages, disk: Contents) -> Bool {
+  if @logged(line.id) is some(logged) {
+    logged == line
+  } else {
+    stored(disk, pages, @manifest.page_of(line.id)).has(line)
+  }
+}
+
+// Whether the store has this line now.
+pub spec fn Snapshot.has(self, line: Line, disk: Contents) -> Bool {
+  @finds(line, @manifest.history, disk)
 }
 
 pub fn Snapshot.new(layout: Layout, manifest: Manifest) -> Snapshot {
@@ -22,6 +44,12 @@ pub fn Snapshot.new(layout: Layout, manifest: Manifest) -> Snapshot {
 
 // Takes in lines that are in the log.
 pub fn Snapshot.apply(edit self, take lines: List<Line>) {
+  // Each line takes the last state that it's given, and the others stay as they were.
+  claim identical(@manifest, old @manifest)
+  claim every id: Id {
+    @logged(id) == ((old lines).filter(line => line.id == id).last() else (old self).logged(id))
+  }
+
   @logged_lines += lines.size
   for line in take lines {
     @last_id = max(@last_id, line.id)
@@ -31,6 +59,8 @@ pub fn Snapshot.apply(edit self, take lines: List<Line>) {
 
 // The same log, over a manifest that has the same history.
 pub fn Snapshot.with_manifest(self, manifest: Manifest) -> Snapshot {
+  proved require manifest.page_lines == @manifest.page_lines
+
   Snapshot { ..self, manifest }
 }
 
@@ -58,6 +88,33 @@ pub fn Snapshot.query<E>(
 
   claim if succeeds and result is some(index) { may_use_index and covers(index, filter) }
 
+  // It only visits lines that the store has and that match.
+  claim before hand_over(line, _) {
+    every disk: Contents {
+      if is_on_disk(disk) and is_sound(@manifest, disk) {
+        @has(line, disk) and satisfies(line, filter)
+      }
+    }
+  } except [visit]
+
+  // The ids rise, so no line is visited twice.
+  claim before hand_over(line, _) {
+    every disk: Contents {
+      if is_on_disk(disk) and is_sound(@manifest, disk) {
+        every hand_over(earlier, _) returned _ { earlier.id < line.id }
+      }
+    }
+  } except [visit]
+
+  // None is left out.
+  claim every disk: Contents {
+    if succeeds and is_on_disk(disk) and is_sound(@manifest, disk) {
+      every line: Line {
+        if @has(line, disk) and satisfies(line, filter) { was_visited(line) }
+      }
+    }
+  } except [visit]
+
   chosen = if may_use_index { choose(@manifest.indexes, filter) } else { none }
   @each_match(chosen?.pages else @manifest.history, filter, visit)
   chosen
@@ -65,18 +122,106 @@ pub fn Snapshot.query<E>(
 
 // Visits the lines that match a filter, in order of id, out of those in `pages` and in the log.
 pub fn Snapshot.each_match<E>(self, pages: Pages, filter: Condition, visit: fn(Line) fails E) {
+  claim before hand_over(line, _) {
+    every disk: Contents {
+      if is_on_disk(disk) and is_paged(@manifest, pages, disk) {
+        @finds(line, pages, disk) and satisfies(line, filter)
+      }
+    }
+  } except [visit]
+
+  claim before hand_over(line, _) {
+    every disk: Contents {
+      if is_on_disk(disk) and is_paged(@manifest, pages, disk) {
+        every hand_over(earlier, _) returned _ { earlier.id < line.id }
+      }
+    }
+  } except [visit]
+
+  claim every disk: Contents {
+    if succeeds and is_on_disk(disk) and is_paged(@manifest, pages, disk) {
+      every line: Line {
+        if @finds(line, pages, disk) and satisfies(line, filter) { was_visited(line) }
+      }
+    }
+  } except [visit]
+
   var numbers = (pages.keys() + @changed_pages()).sorted()
   numbers.dedup()
-  for number in numbers {
-    for line in @select(pages, number, filter) { visit(line) }
+  prove every later in 0..numbers.size {
+    every earlier in 0..later { numbers[earlier] < numbers[later] }
+  }
+
+  prove every number: Int {
+    if pages.has(number) or @changes.has(number) { numbers.has(number) }
+  }
+
+  for done, number in numbers {
+    invariant every disk: Contents {
+      if is_on_disk(disk) and is_paged(@manifest, pages, disk) {
+        every hand_over(earlier, _) returned _ {
+          done > 0 and @manifest.page_of(earlier.id) <= numbers[done - 1]
+        }
+      }
+    }
+
+    invariant every disk: Contents {
+      if is_on_disk(disk) and is_paged(@manifest, pages, disk) {
+        every line: Line {
+          if @finds(line, pages, disk)
+              and satisfies(line, filter)
+              and numbers[..done].has(@manifest.page_of(line.id)) {
+            was_visited(line)
+          }
+        }
+      }
+    }
+
+    lines = @select(pages, number, filter)
+    for at, line in lines {
+      invariant every disk: Contents {
+        if is_on_disk(disk) and is_paged(@manifest, pages, disk) {
+          every hand_over(earlier, _) returned _ {
+            @manifest.page_of(earlier.id) < number or (at > 0 and earlier.id <= lines[at - 1].id)
+          }
+        }
+      }
+
+      invariant every other in lines[..at] { was_visited(other) }
+
+      proof pages_are_in_order(@manifest)
+      hand_over(line, visit)
+    }
   }
 }
 
+// A claim can't name the calls of `visit`, so it names these.
+fn hand_over<E>(line: Line, visit: fn(Line) fails E) { visit(line) }
+
+spec fn was_visited(line: Line) -> Bool {
+  any hand_over(visited, _) returned _ { visited == line }
+}
+
 fn Snapshot.select(self, pages: Pages, number: Int, filter: Condition) -> List<Line> {
+  claim every disk: Contents {
+    if succeeds and is_on_disk(disk) and is_paged(@manifest, pages, disk) {
+      is_in_order(result) and every line: Line {
+        result.has(line)
+          == (@manifest.page_of(line.id) == number
+            and @finds(line, pages, disk)
+            and satisfies(line, filter))
+      }
+    }
+  }
+
   page.select(@stored_page(pages, number), @changes.get(number) else Map(), filter)
 }
 
 // Returns one page as the last checkpoint left it.
 pub fn Snapshot.stored_page(self, pages: Pages, number: Int) -> List<Line> {
+  claim every disk: Contents {
+    if succeeds and is_on_disk(disk) { result == stored(disk, pages, number) }
+  }
+
   if pages.get(number) is some(file) { @layout.read_page(file) } else { [] }
 }
