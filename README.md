@@ -63,12 +63,12 @@ On ten million lines, of which 10,000 were open, finding the open ones took 0.02
 - Each comparison reads the field that it names, and its operator has the usual meaning.
 - The check that a filter implies a predicate never says yes wrongly, for any conditions and any line. It says yes if the filter is the predicate.
 - A query searches an index only if every line that could match belongs in it. The index that it names is the one that it searched, and if it names none, it searched the history.
-- The function that makes an index's page keeps exactly the qualifying lines of the page that it's given.
+- Every manifest that's saved leaves each index with exactly the qualifying lines of the history, if the one before it did.
 - If the indexes on disk are in step with the history, a query finds exactly the current lines that match its filter, once each and in order of id, whether it uses an index or scans.
 - Committing a change of lines succeeds only after appending it to the log has, which needs a write and then a sync. A checkpoint clears out old files only after its manifest has been saved.
 
 ## What's only tested
-- That acknowledged changes survive, that others are whole or absent, and that the indexes on disk stay in step with the history. The tests simulate kills, power cuts and failing disks at the file operations of each kind of write and of recovery, compare the store with a plain list, and kill the real program at random.
+- That acknowledged changes survive, and that others are whole or absent. The tests simulate kills, power cuts and failing disks at the file operations of each kind of write and of recovery, compare the store with a plain list, and kill the real program at random.
 - That commands which run at once take turns.
 - That a changed byte is reported, and so is a file that's been cut short or a log whose end is zeroed. Checksums are checked on every read, and `verify` reads everything and compares each index with the history.
 - That true implications are found. On small conditions, that's compared with trying every kind of line.

@@ -51,6 +51,14 @@ type Ids = List<Id> where it.size > 0
 Options is cli.Cli { store as "STORE", command as "COMMAND" }
 AddOptions is cli.Cli { priority as "--priority", status as "--status" }
 
+// A manifest is only published by these, and each claims that it leaves the indexes in step.
+claim never uses Layout.publish except [
+  store.create,
+  Store.create_index,
+  Store.drop_index,
+  Store.checkpoint,
+]
+
 fn run(folder: Path, command: Command) {
   // Nothing is acknowledged until a change has been committed or a manifest published.
   claim before acknowledge(_) { Store.commit returned _ or Layout.publish returned _ }

@@ -1,7 +1,7 @@
 // A store as it was at one moment. Only the manifest and the log are held in memory, and pages are
 // read one at a time.
 import ./condition { Condition, satisfies }
-import ./contents { Contents, is_on_disk, is_paged, is_sound, stored }
+import ./contents { Contents, indexes_are_paged, is_on_disk, is_paged, is_sound, stored }
 import ./index { Index, choose, covers }
 import ./layout { Layout }
 import ./line { Id, Line }
@@ -37,6 +37,13 @@ pub spec fn Snapshot.has(self, line: Line, disk: Contents) -> Bool {
   @finds(line, @manifest.history, disk)
 }
 
+// Whether `lines` are all that the store now has in one page, in order.
+pub spec fn Snapshot.is_current_page(self, number: Int, lines: [Line], disk: Contents) -> Bool {
+  is_in_order(lines) and every line: Line {
+    lines.has(line) == (@manifest.page_of(line.id) == number and @has(line, disk))
+  }
+}
+
 pub fn Snapshot.new(layout: Layout, manifest: Manifest) -> Snapshot {
   last_id = count_lines(manifest.history)
   Snapshot { layout, manifest, last_id, logged_lines: 0, changes: Map() }
@@ -64,10 +71,22 @@ pub fn Snapshot.with_manifest(self, manifest: Manifest) -> Snapshot {
   Snapshot { ..self, manifest }
 }
 
-pub fn Snapshot.changed_pages(self) -> List<Int> { @changes.keys() }
+pub fn Snapshot.changed_pages(self) -> List<Int> {
+  claim every id: Id {
+    if @logged(id) is not none { result.has(@manifest.page_of(id)) }
+  }
+
+  @changes.keys()
+}
 
 // Returns every line of one page, as it is now.
 pub fn Snapshot.current_page(self, number: Int) -> List<Line> {
+  claim every disk: Contents {
+    if succeeds and is_on_disk(disk) and is_paged(@manifest, @manifest.history, disk) {
+      @is_current_page(number, result, disk)
+    }
+  }
+
   @select(@manifest.history, number, Condition.anything())
 }
 
@@ -116,6 +135,14 @@ pub fn Snapshot.query<E>(
   } except [visit]
 
   chosen = if may_use_index { choose(@manifest.indexes, filter) } else { none }
+  prove every disk: Contents {
+    if is_sound(@manifest, disk) {
+      is_paged(@manifest, chosen?.pages else @manifest.history, disk)
+    }
+  } by {
+    if is_sound(@manifest, disk) { indexes_are_paged(@manifest, disk) }
+  }
+
   @each_match(chosen?.pages else @manifest.history, filter, visit)
   chosen
 }

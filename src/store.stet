@@ -1,6 +1,7 @@
 // Changes a store. Each command has the store to itself from when it opens it until it drops it.
 import io
 import ./change_log
+import ./contents { Contents, agrees, is_on_disk, is_paged, is_sound, stored }
 import ./index { Index, Predicate, entries }
 import ./layout { Layout }
 import ./line { Batch, Id, Label, Line, Pick, Status }
@@ -27,7 +28,18 @@ pub unique type Store { _turn: io.Lock, snapshot: Snapshot }
 // A snapshot that no longer holds up other commands. Its files aren't removed until it's dropped.
 pub unique type View { _pin: io.Lock, pub readonly snapshot: Snapshot }
 
+// Publishing `next` in place of `was` leaves every index in step with the history.
+spec fn stays_sound(was: Manifest, next: Manifest) -> Bool {
+  every disk: Contents {
+    if is_on_disk(disk) and is_sound(was, disk) { is_sound(next, disk) }
+  }
+}
+
 pub fn create(folder: Path, page_lines: PageLines) {
+  claim before Layout.publish(_, first, _) {
+    every disk: Contents { is_sound(first, disk) }
+  }
+
   layout = Layout { folder }
   manifest = Manifest(page_lines)
   io.make_folders(folder)
@@ -98,6 +110,8 @@ pub fn Store.set_status(take self, ids: Set<Id>, status: Status) {
 
 // Builds an index from the history's pages. The log applies to it as it does to them.
 pub fn Store.create_index(take self, name: Label, predicate: Predicate) {
+  claim before Layout.publish(_, next, _) { stays_sound(@snapshot.manifest, next) }
+
   var next = copy @snapshot.manifest
   if next.find_index(name) is not none { fail Refusal.index_exists(name) }
   position = next.indexes.size
@@ -105,6 +119,22 @@ pub fn Store.create_index(take self, name: Label, predicate: Predicate) {
 
   history = @snapshot.manifest.history
   for number, _ in history {
+    invariant next.page_lines == @snapshot.manifest.page_lines and identical(next.history, history)
+    invariant next.indexes.size == position + 1
+    invariant every at in 0..position {
+      identical(next.indexes[at], @snapshot.manifest.indexes[at])
+    }
+
+    invariant every disk: Contents {
+      if is_on_disk(disk) {
+        every done: Int {
+          if not _rest.has(done) {
+            agrees(next.indexes[position], done, stored(disk, history, done), disk)
+          }
+        }
+      }
+    }
+
     @write_index_page(edit next, position, number, @snapshot.stored_page(history, number))
   }
 
@@ -112,6 +142,8 @@ pub fn Store.create_index(take self, name: Label, predicate: Predicate) {
 }
 
 pub fn Store.drop_index(take self, name: Label) {
+  claim before Layout.publish(_, next, _) { stays_sound(@snapshot.manifest, next) }
+
   var next = copy @snapshot.manifest
   position = next.find_index(name) else fail Refusal.no_index(name)
   _ = next.indexes.remove(position)
@@ -143,14 +175,15 @@ fn Store.try_checkpoint(edit self) {
 // Writes the changed pages of the history and of every index to new files, and switches to them and
 // to an empty log.
 fn Store.checkpoint(edit self) {
+  claim before Layout.publish(_, next, _) { stays_sound(old @snapshot.manifest, next) }
+
   layout = @snapshot.layout
   var next = copy @snapshot.manifest
   for number in @snapshot.changed_pages() {
-    page = Batch { lines: @snapshot.current_page(number) }
-    next.history[number] = layout.write_page(next.new_file_number(), page)
-    for position in 0..next.indexes.size {
-      @write_index_page(edit next, position, number, page.lines)
-    }
+    invariant next.page_lines == @snapshot.manifest.page_lines
+    invariant stays_sound(@snapshot.manifest, next)
+
+    @rewrite_page(edit next, number)
   }
 
   next.log_file = next.new_file_number()
@@ -158,14 +191,75 @@ fn Store.checkpoint(edit self) {
   @switch_to(Snapshot(layout, next))
 }
 
+// Writes one page of the history as it is now, and then the same page of every index.
+fn Store.rewrite_page(self, edit next: Manifest, number: Int) {
+  spec was = old next
+  claim every disk: Contents {
+    if succeeds and is_on_disk(disk) and is_sound(@snapshot.manifest, disk) {
+      @snapshot.is_current_page(number, stored(disk, next.history, number), disk)
+        and every index in next.indexes {
+          agrees(index, number, stored(disk, next.history, number), disk)
+        }
+    }
+  }
+
+  // It changes no other page.
+  claim next.page_lines == was.page_lines and next.indexes.size == was.indexes.size
+  claim every other: Int {
+    other == number or next.history.get(other) == was.history.get(other)
+  }
+
+  claim every at in 0..next.indexes.size {
+    differs_only_at(number, was.indexes[at], next.indexes[at])
+  }
+
+  page = Batch { lines: @snapshot.current_page(number) }
+  next.history[number] = @snapshot.layout.write_page(next.new_file_number(), page)
+  spec written = next
+  for position in 0..next.indexes.size {
+    invariant next.page_lines == written.page_lines and identical(next.history, written.history)
+    invariant next.indexes.size == written.indexes.size
+    invariant every at in 0..next.indexes.size {
+      differs_only_at(number, written.indexes[at], next.indexes[at])
+    }
+
+    invariant every disk: Contents {
+      if is_on_disk(disk) {
+        every at in 0..position { agrees(next.indexes[at], number, page.lines, disk) }
+      }
+    }
+
+    @write_index_page(edit next, position, number, page.lines)
+  }
+}
+
 // Makes one page of the index at `position` agree with `lines`, which are that page of the history.
 fn Store.write_index_page(self, edit next: Manifest, position: Size, number: Int, lines: [Line]) {
+  proved require position < next.indexes.size
+  claim every disk: Contents {
+    if succeeds and is_on_disk(disk) { agrees(next.indexes[position], number, lines, disk) }
+  }
+
+  // It changes no other page.
+  claim identical(next, Manifest { ..old next, next_file: next.next_file, indexes: next.indexes })
+  claim next.indexes.size == old next.indexes.size
+  claim differs_only_at(number, (old next).indexes[position], next.indexes[position])
+  claim every at in 0..next.indexes.size {
+    at == position or identical(next.indexes[at], (old next).indexes[at])
+  }
+
   page = Batch { lines: entries(lines, next.indexes[position].predicate.condition) }
   if page.lines.is_empty() {
     _ = next.indexes[position].pages.swap_remove(number)
   } else {
     file = @snapshot.layout.write_page(next.new_file_number(), page)
     next.indexes[position].pages[number] = file
+  }
+}
+
+spec fn differs_only_at(number: Int, was: Index, now: Index) -> Bool {
+  now.name == was.name and identical(now.predicate, was.predicate) and every other: Int {
+    other == number or now.pages.get(other) == was.pages.get(other)
   }
 }
 
