@@ -65,6 +65,7 @@ On ten million lines, of which 10,000 were open, finding the open ones took 0.02
 - A query searches an index only if every line that could match belongs in it. The index that it names is the one that it searched, and if it names none, it searched the history.
 - Every manifest that's saved leaves each index with exactly the qualifying lines of the history, if the one before it did.
 - If the indexes on disk are in step with the history, a query finds exactly the current lines that match its filter, once each and in order of id, whether it uses an index or scans.
+- `add` and `set-status` commit just the change that was asked for. A checkpoint, which is also how it recovers, carries over every line as it is now and adds none. Creating or dropping an index leaves the lines and the other indexes alone.
 - Committing a change of lines succeeds only after appending it to the log has, which needs a write and then a sync. A checkpoint clears out old files only after its manifest has been saved.
 
 ## What's only tested

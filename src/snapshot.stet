@@ -90,6 +90,35 @@ pub fn Snapshot.current_page(self, number: Int) -> List<Line> {
   @select(@manifest.history, number, Condition.anything())
 }
 
+// Returns the lines that have these ids, as they are now.
+pub fn Snapshot.current_lines(self, ids: Set<Id>) -> List<Line> {
+  claim every disk: Contents {
+    if succeeds and is_on_disk(disk) and is_paged(@manifest, @manifest.history, disk) {
+      every line: Line { result.has(line) == (ids.has(line.id) and @has(line, disk)) }
+    }
+  }
+
+  numbers = Set.of(ids.map(id => @manifest.page_of(id))).keys()
+  prove every id in ids { numbers.has(@manifest.page_of(id)) }
+  var lines = List<Line>()
+  for done, number in numbers {
+    invariant every disk: Contents {
+      if is_on_disk(disk) and is_paged(@manifest, @manifest.history, disk) {
+        every line: Line {
+          lines.has(line)
+            == (ids.has(line.id)
+              and @has(line, disk)
+              and numbers[..done].has(@manifest.page_of(line.id)))
+        }
+      }
+    }
+
+    lines.append(@current_page(number).filter(line => ids.has(line.id)))
+  }
+
+  lines
+}
+
 // Visits the lines that match a filter, in order of id. Returns the index that it used, or none if
 // it scanned everything.
 pub fn Snapshot.query<E>(

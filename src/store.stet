@@ -35,6 +35,21 @@ spec fn stays_sound(was: Manifest, next: Manifest) -> Bool {
   }
 }
 
+// `next` has the same history and the same log.
+spec fn keeps_lines(was: Manifest, next: Manifest) -> Bool {
+  next.page_lines == was.page_lines
+    and next.log_file == was.log_file
+    and identical(next.history, was.history)
+}
+
+spec fn is_declared_as(was: Index, now: Index) -> Bool {
+  now.name == was.name and identical(now.predicate, was.predicate)
+}
+
+spec fn declares_the_same(was: [Index], now: [Index]) -> Bool {
+  now.size == was.size and every at in 0..was.size { is_declared_as(was[at], now[at]) }
+}
+
 pub fn create(folder: Path, page_lines: PageLines) {
   claim before Layout.publish(_, first, _) {
     every disk: Contents { is_sound(first, disk) }
@@ -72,6 +87,23 @@ pub fn View.open(folder: Path) -> View {
 
 // Also returns whether the log is sealed.
 fn load(folder: Path) -> (Store, Bool) {
+  // The store is the manifest that was read, with the last state of each line in its log.
+  claim if succeeds {
+    any Layout.read_manifest(_) returned manifest {
+      identical(result.0.snapshot.manifest, manifest)
+    }
+  }
+
+  claim if succeeds {
+    any Layout.read_log(_, number) returned replay {
+      number == result.0.snapshot.manifest.log_file
+        and result.1 == replay.is_sealed
+        and every id: Id {
+          result.0.snapshot.logged(id) == replay.lines.filter(line => line.id == id).last()
+        }
+    }
+  }
+
   layout = Layout { folder }
   if not io.exists(layout.manifest_path()) { fail Refusal.no_store }
   turn = io.lock("{folder}/")
@@ -87,30 +119,80 @@ fn load(folder: Path) -> (Store, Bool) {
 
 // Adds all of the picks or none, and returns the first one's id. The others' ids follow it.
 pub fn Store.add(take self, take picks: List<Pick>) -> Id {
+  // What's committed is these picks, under the ids that follow the last one.
+  claim if succeeds {
+    result == old @snapshot.last_id + 1
+      and any Store.commit(_, change) returned _ {
+        change.lines.size == (old picks).size and every at, line in change.lines {
+          line.id == result + at and line.pick == (old picks)[at]
+        }
+      }
+  }
+
   first_id = @snapshot.last_id + 1
   var lines = List<Line>()
-  for pick in take picks { lines.push(Line { id: first_id + lines.size, pick }) }
+  for done, pick in take picks {
+    invariant lines.size == done
+      and every at, line in lines { line.id == first_id + at and line.pick == (old picks)[at] }
+
+    lines.push(Line { id: first_id + lines.size, pick })
+  }
+
   @commit(Batch { lines })
   first_id
 }
 
 // Changes all of the lines or none.
 pub fn Store.set_status(take self, ids: Set<Id>, status: Status) {
-  var pages = Set<Int>()
-  for id in ids {
-    if id > @snapshot.last_id { fail Refusal.no_line(id) }
-    pages.add(@snapshot.manifest.page_of(id))
+  // What's committed is the named lines and no others, with only their status changed.
+  spec was = old @snapshot
+  claim if succeeds { Store.commit returned _ }
+  claim before Store.commit(_, change) {
+    every disk: Contents {
+      if is_on_disk(disk) and is_sound(was.manifest, disk) {
+        (every line: Line {
+          if was.has(line, disk) and ids.has(line.id) {
+            change.lines.has(with_status(line, status))
+          }
+        })
+          and every changed in change.lines {
+            ids.has(changed.id)
+              and any line: Line { was.has(line, disk) and changed == with_status(line, status) }
+          }
+      }
+    }
   }
 
-  var lines =
-    pages.keys().flat_map(number => @snapshot.current_page(number).filter(line => ids.has(line.id)))
+  for id in ids {
+    if id > @snapshot.last_id { fail Refusal.no_line(id) }
+  }
+
+  var lines = @snapshot.current_lines(ids)
+  spec found = lines
   for edit line in lines { line.pick.status = status }
+  prove lines.size == found.size
+    and every at in 0..found.size { lines[at] == with_status(found[at], status) }
+  prove every line in found { lines.has(with_status(line, status)) }
+  prove every disk: Contents {
+    if is_on_disk(disk) and is_sound(was.manifest, disk) {
+      every line in found { ids.has(line.id) and was.has(line, disk) }
+    }
+  }
+
   @commit(Batch { lines })
+}
+
+spec fn with_status(line: Line, status: Status) -> Line {
+  Line { ..line, pick: Pick { ..line.pick, status } }
 }
 
 // Builds an index from the history's pages. The log applies to it as it does to them.
 pub fn Store.create_index(take self, name: Label, predicate: Predicate) {
-  claim before Layout.publish(_, next, _) { stays_sound(@snapshot.manifest, next) }
+  spec was = old @snapshot.manifest
+  claim before Layout.publish(_, next, _) { stays_sound(was, next) and keeps_lines(was, next) }
+  claim before Layout.publish(_, next, _) {
+    declares_the_same(was.indexes + [Index { name, predicate, pages: Map() }], next.indexes)
+  }
 
   var next = copy @snapshot.manifest
   if next.find_index(name) is not none { fail Refusal.index_exists(name) }
@@ -119,8 +201,9 @@ pub fn Store.create_index(take self, name: Label, predicate: Predicate) {
 
   history = @snapshot.manifest.history
   for number, _ in history {
-    invariant next.page_lines == @snapshot.manifest.page_lines and identical(next.history, history)
-    invariant next.indexes.size == position + 1
+    invariant keeps_lines(was, next) and next.indexes.size == position + 1
+    invariant next.indexes[position].name == name
+      and identical(next.indexes[position].predicate, predicate)
     invariant every at in 0..position {
       identical(next.indexes[at], @snapshot.manifest.indexes[at])
     }
@@ -142,7 +225,13 @@ pub fn Store.create_index(take self, name: Label, predicate: Predicate) {
 }
 
 pub fn Store.drop_index(take self, name: Label) {
-  claim before Layout.publish(_, next, _) { stays_sound(@snapshot.manifest, next) }
+  spec was = old @snapshot.manifest
+  claim before Layout.publish(_, next, _) { stays_sound(was, next) and keeps_lines(was, next) }
+  claim before Layout.publish(_, next, _) {
+    any at, index in was.indexes {
+      index.name == name and identical(next.indexes, was.indexes.without(at))
+    }
+  }
 
   var next = copy @snapshot.manifest
   position = next.find_index(name) else fail Refusal.no_index(name)
@@ -175,11 +264,43 @@ fn Store.try_checkpoint(edit self) {
 // Writes the changed pages of the history and of every index to new files, and switches to them and
 // to an empty log.
 fn Store.checkpoint(edit self) {
-  claim before Layout.publish(_, next, _) { stays_sound(old @snapshot.manifest, next) }
+  spec was = old @snapshot
+  claim before Layout.publish(_, next, _) {
+    stays_sound(was.manifest, next) and declares_the_same(was.manifest.indexes, next.indexes)
+  }
+
+  // The new history has every line as the old one and the log had it, and no others.
+  claim before Layout.publish(_, next, _) {
+    next.page_lines == was.manifest.page_lines and every disk: Contents {
+      if is_on_disk(disk) and is_sound(was.manifest, disk) {
+        every line: Line {
+          stored(disk, next.history, next.page_of(line.id)).has(line) == was.has(line, disk)
+        }
+      }
+    }
+  }
+
+  claim before Layout.publish(_, next, _) {
+    Layout.write_empty_log(number: next.log_file) returned _
+  }
 
   layout = @snapshot.layout
   var next = copy @snapshot.manifest
-  for number in @snapshot.changed_pages() {
+  numbers = @snapshot.changed_pages()
+  for done, number in numbers {
+    invariant declares_the_same(was.manifest.indexes, next.indexes)
+    invariant every other: Int {
+      numbers[..done].has(other) or next.history.get(other) == was.manifest.history.get(other)
+    }
+
+    invariant every disk: Contents {
+      if is_on_disk(disk) and is_sound(was.manifest, disk) {
+        every other in numbers[..done] {
+          was.is_current_page(other, stored(disk, next.history, other), disk)
+        }
+      }
+    }
+
     invariant next.page_lines == @snapshot.manifest.page_lines
     invariant stays_sound(@snapshot.manifest, next)
 
@@ -258,7 +379,7 @@ fn Store.write_index_page(self, edit next: Manifest, position: Size, number: Int
 }
 
 spec fn differs_only_at(number: Int, was: Index, now: Index) -> Bool {
-  now.name == was.name and identical(now.predicate, was.predicate) and every other: Int {
+  is_declared_as(was, now) and every other: Int {
     other == number or now.pages.get(other) == was.pages.get(other)
   }
 }
