@@ -66,7 +66,8 @@ On ten million lines, of which 10,000 were open, finding the open ones took 0.02
 - Every manifest that's saved leaves each index with exactly the qualifying lines of the history, if the one before it did.
 - If the indexes on disk are in step with the history, a query finds exactly the current lines that match its filter, once each and in order of id, whether it uses an index or scans.
 - `add` and `set-status` commit just the change that was asked for. A checkpoint, which is also how it recovers, carries over every line as it is now and adds none. Creating or dropping an index leaves the lines and the other indexes alone.
-- Committing a change of lines succeeds only after appending it to the log has, which needs a write and then a sync. A checkpoint clears out old files only after its manifest has been saved.
+- Committing a change of lines succeeds only after appending it to the log has, which needs a write and then a sync.
+- New pages are synced before the manifest that names them is saved, and never take the number of a file that is in use. Old files are cleared out only after that, and never one that the new manifest names.
 
 ## What's only tested
 - That acknowledged changes survive, and that others are whole or absent. The tests simulate kills, power cuts and failing disks at the file operations of each kind of write and of recovery, compare the store with a plain list, and kill the real program at random.

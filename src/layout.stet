@@ -90,6 +90,12 @@ pub fn Layout.publish(self, manifest: Manifest, first_new_file: Size) {
     is_durable and io.sync_all returned _ and io.sync returned _
   }
 
+  claim before io.sync_all(paths) {
+    every file in manifest.page_files() {
+      if file.number >= first_new_file { paths.has(@page_path(file)) }
+    }
+  }
+
   new_files = manifest.page_files().filter(file => file.number >= first_new_file)
   io.sync_all(new_files.map(file => @page_path(file)))
   io.sync(@data_folder())
@@ -98,6 +104,12 @@ pub fn Layout.publish(self, manifest: Manifest, first_new_file: Size) {
 
 // Removes the pages, logs and receipts that the published manifest doesn't name.
 pub fn Layout.remove_unused(self, manifest: Manifest) {
+  claim before io.remove(path, _) {
+    last Layout.data_path(_, name) returned named
+      and named == path
+      and not is_in_use(name, manifest)
+  }
+
   var used = Set.of(manifest.page_files().map(page_name))
   used.add(log_name(manifest.log_file))
   used.add(receipt_name(manifest.log_file))
@@ -109,4 +121,10 @@ pub fn Layout.remove_unused(self, manifest: Manifest) {
 
   _ = file_changes.remove_temps(@data_folder())
   io.sync(@data_folder())
+}
+
+spec fn is_in_use(name: Str, manifest: Manifest) -> Bool {
+  name == log_name(manifest.log_file)
+    or name == receipt_name(manifest.log_file)
+    or any file in manifest.page_files() { name == page_name(file) }
 }

@@ -20,6 +20,17 @@ pub data Manifest {
 
 pub Manifest is Bytes { is_saved = true }
 
+// Every file that it names is numbered below `next_file`, so a new file can't overwrite one.
+pub spec fn Manifest.is_numbered(self) -> Bool {
+  @log_file < @next_file
+    and are_below(@history, @next_file)
+    and every index in @indexes { are_below(index.pages, @next_file) }
+}
+
+spec fn are_below(pages: Pages, limit: Size) -> Bool {
+  every _, file in pages { file.number < limit }
+}
+
 pub fn Manifest.new(page_lines: PageLines) -> Manifest {
   Manifest { page_lines, next_file: 2, log_file: 1, history: Map(), indexes: [] }
 }
@@ -40,6 +51,11 @@ pub fn Manifest.new_file_number(edit self) -> Size {
 }
 
 pub fn Manifest.page_files(self) -> List<PageFile> {
+  claim every _, file in @history { result.has(file) }
+  claim every index in @indexes {
+    every _, file in index.pages { result.has(file) }
+  }
+
   @history.values() + @indexes.flat_map(index => index.pages.values())
 }
 

@@ -35,6 +35,11 @@ spec fn stays_sound(was: Manifest, next: Manifest) -> Bool {
   }
 }
 
+// Every page that has been written has a number in this range.
+spec fn wrote_between(low: Size, high: Size) -> Bool {
+  low <= high and every Layout.write_page(_, file, _) returned _ { low <= file < high }
+}
+
 // `next` has the same history and the same log.
 spec fn keeps_lines(was: Manifest, next: Manifest) -> Bool {
   next.page_lines == was.page_lines
@@ -54,6 +59,8 @@ pub fn create(folder: Path, page_lines: PageLines) {
   claim before Layout.publish(_, first, _) {
     every disk: Contents { is_sound(first, disk) }
   }
+
+  claim before Layout.publish(_, first, _) { first.is_numbered() }
 
   layout = Layout { folder }
   manifest = Manifest(page_lines)
@@ -194,6 +201,12 @@ pub fn Store.create_index(take self, name: Label, predicate: Predicate) {
     declares_the_same(was.indexes + [Index { name, predicate, pages: Map() }], next.indexes)
   }
 
+  // It writes no file twice, and none that the store is using.
+  claim before Layout.write_page(_, file, _) { wrote_between(was.next_file, file) }
+  claim before Layout.publish(_, next, first_new_file) {
+    wrote_between(first_new_file, next.next_file) and if was.is_numbered() { next.is_numbered() }
+  }
+
   var next = copy @snapshot.manifest
   if next.find_index(name) is not none { fail Refusal.index_exists(name) }
   position = next.indexes.size
@@ -201,6 +214,8 @@ pub fn Store.create_index(take self, name: Label, predicate: Predicate) {
 
   history = @snapshot.manifest.history
   for number, _ in history {
+    invariant wrote_between(was.next_file, next.next_file)
+    invariant if was.is_numbered() { next.is_numbered() }
     invariant keeps_lines(was, next) and next.indexes.size == position + 1
     invariant next.indexes[position].name == name
       and identical(next.indexes[position].predicate, predicate)
@@ -231,6 +246,10 @@ pub fn Store.drop_index(take self, name: Label) {
     any at, index in was.indexes {
       index.name == name and identical(next.indexes, was.indexes.without(at))
     }
+  }
+
+  claim before Layout.publish(_, next, _) {
+    if was.is_numbered() { next.is_numbered() }
   }
 
   var next = copy @snapshot.manifest
@@ -284,10 +303,21 @@ fn Store.checkpoint(edit self) {
     Layout.write_empty_log(number: next.log_file) returned _
   }
 
+  // It writes no file twice, and none that the store is using.
+  claim before Layout.write_page(_, file, _) { wrote_between(was.manifest.next_file, file) }
+  claim before Layout.publish(_, next, first_new_file) {
+    wrote_between(first_new_file, next.next_file)
+      and if was.manifest.is_numbered() { next.is_numbered() }
+  }
+
+  claim before Layout.write_empty_log(_, file) { wrote_between(was.manifest.next_file, file) }
+
   layout = @snapshot.layout
   var next = copy @snapshot.manifest
   numbers = @snapshot.changed_pages()
   for done, number in numbers {
+    invariant wrote_between(was.manifest.next_file, next.next_file)
+    invariant if was.manifest.is_numbered() { next.is_numbered() }
     invariant declares_the_same(was.manifest.indexes, next.indexes)
     invariant every other: Int {
       numbers[..done].has(other) or next.history.get(other) == was.manifest.history.get(other)
@@ -324,6 +354,10 @@ fn Store.rewrite_page(self, edit next: Manifest, number: Int) {
     }
   }
 
+  claim before Layout.write_page(_, file, _) { wrote_between(old next.next_file, file) }
+  claim if succeeds { wrote_between(old next.next_file, next.next_file) }
+  claim if succeeds and (old next).is_numbered() { next.is_numbered() }
+
   // It changes no other page.
   claim next.page_lines == was.page_lines and next.indexes.size == was.indexes.size
   claim every other: Int {
@@ -338,6 +372,8 @@ fn Store.rewrite_page(self, edit next: Manifest, number: Int) {
   next.history[number] = @snapshot.layout.write_page(next.new_file_number(), page)
   spec written = next
   for position in 0..next.indexes.size {
+    invariant wrote_between(was.next_file, next.next_file)
+    invariant if was.is_numbered() { next.is_numbered() }
     invariant next.page_lines == written.page_lines and identical(next.history, written.history)
     invariant next.indexes.size == written.indexes.size
     invariant every at in 0..next.indexes.size {
@@ -360,6 +396,10 @@ fn Store.write_index_page(self, edit next: Manifest, position: Size, number: Int
   claim every disk: Contents {
     if succeeds and is_on_disk(disk) { agrees(next.indexes[position], number, lines, disk) }
   }
+
+  claim before Layout.write_page(_, file, _) { wrote_between(old next.next_file, file) }
+  claim if succeeds { wrote_between(old next.next_file, next.next_file) }
+  claim if succeeds and (old next).is_numbered() { next.is_numbered() }
 
   // It changes no other page.
   claim identical(next, Manifest { ..old next, next_file: next.next_file, indexes: next.indexes })
