@@ -66,6 +66,7 @@ On ten million lines, of which 10,000 were open, finding the open ones took 0.02
 - Every manifest that's saved leaves each index with exactly the qualifying lines of the history, if the one before it did.
 - If the indexes on disk are in step with the history, a query finds exactly the current lines that match its filter, once each and in order of id, whether it uses an index or scans.
 - `add` and `set-status` commit just the change that was asked for. A checkpoint, which is also how it recovers, carries over every line as it is now and adds none. Creating or dropping an index leaves the lines and the other indexes alone.
+- `verify` says ok only if the pages are in order and every index is in step with the history.
 - Committing a change of lines succeeds only after appending it to the log has, which needs a write and then a sync.
 - New pages are synced before the manifest that names them is saved, and never take the number of a file that is in use. Old files are cleared out only after that, and never one that the new manifest names.
 

@@ -1,6 +1,6 @@
 import system { FakeDisk }
 import ./index { Predicate }
-import ./line { Pick }
+import ./line { Batch, Id, Pick }
 import ./store { Store, View }
 
 with Fs, Disk, FileInfo, FileControl = FakeDisk.new()
@@ -16,4 +16,18 @@ test "an index with a line too many or too few is found" {
   var wrong = copy view.snapshot.manifest
   wrong.indexes[0].predicate = Predicate(each("id <= 1", "id <= 3"))
   expect verify(view.snapshot.with_manifest(wrong)) fails Damaged.index("early")
+}
+
+test "a history with an id that's missing, repeated or out of place is found" {
+  store.create("db", 3)
+  pick = Pick { item: "bolt", shelf: "A-1", quantity: 5, priority: :high, status: :open }
+  _ = Store.open("db").add(List.filled(5, pick))
+  view = View.open("db")
+  verify(view.snapshot)
+
+  // The second page should have lines 4 and 5.
+  ids: List<Id> = each([4], [5, 4], [4, 4], [4, 6], [3, 4], [4, 5, 6])
+  page = Batch { lines: ids.map(id => Line { id, pick }) }
+  _ = view.snapshot.layout.write_page(view.snapshot.manifest.history[1].number, page)
+  expect verify(view.snapshot) fails Damaged.history
 }

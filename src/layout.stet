@@ -15,12 +15,13 @@ import ./manifest { Manifest, PageFile }
 // Stands for the manifest in its checksum. The other files are numbered from 1.
 const manifest_file = 0
 
-pub type Damaged = file(path: Text) | index(name: Text)
+pub type Damaged = file(path: Text) | history | index(name: Text)
 
 pub Damaged is Shown {
   fn text(self) -> LogLine {
     match self {
       :file(path) => "{path} is damaged"
+      :history => "the history has ids that are missing, repeated or out of place"
       :index(name) => "the index {name} doesn't agree with the history"
     }
   }
