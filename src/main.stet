@@ -7,6 +7,7 @@ import printf
 import scan
 import system { unquoted_line }
 import ./audit
+import ./change_log
 import ./condition { Condition }
 import ./index { Predicate }
 import ./layout { Damaged, Layout }
@@ -57,6 +58,24 @@ claim never uses Layout.publish except [
   Store.create_index,
   Store.drop_index,
   Store.checkpoint,
+]
+
+// No command changes a file in a way that the claims on these don't cover.
+claim never uses Layout.write_page except [Store.create_index, Store.checkpoint]
+claim never uses Layout.write_empty_log except [store.create, Store.checkpoint]
+claim never uses Layout.remove_unused except [Store.switch_to]
+claim never uses change_log.append except [Store.commit]
+
+claim never uses files except [
+  files.read,
+  io.lock,
+  io.sync,
+  io.make_folders,
+  change_log.append,
+  Layout.write_page,
+  Layout.write_empty_log,
+  Layout.publish,
+  Layout.remove_unused,
 ]
 
 fn run(folder: Path, command: Command) {

@@ -28,6 +28,13 @@ pub unique type Store { _turn: io.Lock, snapshot: Snapshot }
 // A snapshot that no longer holds up other commands. Its files aren't removed until it's dropped.
 pub unique type View { _pin: io.Lock, pub readonly snapshot: Snapshot }
 
+// The store's folder has been locked, and not as a reader.
+spec fn has_turn(folder: Path) -> Bool {
+  any io.lock(path, _, is_shared) returned _ { path == turn_path(folder) and not is_shared }
+}
+
+fn turn_path(folder: Path) -> Path { "{folder}/" }
+
 // Publishing `next` in place of `was` leaves every index in step with the history.
 spec fn stays_sound(was: Manifest, next: Manifest) -> Bool {
   every disk: Contents {
@@ -61,11 +68,12 @@ pub fn create(folder: Path, page_lines: PageLines) {
   }
 
   claim before Layout.publish(_, first, _) { first.is_numbered() }
+  claim before Layout.write_empty_log(_, _) { has_turn(folder) }
 
   layout = Layout { folder }
   manifest = Manifest(page_lines)
   io.make_folders(folder)
-  _turn = io.lock("{folder}/")
+  _turn = io.lock(turn_path(folder))
   io.make_folders(layout.data_folder())
 
   // A store that has lost its manifest still has data, which a new one would remove.
@@ -94,6 +102,10 @@ pub fn View.open(folder: Path) -> View {
 
 // Also returns whether the log is sealed.
 fn load(folder: Path) -> (Store, Bool) {
+  // Nothing is read until it's this command's turn.
+  claim before Layout.read_manifest(_) { has_turn(folder) }
+  claim before Layout.read_log(_, _) { has_turn(folder) }
+
   // The store is the manifest that was read, with the last state of each line in its log.
   claim if succeeds {
     any Layout.read_manifest(_) returned manifest {
@@ -113,7 +125,7 @@ fn load(folder: Path) -> (Store, Bool) {
 
   layout = Layout { folder }
   if not io.exists(layout.manifest_path()) { fail Refusal.no_store }
-  turn = io.lock("{folder}/")
+  turn = io.lock(turn_path(folder))
 
   // The last command may have been killed between renaming a new manifest and syncing its name.
   io.sync(folder)
