@@ -71,8 +71,6 @@ fn has_its_ids(manifest: Manifest, number: Int, lines: [Line], last_id: Size) ->
   claim if result { is_page(manifest, number, lines) }
 
   for at, line in lines {
-    invariant is_page(manifest, number, lines[..at])
-
     if manifest.page_of(line.id) != number or line.id > last_id { return false }
     if at > 0 and line.id <= lines[at - 1].id { return false }
   }

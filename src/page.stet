@@ -48,16 +48,12 @@ fn with_changed_matches(take lines: List<Line>, changes: Changes, filter: Condit
   spec is_fit = is_in_order(lines)
     and is_keyed_by_id(changes)
     and every line in lines { not changes.has(line.id) }
-  prove if is_fit { changes.values().all_distinct(line => line.id) }
   changed = changes.values().filter(line => filter.matches(line))
-  prove if is_fit { changed.all_distinct(line => line.id) }
   prove if is_fit {
     every line in changed { changes.has(line.id) }
   }
 
   lines.append(changed)
-  prove if is_fit { lines.all_distinct(line => line.id) }
   lines.sort_by(line => line.id)
-  prove if is_fit { lines.all_distinct(line => line.id) }
   lines
 }

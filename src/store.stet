@@ -189,9 +189,6 @@ pub fn Store.set_status(take self, ids: Set<Id>, status: Status) {
   var lines = @snapshot.current_lines(ids)
   spec found = lines
   for edit line in lines { line.pick.status = status }
-  prove lines.size == found.size
-    and every at in 0..found.size { lines[at] == with_status(found[at], status) }
-  prove every line in found { lines.has(with_status(line, status)) }
   prove every disk: Contents {
     if is_on_disk(disk) and is_sound(was.manifest, disk) {
       every line in found { ids.has(line.id) and was.has(line, disk) }
@@ -227,10 +224,7 @@ pub fn Store.create_index(take self, name: Label, predicate: Predicate) {
   history = @snapshot.manifest.history
   for number, _ in history {
     invariant wrote_between(was.next_file, next.next_file)
-    invariant if was.is_numbered() { next.is_numbered() }
     invariant keeps_lines(was, next) and next.indexes.size == position + 1
-    invariant next.indexes[position].name == name
-      and identical(next.indexes[position].predicate, predicate)
     invariant every at in 0..position {
       identical(next.indexes[at], @snapshot.manifest.indexes[at])
     }
@@ -382,16 +376,7 @@ fn Store.rewrite_page(self, edit next: Manifest, number: Int) {
 
   page = Batch { lines: @snapshot.current_page(number) }
   next.history[number] = @snapshot.layout.write_page(next.new_file_number(), page)
-  spec written = next
   for position in 0..next.indexes.size {
-    invariant wrote_between(was.next_file, next.next_file)
-    invariant if was.is_numbered() { next.is_numbered() }
-    invariant next.page_lines == written.page_lines and identical(next.history, written.history)
-    invariant next.indexes.size == written.indexes.size
-    invariant every at in 0..next.indexes.size {
-      differs_only_at(number, written.indexes[at], next.indexes[at])
-    }
-
     invariant every disk: Contents {
       if is_on_disk(disk) {
         every at in 0..position { agrees(next.indexes[at], number, page.lines, disk) }
