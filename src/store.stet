@@ -273,6 +273,12 @@ fn Store.commit(take self, take change: Batch) {
       or any change_log.append(_, _, _, logged) returned _ { logged == old change }
   }
 
+  claim before change_log.append(log, receipt, file, _) {
+    file == (old @snapshot).manifest.log_file
+      and log == (old @snapshot).layout.log_path(file)
+      and receipt == (old @snapshot).layout.receipt_path(file)
+  }
+
   if change.lines.is_empty() { return }
   layout = @snapshot.layout
   log_file = @snapshot.manifest.log_file
@@ -307,6 +313,14 @@ fn Store.checkpoint(edit self) {
 
   claim before Layout.publish(_, next, _) {
     Layout.write_empty_log(number: next.log_file) returned _
+  }
+
+  // The command goes on with the store that was published, or else with the one that it had.
+  claim if fails { identical(@snapshot, was) }
+  claim if succeeds {
+    last Layout.publish(_, next, _) returned _
+      and identical(@snapshot.manifest, next)
+      and every id: Id { @snapshot.logged(id) is none }
   }
 
   // It writes no file twice, and none that the store is using.
