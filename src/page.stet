@@ -6,7 +6,7 @@ import ./line { Id, Line }
 // The latest state of each of a page's lines that's in the log.
 pub type Changes = Map<Id, Line>
 
-pub spec fn is_keyed_by_id(changes: Changes) -> Bool {
+spec fn is_keyed_by_id(changes: Changes) -> Bool {
   every id, line in changes { line.id == id }
 }
 
@@ -17,7 +17,7 @@ pub spec fn is_in_order(lines: [Line]) -> Bool {
   }
 }
 
-pub spec fn is_current(line: Line, stored: [Line], changes: Changes) -> Bool {
+spec fn is_current(line: Line, stored: [Line], changes: Changes) -> Bool {
   changes.values().has(line) or (stored.has(line) and not changes.has(line.id))
 }
 

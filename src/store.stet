@@ -1,12 +1,13 @@
 // Changes a store. Each command has the store to itself from when it opens it until it drops it.
 import io
 import ./change_log
-import ./contents { Contents, agrees, is_on_disk, is_paged, is_sound, stored }
+import ./contents { Contents, agrees, is_on_disk, is_sound, stored }
 import ./index { Index, Predicate, entries }
 import ./layout { Layout }
 import ./line { Batch, Id, Label, Line, Pick, Status }
 import ./manifest { Manifest, PageLines }
 import ./snapshot { Snapshot }
+import ./transition { declares_the_same, differs_only_at, keeps_lines, stays_sound, wrote_between }
 
 // The reasons to refuse a request. Nothing has been changed after any of them.
 pub type Refusal = no_store | store_exists | no_line(Id) | no_index(Label) | index_exists(Label)
@@ -34,33 +35,6 @@ spec fn has_turn(folder: Path) -> Bool {
 }
 
 fn turn_path(folder: Path) -> Path { "{folder}/" }
-
-// Publishing `next` in place of `was` leaves every index in step with the history.
-spec fn stays_sound(was: Manifest, next: Manifest) -> Bool {
-  every disk: Contents {
-    if is_on_disk(disk) and is_sound(was, disk) { is_sound(next, disk) }
-  }
-}
-
-// Every page that has been written has a number in this range.
-spec fn wrote_between(low: Size, high: Size) -> Bool {
-  low <= high and every Layout.write_page(_, file, _) returned _ { low <= file < high }
-}
-
-// `next` has the same history and the same log.
-spec fn keeps_lines(was: Manifest, next: Manifest) -> Bool {
-  next.page_lines == was.page_lines
-    and next.log_file == was.log_file
-    and identical(next.history, was.history)
-}
-
-spec fn is_declared_as(was: Index, now: Index) -> Bool {
-  now.name == was.name and identical(now.predicate, was.predicate)
-}
-
-spec fn declares_the_same(was: [Index], now: [Index]) -> Bool {
-  now.size == was.size and every at in 0..was.size { is_declared_as(was[at], now[at]) }
-}
 
 pub fn create(folder: Path, page_lines: PageLines) {
   claim before Layout.publish(_, first, _) {
@@ -206,6 +180,7 @@ spec fn with_status(line: Line, status: Status) -> Line {
 pub fn Store.create_index(take self, name: Label, predicate: Predicate) {
   spec was = old @snapshot.manifest
   claim before Layout.publish(_, next, _) { stays_sound(was, next) and keeps_lines(was, next) }
+
   claim before Layout.publish(_, next, _) {
     declares_the_same(was.indexes + [Index { name, predicate, pages: Map() }], next.indexes)
   }
@@ -248,6 +223,7 @@ pub fn Store.create_index(take self, name: Label, predicate: Predicate) {
 pub fn Store.drop_index(take self, name: Label) {
   spec was = old @snapshot.manifest
   claim before Layout.publish(_, next, _) { stays_sound(was, next) and keeps_lines(was, next) }
+
   claim before Layout.publish(_, next, _) {
     any at, index in was.indexes {
       index.name == name and identical(next.indexes, was.indexes.without(at))
@@ -325,6 +301,7 @@ fn Store.checkpoint(edit self) {
 
   // It writes no file twice, and none that the store is using.
   claim before Layout.write_page(_, file, _) { wrote_between(was.manifest.next_file, file) }
+
   claim before Layout.publish(_, next, first_new_file) {
     wrote_between(first_new_file, next.next_file)
       and if was.manifest.is_numbered() { next.is_numbered() }
@@ -338,6 +315,7 @@ fn Store.checkpoint(edit self) {
   for done, number in numbers {
     invariant wrote_between(was.manifest.next_file, next.next_file)
     invariant if was.manifest.is_numbered() { next.is_numbered() }
+    invariant next.page_lines == was.manifest.page_lines and stays_sound(was.manifest, next)
     invariant declares_the_same(was.manifest.indexes, next.indexes)
     invariant every other: Int {
       numbers[..done].has(other) or next.history.get(other) == was.manifest.history.get(other)
@@ -350,9 +328,6 @@ fn Store.checkpoint(edit self) {
         }
       }
     }
-
-    invariant next.page_lines == @snapshot.manifest.page_lines
-    invariant stays_sound(@snapshot.manifest, next)
 
     @rewrite_page(edit next, number)
   }
@@ -426,12 +401,6 @@ fn Store.write_index_page(self, edit next: Manifest, position: Size, number: Int
   } else {
     file = @snapshot.layout.write_page(next.new_file_number(), page)
     next.indexes[position].pages[number] = file
-  }
-}
-
-spec fn differs_only_at(number: Int, was: Index, now: Index) -> Bool {
-  is_declared_as(was, now) and every other: Int {
-    other == number or now.pages.get(other) == was.pages.get(other)
   }
 }
 
