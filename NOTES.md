@@ -5,6 +5,8 @@
 - It doesn't say which changes of status are allowed. All are, so that a line closed by mistake can be reopened.
 - It doesn't say who numbers the lines. The engine does, so an `add` that was never acknowledged should be looked for before it's sent again.
 - "Changes go to a log" is taken to mean changes to lines. An index is declared or dropped by durably replacing the manifest before it's acknowledged.
+- Rule 7 is taken not to cover earlier copies that agree with the rest of the store, as when the whole folder, or a log together with its receipt, is restored from a backup. Those read as the store did then.
+- Rule 7 costs each change of lines a second sync, for the log's receipt. Without it, a power cut could hide damage to the last change. Is that worth it on a disk whose syncs are slow?
 
 ## Rules that must always hold
 1. A change that was acknowledged is never lost, whenever the process is killed, even during recovery.
@@ -24,3 +26,5 @@
 - Writers wait for each other. A query waits for its turn too, but then holds nobody up, and answers as of that moment.
 - If a checkpoint fails after a change is logged, the command warns and still succeeds. If recovery fails, as on a full disk, changes are refused, and a query warns and still answers.
 - Files that a crash left behind, or that a running query needed, are removed at a later checkpoint.
+- A log that has lost any part of an acknowledged change is damaged. Commands report it, or a damaged receipt, and leave the files as they are.
+- Two kinds of damage lose nothing, and are repaired without a report: to the log's bytes after its last change, and a missing receipt. A store from before there were receipts has none. Removing one gives up on whatever its log has lost from its end.

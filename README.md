@@ -60,19 +60,34 @@ When the log holds a page's worth of lines, a checkpoint writes the changed page
 On ten million lines, of which 10,000 were open, finding the open ones took 0.02 s by index and 0.7 s by scan, each in under 15 MB. `add-all` holds its input in memory, at about 240 MB for a million rows.
 
 ## What's proved
+Conditions
 - Each comparison reads the field that it names, and its operator has the usual meaning.
 - The check that a filter implies a predicate never says yes wrongly, for any conditions and any line. It says yes if the filter is the predicate.
-- A query searches an index only if every line that could match belongs in it. The index that it names is the one that it searched, and if it names none, it searched the history.
-- Every manifest that's saved leaves each index with exactly the qualifying lines of the history, if the one before it did.
-- If the indexes on disk are in step with the history, a query finds exactly the current lines that match its filter, once each and in order of id, whether it uses an index or scans.
-- `add` and `set-status` commit just the change that was asked for. A checkpoint, which is also how it recovers, carries over every line as it is now and adds none. Creating or dropping an index leaves the lines and the other indexes alone.
-- `verify` says ok only if the pages are in order and every index is in step with the history.
-- Committing a change of lines succeeds only after appending it to the log has, which needs a write and then a sync.
-- New pages are synced before the manifest that names them is saved, and never take the number of a file that is in use. Old files are cleared out only after that, and never one that the new manifest names.
+
+Queries
+- A query searches an index only if every line that could match belongs in it. The index that it returns for the report is the one that it searched, and if it returns none, it searched the history.
+- A query finds exactly the current lines that match its filter, once each and in order of id, whether it uses an index or scans. A line's current state is its last one in the log, or else the one in its page.
+
+Changes
+- `add` commits the given picks under the ids that follow the last one, and `set-status` commits the named lines with only their status changed.
+- Committing succeeds only after appending the change to the current log has, which needs two writes, each followed by its sync.
+- Every manifest that's saved leaves each index with exactly the qualifying lines of the history, however many indexes there are.
+- A checkpoint, which is also how it recovers, carries over every line as it is now, adds none, and keeps every index. Creating or dropping an index leaves the lines and the other indexes' names and predicates alone.
+- New pages are synced before the manifest that names them is saved, and never take the number of a file that's in use. Old files are cleared out only after that, and never one that the new manifest names.
+- A command locks the store before it reads the manifest or the log.
+
+### Where the proofs stop
+- Each is about one command. Those about lines and indexes assume that the store it found was sound: its pages in order, and its indexes in step with them. It's proved that `init` makes a sound store, that every later manifest keeps it so, and that `verify` says ok only of one. The counter that numbers new files is carried from `init` in the same way, but `verify` doesn't check it.
+- They assume that a page, a manifest or a logged change reads back as it was written. They say nothing of what a crash leaves on the disk.
+- They start from a parsed condition or a change that's been handed to the store, and end at the function that hands each line over to be printed. The few lines that pass a command its arguments and the loaded store are only tested.
+
+## What's checked at run time
+- Every read checks its file's checksums, and the log is checked against its receipt. `verify` reads everything, checks that the history's ids have no gaps or repeats, and compares each index with the history.
 
 ## What's only tested
 - That acknowledged changes survive, and that others are whole or absent. The tests simulate kills, power cuts and failing disks at the file operations of each kind of write and of recovery, compare the store with a plain list, and kill the real program at random.
-- That commands which run at once take turns.
-- That a changed byte is reported, and so is a file that's been cut short or a log whose end is zeroed. Checksums are checked on every read, and `verify` reads everything and compares each index with the history.
+- That commands which run at once take turns, and that a running query keeps its files.
+- That damage is reported: a changed byte in any kind of file, a page or a manifest of another length, and a log that's cut short or zeroed from any point before its last change ends. NOTES.md lists what isn't reported.
+- That the last id is counted rightly, so that none is skipped or given twice.
 - That true implications are found. On small conditions, that's compared with trying every kind of line.
-- Reading conditions and rows, and printing.
+- Reading conditions and rows, saving a predicate, and printing, including the line that says which index was used. Drawn conditions on every field go from their text, through a saved predicate, to a printed answer, which is compared with a plain list's.
