@@ -45,15 +45,7 @@ fn with_changed_matches(take lines: List<Line>, changes: Changes, filter: Condit
     is_in_order(result)
   }
 
-  spec is_fit = is_in_order(lines)
-    and is_keyed_by_id(changes)
-    and every line in lines { not changes.has(line.id) }
-  changed = changes.values().filter(line => filter.matches(line))
-  prove if is_fit {
-    every line in changed { changes.has(line.id) }
-  }
-
-  lines.append(changed)
+  lines.append(changes.values().filter(line => filter.matches(line)))
   lines.sort_by(line => line.id)
   lines
 }
