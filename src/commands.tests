@@ -4,6 +4,7 @@
 // So it's checked on its whole way: parsed, saved as a predicate, read back and answered.
 import random { Rng }
 import server/scenarios { power_loss, run_command }
+import ./helpers { picks }
 import ./main
 
 // Each field's values, in rising order. A row or a comparison holds a position in one of these.
@@ -104,12 +105,6 @@ fn write_value(edit rng: Rng, field: Field, value: Int) -> Text {
       "{quote}{label.replace(quote, quote.repeat(2))}{quote}"
     }
   }
-}
-
-fn picks(arguments: Str, input: Str = "") -> Text {
-  outcome = run_command("db {arguments}", input: input)
-  expect outcome.exit_code == 0 and outcome.stderr == ""
-  outcome.stdout
 }
 
 fn as_argument(text: Str) -> Text { "'{text.replace("'", `'"'"'`)}'" }

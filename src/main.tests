@@ -5,13 +5,7 @@ import server/scenarios {
   read_file_bytes, remove_file, run_command, write_file,
 }
 import ./frame
-
-// Runs a command that has to succeed with no warning, and returns what it prints.
-fn picks(arguments: Str, input: Str = "") -> Text {
-  outcome = run_command("db {arguments}", input: input)
-  expect outcome.exit_code == 0 and outcome.stderr == ""
-  outcome.stdout
-}
+import ./helpers { picks }
 
 fn failure(exit_code: Int, message: Str) -> CommandResult {
   CommandResult { exit_code, stderr: "picks: {message}\n" }
