@@ -183,6 +183,22 @@ test "a page or a manifest of another length is reported" with scenarios {
   })
 }
 
+test "a page from another store is reported" with scenarios {
+  scenarios.run(main, autostart: false, () => {
+    for (folder, item) in [("db", "bolt"), ("other", "nut")] {
+      for arguments in ["init --page-lines 1", "add {item} A-1 5"] {
+        expect run_command("{folder} {arguments}").exit_code == 0
+      }
+    }
+
+    page = read_file_bytes("other/data/2.page") else panic("the page has another number")
+    write_file("db/data/2.page", page)
+    for command in ["query", "verify"] {
+      expect run_command("db {command}") == failure(4, "\"db/data/2.page\" is damaged")
+    }
+  })
+}
+
 // Each kind of write, on the store that `with_indexed_store` makes.
 table Write  | arguments: Str                         | input: Str {
   log_only   | "db add pin D-1 2 --priority high"     | ""
