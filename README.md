@@ -53,7 +53,7 @@ A comparison is a field, one of `=`, `!=`, `<`, `<=`, `>` and `>=`, and a value.
 - `data/N.log` has the recent changes. Each is synced there before it's acknowledged.
 - `data/N.receipt` says where that log's last change ends, and is synced next. It tells a log that has lost its end from one that a crash interrupted.
 - `data/N.page` has the lines of one range of 4,096 ids (`init --page-lines`), either all of them or those in one index. A query reads the history's pages or one index's, and applies the log as it goes.
-- `manifest` names the log, the pages and the indexes.
+- `manifest` names the log, the pages and the indexes. It has each page's checksum, and a random salt for the log's, so that another store's files don't pass for them.
 
 When the log holds a page's worth of lines, a checkpoint writes the changed pages to new files and replaces the manifest in one rename. Recovery is the same checkpoint, run by the next command, so interrupting it does no harm.
 
@@ -87,7 +87,7 @@ Changes
 ## What's only tested
 - That acknowledged changes survive, and that others are whole or absent. The tests simulate kills, power cuts and failing disks at the file operations of each kind of write and of recovery, compare the store with a plain list, and kill the real program at random.
 - That commands which run at once take turns, and that a running query keeps its files.
-- That damage is reported: a changed byte in any kind of file, a page or a manifest of another length, and a log that's cut short or zeroed from any point before its last change ends. NOTES.md lists what isn't reported.
+- That damage is reported: a changed byte in any kind of file, a file from another store, a page or a manifest of another length, and a log that's cut short or zeroed from any point before its last change ends. NOTES.md lists what isn't reported.
 - That the last id is counted rightly, so that none is skipped or given twice.
 - That true implications are found. On small conditions, that's compared with trying every kind of line.
 - Reading conditions and rows, saving a predicate, and printing, including the line that says which index was used. Drawn conditions on every field go from their text, through a saved predicate, to a printed answer, which is compared with a plain list's.

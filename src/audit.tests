@@ -28,6 +28,8 @@ test "a history with an id that's missing, repeated or out of place is found" {
   // The second page should have lines 4 and 5.
   ids: List<Id> = each([4], [5, 4], [4, 4], [4, 6], [3, 4], [4, 5, 6])
   page = Batch { lines: ids.map(id => Line { id, pick }) }
-  _ = view.snapshot.layout.write_page(view.snapshot.manifest.history[1].number, page)
-  expect verify(view.snapshot) fails Damaged.history
+  var wrong = copy view.snapshot.manifest
+  edit file = wrong.history[1]
+  file.checksum = view.snapshot.layout.write_page(file.number, page).checksum
+  expect verify(view.snapshot.with_manifest(wrong)) fails Damaged.history
 }

@@ -23,7 +23,7 @@ pub data Replay { lines: List<Line>, is_sealed: Bool }
 // Which of the two files is damaged.
 pub type Damage = log | receipt
 
-pub fn append(log_path: Path, receipt_path: Path, file: Size, change: Batch) {
+pub fn append(log_path: Path, receipt_path: Path, key: Size, change: Batch) {
   // It only succeeds once the change and its receipt have been written and then synced.
   claim if succeeds { io.File.sync.calls.size == 2 and io.File.sync never failed }
   claim before io.File.sync(synced) {
@@ -38,23 +38,23 @@ pub fn append(log_path: Path, receipt_path: Path, file: Size, change: Batch) {
   log = io.open_to_write(log_path, create: false)
   receipt = io.open_to_write(receipt_path, create: false)
   start = log.size()
-  record = frame.encode(bytes.encode(change), file, start)
+  record = frame.encode(bytes.encode(change), key, start)
   log.write_at(start, record)
   log.sync()
 
   end = start + record.size
-  receipt.write_at(0, frame.encode(u64(end).le_bytes(), file, 0))
+  receipt.write_at(0, frame.encode(u64(end).le_bytes(), key, 0))
   receipt.sync()
 
   // The change is safe by now. Without its seal, the next command just runs a needless recovery.
-  log.write_at(end, frame.encode([], file, end)) catch _ {}
+  log.write_at(end, frame.encode([], key, end)) catch _ {}
 }
 
 // A log that an earlier version wrote has no receipt. It counts as unsealed, so that recovery
 // replaces it with one that has.
-pub fn replay(contents: [u8], receipt: [u8]?, file: Size) -> Replay {
+pub fn replay(contents: [u8], receipt: [u8]?, key: Size) -> Replay {
   var lines = List<Line>(), offset: Size = 0, changes_end: Size = 0, is_sealed = true
-  while frame.decode(contents, file, offset) is some(payload) {
+  while frame.decode(contents, key, offset) is some(payload) {
     offset += frame.header_size + payload.size
     is_sealed = payload.is_empty()
     if not is_sealed {
@@ -64,11 +64,11 @@ pub fn replay(contents: [u8], receipt: [u8]?, file: Size) -> Replay {
   }
 
   for later in offset..contents.size {
-    if is_seal_at(contents, file, later) { fail Damage.log }
+    if is_seal_at(contents, key, later) { fail Damage.log }
   }
 
   if receipt is some(written) {
-    confirmed = confirmed_end(written, file)
+    confirmed = confirmed_end(written, key)
     if confirmed is some(end) and end > changes_end { fail Damage.log }
 
     // A crash can only leave the receipt old or torn between a change and its seal.
@@ -80,12 +80,12 @@ pub fn replay(contents: [u8], receipt: [u8]?, file: Size) -> Replay {
 }
 
 // Returns where a receipt says that the log's last change ends. A new log's receipt is empty.
-fn confirmed_end(receipt: [u8], file: Size) -> Size? {
+fn confirmed_end(receipt: [u8], key: Size) -> Size? {
   if receipt.is_empty() { return 0 }
-  payload = try frame.decode_file(receipt, file)
+  payload = try frame.decode_file(receipt, key)
   Size.of(try payload.le64(0))
 }
 
-fn is_seal_at(contents: [u8], file: Size, offset: Size) -> Bool {
-  contents.le64(offset) == 0 and frame.decode(contents, file, offset) is not none
+fn is_seal_at(contents: [u8], key: Size, offset: Size) -> Bool {
+  contents.le64(offset) == 0 and frame.decode(contents, key, offset) is not none
 }

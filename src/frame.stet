@@ -1,7 +1,8 @@
 // Every file of a store is made of frames: a payload's size, a checksum, and then the payload.
 //
-// The checksum also covers the file's number and the frame's offset in it. So a frame is rejected
-// anywhere but where it was written, as when a power cut exposes the blocks of a removed file.
+// The checksum also covers a number that stands for the file, and the frame's offset in it. So a
+// frame is rejected anywhere but where it was written, as when a power cut exposes the blocks of a
+// removed file.
 import crc
 
 pub const header_size = 16
@@ -27,6 +28,9 @@ pub fn decode_file(contents: [u8], file: Size) -> [u8]? {
   payload = try decode(contents, file, 0)
   if header_size + payload.size == contents.size { payload } else { none }
 }
+
+// Returns the checksum that a file's first frame carries.
+pub fn checksum_in(contents: [u8]) -> u64? { contents.le64(8) }
 
 fn checksum(payload: [u8], file: Size, offset: Size) -> u64 {
   var sum: u64 = 0

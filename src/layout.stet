@@ -50,15 +50,22 @@ pub fn Layout.read_manifest(self) -> Manifest {
 pub fn Layout.read_page(self, file: PageFile) -> List<Line> {
   path = @page_path(file)
   contents = io.read(path)
+
+  // A page that's whole may still be another store's, or another copy's.
+  if file.checksum is not none and frame.checksum_in(contents) != file.checksum {
+    fail damaged(path)
+  }
+
   payload = frame.decode_file(contents, file.number) else fail damaged(path)
   batch = bytes.try_decode<Batch>(payload) else fail damaged(path)
   batch.lines
 }
 
-pub fn Layout.read_log(self, number: Size) -> Replay {
+pub fn Layout.read_log(self, manifest: Manifest) -> Replay {
+  number = manifest.log_file
   contents = io.read(@log_path(number))
   receipt = @read_receipt(number)
-  change_log.replay(contents, receipt, number) catch damage {
+  change_log.replay(contents, receipt, manifest.log_key()) catch damage {
     fail damaged(match damage {
       :log => @log_path(number)
       :receipt => @receipt_path(number)
@@ -74,8 +81,9 @@ fn damaged(path: Path) -> Damaged { :file(path.display()) }
 
 // The page isn't durable until `publish`. It replaces any file that a crash left with its number.
 pub fn Layout.write_page(self, number: Size, page: Batch) -> PageFile {
-  file = PageFile { number, line_count: page.lines.size }
-  io.save(@page_path(file), frame.encode(bytes.encode(page), number, 0), durable: false)
+  contents = frame.encode(bytes.encode(page), number, 0)
+  file = PageFile { number, line_count: page.lines.size, checksum: frame.checksum_in(contents) }
+  io.save(@page_path(file), contents, durable: false)
   file
 }
 

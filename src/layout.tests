@@ -24,7 +24,7 @@ test "what's published survives a power cut" {
   Disk.restart(each(0..10))
   expect layout.read_manifest() == manifest
   expect layout.read_page(manifest.history[0]) == one_line().lines
-  expect layout.read_log(manifest.log_file) == Replay { lines: [], is_sealed: true }
+  expect layout.read_log(manifest) == Replay { lines: [], is_sealed: true }
 }
 
 test "a page under another page's name is damage" {

@@ -5,7 +5,11 @@ import ./line { Id }
 
 pub type PageLines = Int where it >= 1, "has to be at least 1"
 
-pub data PageFile { number: Size, line_count: Size }
+pub data PageFile {
+  number: Size,
+  line_count: Size,
+  checksum: u64? = none,  // none if an earlier version wrote the page
+}
 
 // The file for each page, by the page's number. A page with no lines has no file.
 pub type Pages = Map<Int, PageFile>
@@ -16,6 +20,7 @@ pub data Manifest {
   log_file: Size,
   history: Pages,
   indexes: List<Index>,
+  log_salt: Size? = none,  // random for each log, or none if an earlier version began it
 }
 
 pub Manifest is Bytes { is_saved = true }
@@ -32,8 +37,18 @@ spec fn are_below(pages: Pages, limit: Size) -> Bool {
 }
 
 pub fn Manifest.new(page_lines: PageLines) -> Manifest {
-  Manifest { page_lines, next_file: 2, log_file: 1, history: Map(), indexes: [] }
+  var manifest = Manifest { page_lines, next_file: 1, log_file: 0, history: Map(), indexes: [] }
+  manifest.name_new_log()
+  manifest
 }
+
+pub fn Manifest.name_new_log(edit self) {
+  @log_file = @new_file_number()
+  @log_salt = Random.below(1 << 56)
+}
+
+// What the checksums of the log and its receipt cover, so that no other log's frames pass for them.
+pub fn Manifest.log_key(self) -> Size { @log_salt else @log_file }
 
 pub fn Manifest.page_of(self, id: Id) -> Int { (id - 1) / @page_lines }
 

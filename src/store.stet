@@ -88,8 +88,8 @@ fn load(folder: Path) -> (Store, Bool) {
   }
 
   claim if succeeds {
-    any Layout.read_log(_, number) returned replay {
-      number == result.0.snapshot.manifest.log_file
+    any Layout.read_log(_, manifest) returned replay {
+      identical(manifest, result.0.snapshot.manifest)
         and result.1 == replay.is_sealed
         and every id: Id {
           result.0.snapshot.logged(id) == replay.lines.filter(line => line.id == id).last()
@@ -105,7 +105,7 @@ fn load(folder: Path) -> (Store, Bool) {
   io.sync(folder)
 
   var snapshot = Snapshot(layout, layout.read_manifest())
-  replay = layout.read_log(snapshot.manifest.log_file)
+  replay = layout.read_log(snapshot.manifest)
   snapshot.apply(take replay.lines)
   (Store { _turn: turn, snapshot }, replay.is_sealed)
 }
@@ -249,16 +249,18 @@ fn Store.commit(take self, take change: Batch) {
       or any change_log.append(_, _, _, logged) returned _ { logged == old change }
   }
 
-  claim before change_log.append(log, receipt, file, _) {
-    file == (old @snapshot).manifest.log_file
-      and log == (old @snapshot).layout.log_path(file)
-      and receipt == (old @snapshot).layout.receipt_path(file)
+  spec was = old @snapshot
+  claim before change_log.append(log, receipt, key, _) {
+    key == was.manifest.log_key()
+      and log == was.layout.log_path(was.manifest.log_file)
+      and receipt == was.layout.receipt_path(was.manifest.log_file)
   }
 
   if change.lines.is_empty() { return }
   layout = @snapshot.layout
   log_file = @snapshot.manifest.log_file
-  change_log.append(layout.log_path(log_file), layout.receipt_path(log_file), log_file, change)
+  log_key = @snapshot.manifest.log_key()
+  change_log.append(layout.log_path(log_file), layout.receipt_path(log_file), log_key, change)
   @snapshot.apply(take change.lines)
   if @snapshot.logged_lines >= @snapshot.manifest.page_lines { @try_checkpoint() }
 }
@@ -332,7 +334,7 @@ fn Store.checkpoint(edit self) {
     @rewrite_page(edit next, number)
   }
 
-  next.log_file = next.new_file_number()
+  next.name_new_log()
   layout.write_empty_log(next.log_file)
   @switch_to(Snapshot(layout, next))
 }

@@ -20,6 +20,7 @@ pub spec fn wrote_between(low: Size, high: Size) -> Bool {
 pub spec fn keeps_lines(was: Manifest, next: Manifest) -> Bool {
   next.page_lines == was.page_lines
     and next.log_file == was.log_file
+    and next.log_salt == was.log_salt
     and identical(next.history, was.history)
 }
 
