@@ -170,6 +170,28 @@ test "a log whose end is zeroed or cut off is reported, and left as it is" with 
   })
 }
 
+test "a log that's emptied along with its receipt is reported" with scenarios {
+  with_store(() => {
+    for name in ["3.log", "3.receipt"] { write_file("db/data/{name}", []) }
+    for command in ["verify", "query", "add pin D-1 2"] {
+      expect run_command("db {command}") == failure(4, "\"db/data/3.receipt\" is damaged")
+    }
+  })
+}
+
+test "removing the receipt gives up on the log's lost end, with a warning" with scenarios {
+  with_store(() => {
+    write_file("db/data/3.log", [])
+    remove_file("db/data/3.receipt")
+    expect run_command("db verify") == CommandResult {
+      stdout: "ok: 3 lines, 0 indexes\n",
+      stderr: "picks: warning: \"db/data/3.receipt\" is missing, so the latest changes may be too\n",
+    }
+
+    expect picks("add pin D-1 2") == "added line 4\n"
+  })
+}
+
 test "a page or a manifest of another length is reported" with scenarios {
   path = "db/{each("manifest", "data/2.page")}"
   with_store(() => {
