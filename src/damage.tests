@@ -1,14 +1,14 @@
 // Damages any of a store's data files at once. Whatever a command then prints has to be true.
 import io
 import random { Rng }
-import server/scenarios { read_file_bytes, run_command, write_file }
+import server/scenarios { read_file_bytes, remove_file, run_command, write_file }
+import ./frame
 import ./helpers { picks }
 import ./main
 
 const reads: List<Text> = ["query", "query 'status = open'", "indexes", "verify"]
 
-// Stores from one seed have files of the same names and sizes, and differ only in their items. Each
-// has a change in its log.
+// Stores from one seed have files of the same names and sizes, and differ only in their items.
 fn build_store(folder: Str, item: Str, seed: u64) {
   var rng = random.new(seed)
   page_lines = 2 + rng.below(3)
@@ -21,32 +21,81 @@ fn build_store(folder: Str, item: Str, seed: u64) {
   }
 
   commands.push("add {item} B-2 7")
-  if (commands.size - 2) % page_lines == 0 { commands.push("add {item} C-3 9") }
   for command in commands { expect run_command("{folder} {command}").exit_code == 0 }
 }
 
 fn contents_of(path: Str) -> List<u8> { read_file_bytes(path) else panic("there's no {path}") }
 
+type Harm = spare | swap | empty | cut | zero | flip | remove
+
+fn Harm.apply(self, edit rng: Rng, name: Str) {
+  path = "db/data/{name}"
+  var contents = contents_of(path)
+  at = rng.below(contents.size + 1)
+  match self {
+    :spare => return
+    :swap => contents = contents_of("other/data/{name}")
+    :empty => contents.clear()
+    :cut => contents.truncate(if is_at_seal(name, contents, at) { at - 1 } else { at })
+    :zero => for edit byte in contents[at..] { byte = 0 }
+    :flip => if at < contents.size { contents[at] ^= 1 }
+    :remove => return remove_file(path)
+  }
+
+  write_file(path, contents)
+}
+
+// A log that's cut just here, beside a bad receipt, is what a crash leaves. The log's own tests try
+// this cut with a good receipt.
+fn is_at_seal(name: Str, contents: [u8], at: Int) -> Bool {
+  name.ends_with(".log") and at + frame.header_size <= contents.size and contents.le64(at) == 0
+}
+
+fn check_reads(answers: [Text], removed: [Text]) {
+  for at, command in reads {
+    outcome = run_command("db {command}")
+    if outcome.exit_code != 0 {
+      is_missing = removed.any(name => outcome.stderr.contains("db/data/{name}"))
+      expect outcome.exit_code == 4 or (outcome.exit_code == 3 and is_missing)
+      expect answers[at].starts_with(outcome.stdout)
+    } else if outcome.stdout != answers[at] {
+      // Only removing the receipt may give up on changes, and the user has to be told.
+      expect removed.any(name => outcome.stderr.contains("{name}\" is missing, so the latest"))
+      return
+    }
+  }
+}
+
+// The log and its receipt vouch for each other, so each store has every pair of harms to them.
 test "a command gives the right answer or reports damage" (seed: u64) with scenarios {
-  set_time_limit(120s)
+  set_time_limit(300s)
   scenarios.run(main.main, autostart: false, () => {
     build_store("db", "bolt", seed)
     build_store("other", "nail", seed)
     answers = reads.map(command => picks(command))
+    manifest = contents_of("db/manifest")
+    files = Map.of(io.list_names("db/data"), name => (name, contents_of("db/data/{name}")))
 
     var rng = random.new(seed +% 1)
-    for name in io.list_names("db/data") {
-      if rng.below(2) == 0 {
-        write_file("db/data/{name}", contents_of("other/data/{name}"))
-      }
-    }
+    for to_log in Harm.all {
+      for to_receipt in Harm.all {
+        var removed = List<Text>()
+        write_file("db/manifest", manifest)
+        for name, contents in files {
+          write_file("db/data/{name}", contents)
+          harm = if name.ends_with(".log") {
+            to_log
+          } else if name.ends_with(".receipt") {
+            to_receipt
+          } else {
+            Harm.all.get(rng.below(3 * Harm.all.size)) else Harm.spare
+          }
 
-    for at, command in reads {
-      outcome = run_command("db {command}")
-      if outcome.exit_code == 0 {
-        expect outcome.stdout == answers[at]
-      } else {
-        expect outcome.exit_code == 4 and answers[at].starts_with(outcome.stdout)
+          harm.apply(edit rng, name)
+          if harm is :remove { removed.push(name) }
+        }
+
+        check_reads(answers, removed)
       }
     }
   })
