@@ -27,4 +27,6 @@
 - If a checkpoint fails after a change is logged, the command warns and still succeeds. If recovery fails, as on a full disk, changes are refused, and a query warns and still answers.
 - Files that a crash left behind, or that a running query needed, are removed at a later checkpoint.
 - A log that has lost any part of an acknowledged change is damaged. Commands report it, or a damaged receipt, and leave the files as they are.
-- Two kinds of damage lose nothing, and are repaired without a report: to the log's bytes after its last change, and a missing receipt. A store from before there were receipts has none. Removing one gives up on whatever its log has lost from its end.
+- Removing the receipt gives up on whatever its log has lost from its end. The next command warns that it's missing, and goes on with a new one.
+- Damage that looks just like a crash is repaired without a report. That's damage to the log's bytes after its last change, which loses nothing, or a bad receipt beside a log that's cut exactly where a change ends.
+- Files that an earlier version wrote are checked as that version did, until a checkpoint replaces them. It didn't notice another store's files, or a log that was lost along with its receipt.

@@ -87,7 +87,7 @@ Changes
 ## What's only tested
 - That acknowledged changes survive, and that others are whole or absent. The tests simulate kills, power cuts and failing disks at the file operations of each kind of write and of recovery, compare the store with a plain list, and kill the real program at random.
 - That commands which run at once take turns, and that a running query keeps its files.
-- That damage is reported: a changed byte in any kind of file, a file from another store, a page or a manifest of another length, and a log that's cut short or zeroed from any point before its last change ends. NOTES.md lists what isn't reported.
+- That damage is reported: a changed byte in any kind of file, a file from another store, a page or a manifest of another length, a log that's cut short or zeroed from any point before its last change ends, and damage to a log and its receipt together. NOTES.md lists what isn't reported.
 - That the last id is counted rightly, so that none is skipped or given twice.
 - That true implications are found. On small conditions, that's compared with trying every kind of line.
 - Reading conditions and rows, saving a predicate, and printing, including the line that says which index was used. Drawn conditions on every field go from their text, through a saved predicate, to a printed answer, which is compared with a plain list's.

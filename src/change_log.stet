@@ -43,15 +43,14 @@ pub fn append(log_path: Path, receipt_path: Path, key: Size, change: Batch) {
   log.sync()
 
   end = start + record.size
-  receipt.write_at(0, frame.encode(u64(end).le_bytes(), key, 0))
+  receipt.write_at(0, receipt_for(end, key))
   receipt.sync()
 
   // The change is safe by now. Without its seal, the next command just runs a needless recovery.
   log.write_at(end, frame.encode([], key, end)) catch _ {}
 }
 
-// A log that an earlier version wrote has no receipt. It counts as unsealed, so that recovery
-// replaces it with one that has.
+// A log with no receipt counts as unsealed, so that recovery replaces it with one that has.
 pub fn replay(contents: [u8], receipt: [u8]?, key: Size) -> Replay {
   var lines = List<Line>(), offset: Size = 0, changes_end: Size = 0, is_sealed = true
   while frame.decode(contents, key, offset) is some(payload) {
@@ -79,9 +78,11 @@ pub fn replay(contents: [u8], receipt: [u8]?, key: Size) -> Replay {
   Replay { lines, is_sealed: is_sealed and offset == contents.size and receipt is not none }
 }
 
-// Returns where a receipt says that the log's last change ends. A new log's receipt is empty.
+// Even a new log has one of these, so that an emptied file can't pass for its receipt.
+pub fn receipt_for(end: Size, key: Size) -> List<u8> { frame.encode(u64(end).le_bytes(), key, 0) }
+
+// Returns where a receipt says that the log's last change ends.
 fn confirmed_end(receipt: [u8], key: Size) -> Size? {
-  if receipt.is_empty() { return 0 }
   payload = try frame.decode_file(receipt, key)
   Size.of(try payload.le64(0))
 }

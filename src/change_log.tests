@@ -14,7 +14,8 @@ fn Files.replay(self) -> Replay { replay(@log, @receipt[..], 1) }
 fn read_files() -> Files { Files { log: io.read("log"), receipt: io.read("receipt") } }
 
 fn empty_log() -> Files {
-  for name in ["log", "receipt"] { io.save("./{name}", []) }
+  io.save("log", [])
+  io.save("receipt", receipt_for(0, 1))
   read_files()
 }
 
@@ -68,7 +69,7 @@ test "a log that has lost any of its last change is damaged, whatever took its p
 
 test "a receipt that's old or torn is damage, unless the last change has no seal yet" {
   (empty, first, second) = sample_log()
-  receipt = each(empty.receipt, first.receipt, second.receipt[..12] + first.receipt[12..])
+  receipt = each([], empty.receipt, first.receipt, second.receipt[..12] + first.receipt[12..])
   unsealed = second.log[..second.log.size - frame.header_size]
   expect replay(unsealed, receipt[..], 1)
     == Replay { lines: lines_with([1, 2, 3]), is_sealed: false }

@@ -51,17 +51,17 @@ fn is_at_seal(name: Str, contents: [u8], at: Int) -> Bool {
   name.ends_with(".log") and at + frame.header_size <= contents.size and contents.le64(at) == 0
 }
 
-fn check_reads(answers: [Text], removed: [Text]) {
+// Only removing a damaged log's receipt may give up on changes, and the user has to be told first.
+fn check_reads(answers: [Text], removed: [Text], may_give_up: Bool) {
   for at, command in reads {
     outcome = run_command("db {command}")
-    if outcome.exit_code != 0 {
+    if may_give_up and outcome.stderr.contains(".receipt is missing") { return }
+    if outcome.exit_code == 0 {
+      expect outcome.stdout == answers[at]
+    } else {
       is_missing = removed.any(name => outcome.stderr.contains("db/data/{name}"))
       expect outcome.exit_code == 4 or (outcome.exit_code == 3 and is_missing)
       expect answers[at].starts_with(outcome.stdout)
-    } else if outcome.stdout != answers[at] {
-      // Only removing the receipt may give up on changes, and the user has to be told.
-      expect removed.any(name => outcome.stderr.contains("{name}\" is missing, so the latest"))
-      return
     }
   }
 }
@@ -95,7 +95,7 @@ test "a command gives the right answer or reports damage" (seed: u64) with scena
           if harm is :remove { removed.push(name) }
         }
 
-        check_reads(answers, removed)
+        check_reads(answers, removed, may_give_up: to_receipt is :remove and to_log is not :spare)
       }
     }
   })

@@ -6,6 +6,7 @@
 //     data/N.receipt  where that log's last change ends
 import bytes
 import file_changes
+import file_trees
 import io
 import ./change_log { Replay }
 import ./frame
@@ -40,6 +41,15 @@ fn log_name(number: Size) -> Text { "{number}.log" }
 fn receipt_name(number: Size) -> Text { "{number}.receipt" }
 fn page_name(file: PageFile) -> Text { "{file.number}.page" }
 
+// Whether the data folder has more than an interrupted `init` leaves, given the log that it begins.
+pub fn Layout.has_data(self, first_log: Size) -> Bool {
+  io.list(@data_folder()).any(entry => {
+    entry.stat.size > 0
+      and entry.name != receipt_name(first_log)
+      and not file_trees.is_unfinished(entry.name)
+  })
+}
+
 pub fn Layout.read_manifest(self) -> Manifest {
   path = @manifest_path()
   contents = io.read(path)
@@ -64,7 +74,7 @@ pub fn Layout.read_page(self, file: PageFile) -> List<Line> {
 pub fn Layout.read_log(self, manifest: Manifest) -> Replay {
   number = manifest.log_file
   contents = io.read(@log_path(number))
-  receipt = @read_receipt(number)
+  receipt = @read_receipt(manifest)
   change_log.replay(contents, receipt, manifest.log_key()) catch damage {
     fail damaged(match damage {
       :log => @log_path(number)
@@ -73,8 +83,23 @@ pub fn Layout.read_log(self, manifest: Manifest) -> Replay {
   }
 }
 
-fn Layout.read_receipt(self, number: Size) -> List<u8>? {
-  io.read(@receipt_path(number)) catch io.Error { reason: :missing, .. } { return none }
+fn Layout.read_receipt(self, manifest: Manifest) -> List<u8>? {
+  // Earlier versions began a log with no receipt, or with an empty one.
+  is_old = manifest.log_salt is none
+  path = @receipt_path(manifest.log_file)
+  receipt = io.read(path) catch io.Error { reason: :missing, .. } {
+    if not is_old {
+      Log.line("picks: warning: {path.display()} is missing, so the latest changes may be too")
+    }
+
+    return none
+  }
+
+  if is_old and receipt.is_empty() {
+    change_log.receipt_for(0, manifest.log_key())
+  } else {
+    receipt
+  }
 }
 
 fn damaged(path: Path) -> Damaged { :file(path.display()) }
@@ -87,9 +112,9 @@ pub fn Layout.write_page(self, number: Size, page: Batch) -> PageFile {
   file
 }
 
-pub fn Layout.write_empty_log(self, number: Size) {
+pub fn Layout.write_empty_log(self, number: Size, key: Size) {
   io.save(@log_path(number), [])
-  io.save(@receipt_path(number), [])
+  io.save(@receipt_path(number), change_log.receipt_for(0, key))
 }
 
 // Switches the store to a manifest whose page files from `first_new_file` on were just written.

@@ -11,7 +11,7 @@ fn one_line() -> Batch {
 fn publish_one_page(layout: Layout) -> Manifest {
   io.make_folders(layout.data_folder())
   var manifest = Manifest(10)
-  layout.write_empty_log(manifest.log_file)
+  layout.write_empty_log(manifest.log_file, manifest.log_key())
   number = manifest.new_file_number()
   manifest.history[0] = layout.write_page(number, one_line())
   layout.publish(manifest, number)

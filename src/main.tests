@@ -185,7 +185,7 @@ test "removing the receipt gives up on the log's lost end, with a warning" with 
     remove_file("db/data/3.receipt")
     expect run_command("db verify") == CommandResult {
       stdout: "ok: 3 lines, 0 indexes\n",
-      stderr: "picks: warning: \"db/data/3.receipt\" is missing, so the latest changes may be too\n",
+      stderr: "picks: warning: db/data/3.receipt is missing, so the latest changes may be too\n",
     }
 
     expect picks("add pin D-1 2") == "added line 4\n"

@@ -42,7 +42,7 @@ pub fn create(folder: Path, page_lines: PageLines) {
   }
 
   claim before Layout.publish(_, first, _) { first.is_numbered() }
-  claim before Layout.write_empty_log(_, _) { has_turn(folder) }
+  claim before Layout.write_empty_log(_, _, _) { has_turn(folder) }
 
   layout = Layout { folder }
   manifest = Manifest(page_lines)
@@ -51,10 +51,10 @@ pub fn create(folder: Path, page_lines: PageLines) {
   io.make_folders(layout.data_folder())
 
   // A store that has lost its manifest still has data, which a new one would remove.
-  has_data = io.list(layout.data_folder()).any(entry => entry.stat.size > 0)
+  has_data = layout.has_data(manifest.log_file)
   if has_data or io.exists(layout.manifest_path()) { fail Refusal.store_exists }
 
-  layout.write_empty_log(manifest.log_file)
+  layout.write_empty_log(manifest.log_file, manifest.log_key())
   layout.publish(manifest, manifest.next_file)
 }
 
@@ -290,7 +290,7 @@ fn Store.checkpoint(edit self) {
   }
 
   claim before Layout.publish(_, next, _) {
-    Layout.write_empty_log(number: next.log_file) returned _
+    Layout.write_empty_log(number: next.log_file, key: next.log_key()) returned _
   }
 
   // The command goes on with the store that was published, or else with the one that it had.
@@ -309,7 +309,7 @@ fn Store.checkpoint(edit self) {
       and if was.manifest.is_numbered() { next.is_numbered() }
   }
 
-  claim before Layout.write_empty_log(_, file) { wrote_between(was.manifest.next_file, file) }
+  claim before Layout.write_empty_log(_, file, _) { wrote_between(was.manifest.next_file, file) }
 
   layout = @snapshot.layout
   var next = copy @snapshot.manifest
@@ -335,7 +335,7 @@ fn Store.checkpoint(edit self) {
   }
 
   next.name_new_log()
-  layout.write_empty_log(next.log_file)
+  layout.write_empty_log(next.log_file, next.log_key())
   @switch_to(Snapshot(layout, next))
 }
 

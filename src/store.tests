@@ -76,7 +76,7 @@ test "a store isn't created over another, even one that has lost its manifest" {
   expect create("db", 10) fails Refusal.store_exists
 }
 
-test "a store from before there were receipts keeps its lines, and is given one" {
+test "a store that has lost its receipt keeps its lines, and is given one" {
   create("db", 10)
   _ = add_open(2)
   io.remove("db/data/1.receipt")
