@@ -1,5 +1,6 @@
 // A write that runs out of room mustn't keep the room that it took.
-import server/scenarios { main_host, run_command }
+import io
+import server/scenarios { main_host, run_command, write_file }
 import ./helpers { picks }
 import ./main
 
@@ -14,5 +15,59 @@ test "after a write that's too large for the disk, one that fits still works" wi
     refused = run_command(each("db add-all", "db create-index all 'id > 0'"), input: rows(200))
     expect refused.exit_code == 3 and refused.stderr.ends_with("the disk is full\n")
     expect picks("add-all", rows(10)) == "added lines 201 to 210\n"
+  })
+}
+
+table Write  | arguments: Str                      | row_count: Size {
+  log_only   | "add pin D-1 2"                     | 0
+  new_pages  | "add-all"                           | 12
+  old_pages  | "set-status picked 1 5 9 13"        | 0
+  new_index  | "create-index small 'quantity < 9'" | 0
+  drop_index | "drop-index open"                   | 0
+}
+
+fn with_store(scene: fn()) {
+  scenarios.run(main.main, autostart: false, () => {
+    _ = picks("init --page-lines 4")
+    _ = picks("create-index open 'status = open'")
+    for count in [12, 1] { _ = picks("add-all", rows(count)) }
+    scene()
+  })
+}
+
+fn file_sizes() -> Map<Text, Int> {
+  Map.of(io.list("db/data"), entry => (entry.name, entry.stat.size))
+}
+
+type Room = Int where 0 <= it <= 2500
+
+test "wherever the room runs out, only a logged change keeps any" (room: Room) with scenarios {
+  set_time_limit(120s)
+  write = each(Write.all)
+  with_store(() => {
+    (lines, indexes, sizes) = (picks("query"), picks("indexes"), file_sizes())
+    leave_room(room)
+    outcome = run_command("db {write.arguments}", input: rows(write.row_count))
+    if outcome.exit_code != 0 {
+      expect outcome.exit_code == 3 and file_sizes() == sizes
+      expect picks("query") == lines and picks("indexes") == indexes
+    } else if outcome.stderr != "" {
+      // The change is in the log, and its checkpoint didn't fit.
+      expect file_sizes().keys() == sizes.keys()
+    }
+
+    leave_room(1_000_000)
+    _ = picks("verify")
+  })
+}
+
+test "a write that's refused frees the room that an earlier crash kept" with scenarios {
+  write = each(Write.all)
+  with_store(() => {
+    write_file("db/data/99.page", List.filled(5000, u8(0)))
+    leave_room(0)
+    expect run_command("db {write.arguments}", input: rows(write.row_count)).exit_code == 3
+    _ = picks(write.arguments, rows(write.row_count))
+    _ = picks("verify")
   })
 }
