@@ -25,7 +25,8 @@
 - The search for an implication gives up after 5,000 cases, and that index isn't used. Parentheses nest at most 200 deep.
 - Writers wait for each other. A query waits for its turn too, but then holds nobody up, and answers as of that moment.
 - If a checkpoint fails after a change is logged, the command warns and still succeeds. If recovery fails, as on a full disk, changes are refused, and a query warns and still answers.
-- Files that a crash left behind, or that a running query needed, are removed at a later checkpoint.
+- A write that runs out of room gives back what it took, apart from a change that's whole in the log.
+- Files that a crash left behind are removed at a later checkpoint, or when a command runs out of room. No file is removed while a query is running.
 - A log that has lost any part of an acknowledged change is damaged. Commands report it, or a damaged receipt, and leave the files as they are.
 - Removing the receipt gives up on whatever its log has lost from its end. The next command warns that it's missing, and goes on with a new one.
 - Damage that looks just like a crash is repaired without a report. That's damage to the log's bytes after its last change, which loses nothing, or a bad receipt beside a log that's cut exactly where a change ends.

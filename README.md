@@ -73,7 +73,7 @@ Changes
 - Committing succeeds only after appending the change to the current log has, which needs two writes, each followed by its sync.
 - Every manifest that's saved leaves each index with exactly the qualifying lines of the history, however many indexes there are.
 - A checkpoint, which is also how it recovers, carries over every line as it is now, adds none, and keeps every index. Creating or dropping an index leaves the lines and the other indexes' names and predicates alone.
-- New pages are synced before the manifest that names them is saved, and never take the number of a file that's in use. Old files are cleared out only after that, and never one that the new manifest names.
+- New pages are synced before the manifest that names them is saved, and never take the number of a file that's in use. Old files are cleared out only after that or after reading the saved manifest, and never one that it names.
 - A command locks the store before it reads the manifest or the log.
 
 ### Where the proofs stop
@@ -86,6 +86,7 @@ Changes
 
 ## What's only tested
 - That acknowledged changes survive, and that others are whole or absent. The tests simulate kills, power cuts and failing disks at the file operations of each kind of write and of recovery, compare the store with a plain list, and kill the real program at random.
+- That a write which fills the disk gives its room back.
 - That commands which run at once take turns, and that a running query keeps its files.
 - That damage is reported: a changed byte in any kind of file, a file from another store, a page or a manifest of another length, a log that's cut short or zeroed from any point before its last change ends, and damage to a log and its receipt together. NOTES.md lists what isn't reported.
 - That the last id is counted rightly, so that none is skipped or given twice.

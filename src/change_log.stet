@@ -39,7 +39,15 @@ pub fn append(log_path: Path, receipt_path: Path, key: Size, change: Batch) {
   receipt = io.open_to_write(receipt_path, create: false)
   start = log.size()
   record = frame.encode(bytes.encode(change), key, start)
-  log.write_at(start, record)
+  log.write_at(start, record) catch e {
+    // Recovery would drop the part that fitted, but it needs room, and that part has taken it all.
+    if e.reason is :full {
+      log.resize(start) catch _ {}
+    }
+
+    fail e
+  }
+
   log.sync()
 
   end = start + record.size

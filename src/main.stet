@@ -63,7 +63,7 @@ claim never uses Layout.publish except [
 // No command changes a file in a way that the claims on these don't cover.
 claim never uses Layout.write_page except [Store.create_index, Store.checkpoint]
 claim never uses Layout.write_empty_log except [store.create, Store.checkpoint]
-claim never uses Layout.remove_unused except [Store.switch_to]
+claim never uses Layout.remove_unused except [Store.switch_to, Store.free_room]
 claim never uses change_log.append except [Store.commit]
 
 claim never uses files except [
@@ -191,7 +191,13 @@ fn main() -> u8 {
         "picks: column {e.column} of the condition: {unquoted_line(e.message)}",
       )
       BadRow(row) => io.report(exit_bad_input, "picks: row {row.number}: {row.problem.message}")
-      io.Error(e) => io.report(exit_io_failed, "picks: {e}")
+      io.Error(e) => {
+        if e.reason is :full {
+          store.free_room(options.store.path()) catch _ {}
+        }
+
+        io.report(exit_io_failed, "picks: {e}")
+      }
       Damaged(e) => io.report(exit_damaged, "picks: {e}")
     }
   }

@@ -267,7 +267,25 @@ fn Store.commit(take self, take change: Batch) {
 
 // For a command that has done its job whether or not the checkpoint works.
 fn Store.try_checkpoint(edit self) {
-  @checkpoint() catch e { Log.line("picks: warning: a checkpoint failed: {e}") }
+  @checkpoint() catch e {
+    Log.line("picks: warning: a checkpoint failed: {e}")
+    if e is io.Error(failure) and failure.reason is :full {
+      @free_room() catch _ {}
+    }
+  }
+}
+
+// For after a command has run out of room. What it wrote would otherwise keep the disk full, and
+// stop the checkpoint that would remove it.
+pub fn free_room(folder: Path) { load(folder).0.free_room() }
+
+fn Store.free_room(self) {
+  // A failed publish may still have replaced the manifest, so this goes by the one on the disk.
+  claim before Layout.remove_unused(_, kept) {
+    any Layout.read_manifest(_) returned saved { saved == kept }
+  }
+
+  if @snapshot.layout.read_manifest() == @snapshot.manifest { @remove_unused() }
 }
 
 // Writes the changed pages of the history and of every index to new files, and switches to them and
