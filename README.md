@@ -70,7 +70,8 @@ Queries
 
 Changes
 - `add` commits the given picks under the ids that follow the last one, and `set-status` commits the named lines with only their status changed.
-- Committing succeeds only after appending the change to the current log has, which needs two writes, each followed by its sync.
+- Committing succeeds only after appending the change to the current log has, which needs two writes, each followed by its sync. Any checkpoint that follows is given that change too.
+- A command that changes the store goes on only if the log was read as sealed, or recovery has succeeded.
 - Every manifest that's saved leaves each index with exactly the qualifying lines of the history, however many indexes there are.
 - A checkpoint, which is also how it recovers, carries over every line as it is now, adds none, and keeps every index. Creating or dropping an index leaves the lines and the other indexes' names and predicates alone.
 - New pages are synced before the manifest that names them is saved, and never take the number of a file that's in use. Old files are cleared out only after that or after reading the saved manifest, and never one that it names.
@@ -78,7 +79,7 @@ Changes
 
 ### Where the proofs stop
 - Each is about one command. Those about lines and indexes assume that the store it found was sound: its pages in order, and its indexes in step with them. It's proved that `init` makes a sound store, that every later manifest keeps it so, and that `verify` says ok only of one. The counter that numbers new files is carried from `init` in the same way, but `verify` doesn't check it.
-- They assume that a page, a manifest or a logged change reads back as it was written. They say nothing of what a crash leaves on the disk.
+- They assume that a page, a manifest or a logged change reads back as it was written. They say nothing of what a crash leaves on the disk, or of which bytes are written to the log and its receipt.
 - They start from a parsed condition or a change that's been handed to the store, and end at the function that hands each line over to be printed. The few lines that pass a command its arguments and the loaded store are only tested.
 
 ## What's checked at run time

@@ -119,6 +119,11 @@ pub fn Layout.write_empty_log(self, number: Size, key: Size) {
 
 // Switches the store to a manifest whose page files from `first_new_file` on were just written.
 pub fn Layout.publish(self, manifest: Manifest, first_new_file: Size) {
+  // Its callers acknowledge a change and remove the old files, so it can't hide a failed save.
+  claim if succeeds {
+    any io.save(path, _, _) returned _ { path == @manifest_path() }
+  }
+
   // The manifest is saved durably, and after the syncs of the new pages and of their names.
   claim before io.save(_, _, is_durable) {
     is_durable and io.sync_all returned _ and io.sync returned _

@@ -61,6 +61,11 @@ pub fn create(folder: Path, page_lines: PageLines) {
 // Waits for this command's turn, and recovers from any crash of an earlier one. Recovery is just a
 // checkpoint, which copies the log's whole changes to new files, so it's safe to interrupt.
 pub fn Store.open(folder: Path) -> Store {
+  // No change goes into a log that a crash or a failure left unsealed.
+  claim if succeeds {
+    (any load(_) returned loaded { loaded.1 }) or Store.checkpoint returned _
+  }
+
   var (store, is_sealed) = load(folder)
   if not is_sealed { store.checkpoint() }
   store
@@ -254,6 +259,14 @@ fn Store.commit(take self, take change: Batch) {
     key == was.manifest.log_key()
       and log == was.layout.log_path(was.manifest.log_file)
       and receipt == was.layout.receipt_path(was.manifest.log_file)
+  }
+
+  // A checkpoint replaces the log, so it has to be given this change as well as the earlier ones.
+  claim before Store.checkpoint(store) {
+    identical(store.snapshot.manifest, was.manifest) and every id: Id {
+      store.snapshot.logged(id)
+        == ((old change).lines.filter(line => line.id == id).last() else was.logged(id))
+    }
   }
 
   if change.lines.is_empty() { return }
