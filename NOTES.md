@@ -5,7 +5,10 @@
 - It doesn't say which changes of status are allowed. All are, so that a line closed by mistake can be reopened.
 - It doesn't say who numbers the lines. The engine does, so an `add` that was never acknowledged should be looked for before it's sent again.
 - "Changes go to a log" is taken to mean changes to lines. An index is declared or dropped by durably replacing the manifest before it's acknowledged.
-- Rule 7 is taken not to cover earlier copies that agree with the rest of the store, as when the whole folder, or a log together with its receipt, is restored from a backup. Those read as the store did then.
+- Rule 7 is taken not to cover earlier copies that agree with the rest of the store, as when the whole folder, or a log together with its receipt, is restored from a backup. Those read as the store did then. So can an earlier manifest alone, if a running query or a crash kept its files: later changes are then dropped with no report. Should a newer log beside it count as damage? That would also refuse a backup that's copied over the store's folder.
+- Removing a receipt is the only way to open a store whose log has lost its end, so a missing one only gives a warning, once. An interrupted copy of a store can look the same. Should that be damage, with a command of its own for giving up on the log?
+- A missing page or log exits with 3, and a missing manifest with 1, as if there were no store. Should those be 4?
+- `add-all` accepts a last row with no line break, so input that was cut short inside a quantity adds a wrong line. Should it be refused?
 - Rule 7 costs each change of lines a second sync, for the log's receipt. Without it, a power cut could hide damage to the last change. Is that worth it on a disk whose syncs are slow?
 
 ## Rules that must always hold
