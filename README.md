@@ -71,10 +71,11 @@ Queries
 Changes
 - `add` commits the given picks under the ids that follow the last one, and `set-status` commits the named lines with only their status changed.
 - Committing succeeds only after appending the change to the current log has, which needs two writes, each followed by its sync. Any checkpoint that follows is given that change too.
-- A command that changes the store goes on only if the log was read as sealed, or recovery has succeeded.
+- If the log is found to need recovery, no change is made until that has succeeded. Telling whether it does is only tested.
 - Every manifest that's saved leaves each index with exactly the qualifying lines of the history, however many indexes there are.
 - A checkpoint, which is also how it recovers, carries over every line as it is now, adds none, and keeps every index. Creating or dropping an index leaves the lines and the other indexes' names and predicates alone.
-- New pages are synced before the manifest that names them is saved, and never take the number of a file that's in use. Old files are cleared out only after that or after reading the saved manifest, and never one that it names.
+- New pages are synced before the manifest that names them is saved, and never take the number of a file that's in use.
+- Files are cleared out only by a manifest that has been saved, and never one that it names.
 - A command locks the store before it reads the manifest or the log.
 
 ### Where the proofs stop
