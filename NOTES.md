@@ -1,15 +1,9 @@
 # Notes
 
 ## Open questions
-- SPEC.md doesn't list the statuses or the priorities. They are `open`, `picked`, `short` and `canceled`, and `low`, `normal`, `high` and `urgent`.
-- It doesn't say which changes of status are allowed. All are, so that a line closed by mistake can be reopened.
-- It doesn't say who numbers the lines. The engine does, so an `add` that was never acknowledged should be looked for before it's sent again.
-- "Changes go to a log" is taken to mean changes to lines. An index is declared or dropped by durably replacing the manifest before it's acknowledged.
-- Rule 7 is taken not to cover earlier copies that agree with the rest of the store, as when the whole folder, or a log together with its receipt, is restored from a backup. Those read as the store did then. So can an earlier manifest alone, if a running query or a crash kept its files: later changes are then dropped with no report. Should a newer log beside it count as damage? That would also refuse a backup that's copied over the store's folder.
 - Removing a receipt is the only way to open a store whose log has lost its end, so a missing one only gives a warning, once. An interrupted copy of a store can look the same. Should that be damage, with a command of its own for giving up on the log?
 - A missing page or log exits with 3, and a missing manifest with 1, as if there were no store. Should those be 4?
 - `add-all` accepts a last row with no line break, so input that was cut short inside a quantity adds a wrong line. Should it be refused?
-- Rule 7 costs each change of lines a second sync, for the log's receipt. Without it, a power cut could hide damage to the last change. Is that worth it on a disk whose syncs are slow?
 
 ## Rules that must always hold
 1. A change that was acknowledged is never lost, whenever the process is killed, even during recovery.
@@ -21,7 +15,9 @@
 7. A damaged file is reported, and never turned into a wrong answer.
 
 ## Other rules
-- Ids count from 1 with no gaps. Lines are never removed, and only their status changes.
+- Ids count from 1 with no gaps. The engine gives them, so an `add` that was never acknowledged should be looked for before it's sent again.
+- Lines are never removed, and only their status changes. Any change of status is allowed.
+- An index is declared or dropped by durably replacing the manifest before it's acknowledged, and not through the log.
 - A quantity is at least 1. A new line is `open` and `normal` unless it says otherwise.
 - An item, a shelf or an index's name can't be empty or have control characters. Case matters, there and in conditions.
 - Of the indexes that cover a query, it uses the one that was smallest at the last checkpoint or when it was built, and the oldest if they tie.
@@ -33,4 +29,5 @@
 - A log that has lost any part of an acknowledged change is damaged. Commands report it, or a damaged receipt, and leave the files as they are.
 - Removing the receipt gives up on whatever its log has lost from its end. The next command warns that it's missing, and goes on with a new one.
 - Damage that looks just like a crash is repaired without a report. That's damage to the log's bytes after its last change, which loses nothing, or a bad receipt beside a log that's cut exactly where a change ends.
+- Rule 7 doesn't cover earlier copies that are restored, even a manifest alone, since a backup that's copied over the folder has to work.
 - Files that an earlier version wrote are checked as that version did, until a checkpoint replaces them. It didn't notice another store's files, or a log that was lost along with its receipt.

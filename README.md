@@ -57,6 +57,8 @@ A comparison is a field, one of `=`, `!=`, `<`, `<=`, `>` and `>=`, and a value.
 
 When the log holds a page's worth of lines, a checkpoint writes the changed pages to new files and replaces the manifest in one rename. Recovery is the same checkpoint, run by the next command, so interrupting it does no harm.
 
+Back up the whole folder while no command is running, and restore the whole folder. Restoring only some of its files, even the manifest alone, can drop later changes with no report.
+
 On ten million lines, of which 10,000 were open, finding the open ones took 0.02 s by index and 0.7 s by scan, each in under 15 MB. `add-all` holds its input in memory, at about 240 MB for a million rows.
 
 ## What's proved
