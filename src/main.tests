@@ -120,6 +120,15 @@ test "add-all adds every row or none" with scenarios {
   })
 }
 
+test "add-all refuses input whose last row has no line break" with scenarios {
+  scenarios.run(main, autostart: false, () => {
+    _ = picks("init")
+    expect run_command("db add-all", input: "bolt\tA-1\t5\nnut\tB-2\t4")
+      == failure(2, "row 2: it doesn't end with a line break, so the input may have been cut short")
+    expect picks("add-all", "bolt\tA-1\t5\nnut\tB-2\t40\r\n") == "added lines 1 to 2\n"
+  })
+}
+
 test "a changed or missing file is reported, and never gives a wrong answer" with scenarios {
   name: Str = each("manifest", "data/2.page", "data/3.log", "data/3.receipt", "data/4.page")
   with_indexed_store(() => {
