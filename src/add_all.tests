@@ -1,0 +1,43 @@
+// Cuts drawn pick lists at every byte. A line that's added has to be a row as it was sent.
+import random { Rng }
+import server/scenarios { CommandResult, run_command }
+import ./helpers { picks }
+import ./main
+
+// `sent` has the row's line break, and `shown` is what a query prints after the id.
+data Row { sent: Text, shown: Text }
+
+fn Row.draw(edit rng: Rng) -> Row {
+  item: Str = if rng.below(2) == 0 { "nut" } else { "écrou" }
+  given = [item, "B-2", "{1 + rng.below(999)}", "high", "short"]
+  defaults = ["", "", "", "normal", "open"]
+  count = 3 + rng.below(3)
+  ending: Str = if rng.below(2) == 0 { "\n" } else { "\r\n" }
+  Row {
+    sent: "{given[..count].join("\t")}{ending}",
+    shown: (given[..count] + defaults[count..]).join("\t"),
+  }
+}
+
+test "input that's cut inside a row adds nothing, and names the row" (seed: u64) with scenarios {
+  set_time_limit(120s)
+  scenarios.run(main.main, autostart: false, () => {
+    var rng = random.new(seed), added = List<Text>()
+    rows = List.filled_by(1 + rng.below(3), _ => Row.draw(edit rng))
+    _ = picks("init")
+
+    var whole_rows: Text = if rng.below(2) == 0 { "" } else { "\u{feff}" }
+    for done, row in rows {
+      for kept in 1..row.sent.size {
+        outcome = run_command("db add-all", input: concat([whole_rows, row.sent.bytes[..kept]]))
+        expect outcome.exit_code == 2 and outcome.stdout == ""
+        expect outcome.stderr.starts_with("picks: row {done + 1}: ")
+      }
+
+      whole_rows.add(row.sent)
+      _ = picks("add-all", whole_rows)
+      for whole in rows[..=done] { added.push("{added.size + 1}\t{whole.shown}\n") }
+      expect picks("query") == "{added.join("")}# {added.size} matched, scanned everything\n"
+    }
+  })
+}
