@@ -3,7 +3,6 @@
 ## Open questions
 - Removing a receipt is the only way to open a store whose log has lost its end, so a missing one only gives a warning, once. An interrupted copy of a store can look the same. Should that be damage, with a command of its own for giving up on the log?
 - A missing page or log exits with 3, and a missing manifest with 1, as if there were no store. Should those be 4?
-- `add-all` accepts a last row with no line break, so input that was cut short inside a quantity adds a wrong line. Should it be refused?
 
 ## Rules that must always hold
 1. A change that was acknowledged is never lost, whenever the process is killed, even during recovery.
@@ -13,6 +12,7 @@
 5. Each index holds exactly the lines that satisfy its predicate, as they are now.
 6. Commands that run at the same time act as if they had taken turns.
 7. A damaged file is reported, and never turned into a wrong answer.
+8. Input that's cut inside a row adds nothing.
 
 ## Other rules
 - Ids count from 1 with no gaps. The engine gives them, so an `add` that was never acknowledged should be looked for before it's sent again.

@@ -30,6 +30,8 @@ A crash-safe storage engine for a warehouse's pick lines. The history can be hug
 
 A query prints id, item, shelf, quantity, priority and status, with tabs between them, in order of id. With no filter it prints every line, and `--scan` keeps it from using an index. `add-all` reads the same columns without the id, and the last two are optional. `set-status` takes any number of ids.
 
+Every row for `add-all` has to end in LF or CRLF, even the last, so input that's cut inside a row adds nothing. A cut between rows can't be noticed, so check the ids that it prints against the number of rows that you sent.
+
 A change is acknowledged when its command prints its message.
 
 | Exit code | Meaning |
@@ -90,6 +92,7 @@ Changes
 
 ## What's only tested
 - That acknowledged changes survive, and that others are whole or absent. The tests simulate kills, power cuts and failing disks at the file operations of each kind of write and of recovery, compare the store with a plain list, and kill the real program at random.
+- That input which is cut inside a row adds nothing. Drawn lists are cut at every byte.
 - That a write which fills the disk gives its room back.
 - That commands which run at once take turns, and that a running query keeps its files.
 - That damage is reported: a changed byte in any kind of file, a file from another store, a page or a manifest of another length, a log that's cut short or zeroed from any point before its last change ends, and damage to a log and its receipt together. NOTES.md lists what isn't reported.

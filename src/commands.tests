@@ -114,7 +114,7 @@ data Model { rows: List<Row> = [], indexes: List<Declared> = [], names_used: Int
 
 fn Model.add_rows(edit self, edit rng: Rng) {
   rows = List.filled_by(1 + rng.below(6), at => Row.draw(edit rng, @rows.size + at + 1))
-  expect picks("add-all", rows.map(row => row.columns()).join("\n"))
+  expect picks("add-all", rows.map(row => "{row.columns()}\n").join(""))
     == "added lines {@rows.size + 1} to {@rows.size + rows.size}\n"
   @rows.append(rows)
 }

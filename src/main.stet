@@ -116,15 +116,7 @@ fn acknowledge(message: Str) { io.write_stdout("{message}\n") }
 
 // Reads all of the input first, so that a slow writer doesn't hold up other commands.
 fn add_all(folder: Path) {
-  var picks = List<Pick>()
-  io.each_stdin_line(row => {
-    pick = pick_list.parse_row(row) catch problem {
-      fail BadRow { number: picks.size + 1, problem }
-    }
-
-    picks.push(pick)
-  })
-
+  picks = pick_list.read(() => io.read_stdin_chunk())
   count = picks.size
   first = Store.open(folder).add(picks)
   acknowledge(

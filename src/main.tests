@@ -114,7 +114,7 @@ test "add-all adds every row or none" with scenarios {
     expect run_command("db add-all", input: "pin\tD-1\t2\nclip D-2 3\n")
       == failure(2, "row 2: expected 3 to 5 columns, with tabs between them")
     expect picks("add-all") == "added no lines\n"
-    expect picks("add-all", "pin\tD-1\t2\r\nclip\tD-2\t3\tlow\tshort") == "added lines 5 to 6\n"
+    expect picks("add-all", "pin\tD-1\t2\r\nclip\tD-2\t3\tlow\tshort\n") == "added lines 5 to 6\n"
     expect picks("query 'id > 4'")
       == "5\tpin\tD-1\t2\tnormal\topen\n6\tclip\tD-2\t3\tlow\tshort\n# 2 matched, scanned everything\n"
   })

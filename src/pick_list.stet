@@ -1,8 +1,13 @@
 // Reads a list of picks. Each row has an item, a shelf and a quantity, and then maybe a priority
-// and a status, with tabs between them.
+// and a status, with tabs between them. It ends with LF or CRLF.
+import streams
+import system
 import ./line { Label, Pick, Priority, Quantity, Status }
 
+const byte_order_mark = "\u{feff}"
+
 pub table Problem | message: LogLine {
+  cut_short       | "it doesn't end with a line break, so the input may have been cut short"
   not_utf8        | "it isn't UTF-8"
   columns         | "expected 3 to 5 columns, with tabs between them"
   bad_label       | "an item or a shelf can't be empty or have control characters"
@@ -13,7 +18,21 @@ pub table Problem | message: LogLine {
 
 pub data BadRow { number: Int, problem: Problem }
 
-pub fn parse_row(row: [u8]) -> Pick {
+// `next_chunk` returns the list a piece at a time, and then none.
+pub fn read<E>(next_chunk: fn() -> List<u8>? fails E) -> List<Pick> {
+  var rows = streams.LineReader(system.no_limit), picks = List<Pick>()
+  while rows.next(() => next_chunk()) catch streams.LineTooLong(_) { panic("there's no limit") } {
+    number = rows.number
+    if not rows.line_with_ending().ends_with("\n") { fail BadRow { number, problem: :cut_short } }
+    var row = rows.line()
+    if number == 1 { row = row.strip_prefix(byte_order_mark) else row }
+    picks.push(parse_row(row) catch problem { fail BadRow { number, problem } })
+  }
+
+  picks
+}
+
+fn parse_row(row: [u8]) -> Pick {
   text = row.utf8() else fail Problem.not_utf8
   columns = text.split('\t').list()
   if not (3 <= columns.size <= 5) { fail Problem.columns }
