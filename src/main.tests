@@ -156,6 +156,16 @@ test "a changed or missing file is reported, and never gives a wrong answer" wit
   })
 }
 
+test "a missing page, log or manifest is named as damage" with scenarios {
+  path = "db/{each("data/2.page", "data/3.log", "manifest")}"
+  with_store(() => {
+    remove_file(path)
+    for command in ["query", "verify", "set-status picked 1"] {
+      expect run_command("db {command}") == failure(4, "\"{path}\" is missing")
+    }
+  })
+}
+
 test "a log whose end is zeroed or cut off is reported, and left as it is" with scenarios {
   scenarios.run(main, autostart: false, () => {
     path = "db/data/1.log"
