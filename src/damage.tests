@@ -1,12 +1,20 @@
 // Damages any of a store's data files at once. Whatever a command then prints has to be true.
 import io
 import random { Rng }
-import server/scenarios { read_file_bytes, remove_file, run_command, write_file }
+import server/scenarios { CommandResult, read_file_bytes, remove_file, run_command, write_file }
 import ./frame
 import ./helpers { picks }
 import ./main
 
 const reads: List<Text> = ["query", "query 'status = open'", "indexes", "verify"]
+
+const writes: List<Text> = [
+  "add pin D-1 2",
+  "add-all",
+  "set-status short 1",
+  "create-index first 'id = 1'",
+  "drop-index open",
+]
 
 // Stores from one seed have files of the same names and sizes, and differ only in their items.
 fn build_store(folder: Str, item: Str, seed: u64) {
@@ -52,15 +60,15 @@ fn is_at_seal(name: Str, contents: [u8], at: Int) -> Bool {
 }
 
 // Only removing a damaged log's receipt may give up on changes, and the user has to be told first.
-fn check_reads(answers: [Text], removed: [Text], may_give_up: Bool) {
+fn check_reads(answers: [Text], reports: [Text], may_give_up: Bool) {
   for at, command in reads {
     outcome = run_command("db {command}")
     if may_give_up and outcome.stderr.contains(".receipt is missing") { return }
     if outcome.exit_code == 0 {
       expect outcome.stdout == answers[at]
     } else {
-      is_missing = removed.any(name => outcome.stderr.contains("db/data/{name}"))
-      expect outcome.exit_code == 4 or (outcome.exit_code == 3 and is_missing)
+      expect outcome.exit_code == 4
+      expect reports.any(report => outcome.stderr.ends_with("picks: {report}\n"))
       expect answers[at].starts_with(outcome.stdout)
     }
   }
@@ -79,7 +87,7 @@ test "a command gives the right answer or reports damage" (seed: u64) with scena
     var rng = random.new(seed +% 1)
     for to_log in Harm.all {
       for to_receipt in Harm.all {
-        var removed = List<Text>()
+        var reports = List<Text>()
         write_file("db/manifest", manifest)
         for name, contents in files {
           write_file("db/data/{name}", contents)
@@ -92,11 +100,40 @@ test "a command gives the right answer or reports damage" (seed: u64) with scena
           }
 
           harm.apply(edit rng, name)
-          if harm is :remove { removed.push(name) }
+          reports.push(
+            "\"db/data/{name}\" is {if harm is :remove { "missing" } else { "damaged" }}"
+          )
         }
 
-        check_reads(answers, removed, may_give_up: to_receipt is :remove and to_log is not :spare)
+        check_reads(answers, reports, may_give_up: to_receipt is :remove and to_log is not :spare)
       }
     }
+  })
+}
+
+// Whatever files a folder has lost, the advice to run init is given just when init would work.
+test "with no manifest, a folder is damaged unless init accepts it" (seed: u64) with scenarios {
+  set_time_limit(120s)
+  scenarios.run(main.main, autostart: false, () => {
+    var rng = random.new(seed)
+    if rng.below(3) == 0 { _ = picks("init") } else { build_store("db", "bolt", seed) }
+    remove_file("db/manifest")
+    for name in io.list_names("db/data") {
+      if rng.below(2) == 0 { remove_file("db/data/{name}") }
+    }
+
+    if rng.below(8) == 0 { io.remove_tree("db/data") }
+
+    outcomes = (reads + writes).map(command => run_command("db {command}"))
+    expected = if run_command("db init").exit_code == 0 {
+      CommandResult {
+        exit_code: 1,
+        stderr: "picks: there's no store in that folder (init creates one)\n",
+      }
+    } else {
+      CommandResult { exit_code: 4, stderr: "picks: \"db/manifest\" is missing\n" }
+    }
+
+    for outcome in outcomes { expect outcome == expected }
   })
 }
