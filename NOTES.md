@@ -2,7 +2,6 @@
 
 ## Open questions
 - Removing a receipt is the only way to open a store whose log has lost its end, so a missing one only gives a warning, once. An interrupted copy of a store can look the same. Should that be damage, with a command of its own for giving up on the log?
-- A missing page or log exits with 3, and a missing manifest with 1, as if there were no store. Should those be 4?
 
 ## Rules that must always hold
 1. A change that was acknowledged is never lost, whenever the process is killed, even during recovery.
@@ -11,7 +10,7 @@
 4. A query gives the same answer from an index as from a scan, and says truly which it used.
 5. Each index holds exactly the lines that satisfy its predicate, as they are now.
 6. Commands that run at the same time act as if they had taken turns.
-7. A damaged file is reported, and never turned into a wrong answer.
+7. A damaged or missing file is reported, and never turned into a wrong answer.
 8. Input that's cut inside a row adds nothing.
 
 ## Other rules
@@ -26,6 +25,7 @@
 - If a checkpoint fails after a change is logged, the command warns and still succeeds. If recovery fails, as on a full disk, changes are refused, and a query warns and still answers.
 - A write that runs out of room gives back what it took, apart from a change that's whole in the log.
 - Files that a crash left behind are removed at a later checkpoint, or when a command runs out of room. No file is removed while a query is running.
+- A folder with no manifest is "no store" if `init` would accept it, as after an interrupted `init`. Otherwise its manifest is reported as missing.
 - A log that has lost any part of an acknowledged change is damaged. Commands report it, or a damaged receipt, and leave the files as they are.
 - Removing the receipt gives up on whatever its log has lost from its end. The next command warns that it's missing, and goes on with a new one.
 - Damage that looks just like a crash is repaired without a report. That's damage to the log's bytes after its last change, which loses nothing, or a bad receipt beside a log that's cut exactly where a change ends.

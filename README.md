@@ -39,7 +39,7 @@ A change is acknowledged when its command prints its message.
 | 1 | Refused, as for an unknown line. Nothing was changed. |
 | 2 | A mistake in the arguments, a condition or a row. Nothing was changed. |
 | 3 | Reading or writing failed. As after a kill, the change is there in full or not at all, and a query tells which. |
-| 4 | A file is damaged. |
+| 4 | A file is damaged or missing. |
 
 ## Conditions
 A comparison is a field, one of `=`, `!=`, `<`, `<=`, `>` and `>=`, and a value. Join comparisons with `and`, `or` and parentheses. `and` binds more tightly.
@@ -95,7 +95,7 @@ Changes
 - That input which is cut inside a row adds nothing. Drawn lists are cut at every byte.
 - That a write which fills the disk gives its room back.
 - That commands which run at once take turns, and that a running query keeps its files.
-- That damage is reported: a changed byte in any kind of file, a file from another store, a page or a manifest of another length, a log that's cut short or zeroed from any point before its last change ends, and damage to a log and its receipt together. NOTES.md lists what isn't reported.
+- That damage is reported: a changed byte in any kind of file, a missing file, a file from another store, a page or a manifest of another length, a log that's cut short or zeroed from any point before its last change ends, and damage to a log and its receipt together. NOTES.md lists what isn't reported.
 - That the last id is counted rightly, so that none is skipped or given twice.
 - That true implications are found. On small conditions, that's compared with trying every kind of line.
 - Reading conditions and rows, saving a predicate, and printing, including the line that says which index was used. Drawn conditions on every field go from their text, through a saved predicate, to a printed answer, which is compared with a plain list's.

@@ -11,17 +11,18 @@ import io
 import ./change_log { Replay }
 import ./frame
 import ./line { Batch, Line }
-import ./manifest { Manifest, PageFile }
+import ./manifest { Manifest, PageFile, first_log }
 
 // Stands for the manifest in its checksum. The other files are numbered from 1.
 const manifest_file = 0
 
-pub type Damaged = file(path: Text) | history | index(name: Text)
+pub type Damaged = file(path: Text) | missing(path: Text) | history | index(name: Text)
 
 pub Damaged is Shown {
   fn text(self) -> LogLine {
     match self {
       :file(path) => "{path} is damaged"
+      :missing(path) => "{path} is missing"
       :history => "the history has ids that are missing, repeated or out of place"
       :index(name) => "the index {name} doesn't agree with the history"
     }
@@ -41,9 +42,15 @@ fn log_name(number: Size) -> Text { "{number}.log" }
 fn receipt_name(number: Size) -> Text { "{number}.receipt" }
 fn page_name(file: PageFile) -> Text { "{file.number}.page" }
 
-// Whether the data folder has more than an interrupted `init` leaves, given the log that it begins.
-pub fn Layout.has_data(self, first_log: Size) -> Bool {
-  io.list(@data_folder()).any(entry => {
+// Whether there's more than an interrupted `init` leaves. A store that has lost its manifest
+// counts.
+pub fn Layout.has_store(self) -> Bool {
+  if io.exists(@manifest_path()) { return true }
+  entries = io.list(@data_folder()) catch io.Error { reason: :missing | :not_folder, .. } {
+    return false
+  }
+
+  entries.any(entry => {
     entry.stat.size > 0
       and entry.name != receipt_name(first_log)
       and not file_trees.is_unfinished(entry.name)
@@ -52,14 +59,14 @@ pub fn Layout.has_data(self, first_log: Size) -> Bool {
 
 pub fn Layout.read_manifest(self) -> Manifest {
   path = @manifest_path()
-  contents = io.read(path)
+  contents = read_file(path)
   payload = frame.decode_file(contents, manifest_file) else fail damaged(path)
   bytes.try_decode<Manifest>(payload) else fail damaged(path)
 }
 
 pub fn Layout.read_page(self, file: PageFile) -> List<Line> {
   path = @page_path(file)
-  contents = io.read(path)
+  contents = read_file(path)
 
   // A page that's whole may still be another store's, or another copy's.
   if file.checksum is not none and frame.checksum_in(contents) != file.checksum {
@@ -73,7 +80,7 @@ pub fn Layout.read_page(self, file: PageFile) -> List<Line> {
 
 pub fn Layout.read_log(self, manifest: Manifest) -> Replay {
   number = manifest.log_file
-  contents = io.read(@log_path(number))
+  contents = read_file(@log_path(number))
   receipt = @read_receipt(manifest)
   change_log.replay(contents, receipt, manifest.log_key()) catch damage {
     fail damaged(match damage {
@@ -100,6 +107,11 @@ fn Layout.read_receipt(self, manifest: Manifest) -> List<u8>? {
   } else {
     receipt
   }
+}
+
+// Reads a file that the store has to have.
+fn read_file(path: Path) -> List<u8> {
+  io.read(path) catch io.Error { reason: :missing, .. } { fail Damaged.missing(path.display()) }
 }
 
 fn damaged(path: Path) -> Damaged { :file(path.display()) }

@@ -149,9 +149,8 @@ test "a changed or missing file is reported, and never gives a wrong answer" wit
     expect run_command("db verify") == failure(4, "\"{path}\" is damaged")
     remove_file(path)
     expect run_command(query).exit_code == match name {
-      "manifest" => 1
       "data/3.receipt" => 0  // The log has every change without it.
-      else => 3
+      else => 4
     }
   })
 }

@@ -3,6 +3,9 @@ import bytes { Bytes }
 import ./index { Index }
 import ./line { Id }
 
+// The number of the log that a new store begins with.
+pub const first_log = 1
+
 pub type PageLines = Int where it >= 1, "has to be at least 1"
 
 pub data PageFile {
@@ -37,7 +40,14 @@ spec fn are_below(pages: Pages, limit: Size) -> Bool {
 }
 
 pub fn Manifest.new(page_lines: PageLines) -> Manifest {
-  var manifest = Manifest { page_lines, next_file: 1, log_file: 0, history: Map(), indexes: [] }
+  var manifest = Manifest {
+    page_lines,
+    next_file: first_log,
+    log_file: 0,
+    history: Map(),
+    indexes: [],
+  }
+
   manifest.name_new_log()
   manifest
 }

@@ -49,10 +49,7 @@ pub fn create(folder: Path, page_lines: PageLines) {
   io.make_folders(folder)
   _turn = io.lock(turn_path(folder))
   io.make_folders(layout.data_folder())
-
-  // A store that has lost its manifest still has data, which a new one would remove.
-  has_data = layout.has_data(manifest.log_file)
-  if has_data or io.exists(layout.manifest_path()) { fail Refusal.store_exists }
+  if layout.has_store() { fail Refusal.store_exists }
 
   layout.write_empty_log(manifest.log_file, manifest.log_key())
   layout.publish(manifest, manifest.next_file)
@@ -103,7 +100,7 @@ fn load(folder: Path) -> (Store, Bool) {
   }
 
   layout = Layout { folder }
-  if not io.exists(layout.manifest_path()) { fail Refusal.no_store }
+  if not layout.has_store() { fail Refusal.no_store }
   turn = io.lock(turn_path(folder))
 
   // The last command may have been killed between renaming a new manifest and syncing its name.
