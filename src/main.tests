@@ -197,6 +197,28 @@ test "a log that's emptied along with its receipt is reported" with scenarios {
   })
 }
 
+test "a log that's cut back is reported if its receipt is gone or empty" with scenarios {
+  scenarios.run(main, autostart: false, () => {
+    _ = picks("init")
+    _ = picks("add bolt A-1 5")
+    log = read_file_bytes("db/data/1.log") else panic("the log has another number")
+    for _ in 0..2 { _ = picks("add nut B-2 40") }
+
+    problem: Str = each("missing", "damaged")
+    if problem == "missing" {
+      write_file("db/data/1.log", log)
+      remove_file("db/data/1.receipt")
+    } else {
+      write_file("db/data/1.log", log[..log.size - frame.header_size])
+      write_file("db/data/1.receipt", [])
+    }
+
+    for command in ["query", "verify", "add pin D-1 2", "query"] {
+      expect run_command("db {command}") == failure(4, "\"db/data/1.receipt\" is {problem}")
+    }
+  })
+}
+
 test "removing the receipt gives up on the log's lost end, with a warning" with scenarios {
   with_store(() => {
     write_file("db/data/3.log", [])
