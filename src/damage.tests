@@ -34,17 +34,30 @@ fn build_store(folder: Str, item: Str, seed: u64) {
 
 fn contents_of(path: Str) -> List<u8> { read_file_bytes(path) else panic("there's no {path}") }
 
-type Harm = spare | swap | empty | cut | zero | flip | remove
+// Each of the store's files, by its path below db.
+fn store_files() -> Map<Text, List<u8>> {
+  names = ["manifest"] + io.list_names("db/data").map(name => "data/{name}")
+  Map.of(names, name => (name, contents_of("db/{name}")))
+}
 
-fn Harm.apply(self, edit rng: Rng, name: Str) {
-  path = "db/data/{name}"
+type Harm = spare | swap | empty | cut | grow | zero | flip | remove
+
+fn Harm.apply(self, edit rng: Rng, name: Str, may_cut_at_seal: Bool) {
+  path = "db/{name}"
   var contents = contents_of(path)
-  at = rng.below(contents.size + 1)
+  seals = List.filled_by(contents.size, at => at).filter(at => is_at_seal(name, contents, at))
+  at = if rng.below(2) == 0 and rng.choice(seals) is some(seal) {
+    seal
+  } else {
+    rng.below(contents.size + 1)
+  }
+
   match self {
     :spare => return
-    :swap => contents = contents_of("other/data/{name}")
+    :swap => contents = contents_of("other/{name}")
     :empty => contents.clear()
-    :cut => contents.truncate(if is_at_seal(name, contents, at) { at - 1 } else { at })
+    :cut => contents.truncate(if seals.has(at) and not may_cut_at_seal { at - 1 } else { at })
+    :grow => contents.grow_by(1 + rng.below(20), 0)
     :zero => for edit byte in contents[at..] { byte = 0 }
     :flip => if at < contents.size { contents[at] ^= 1 }
     :remove => return remove_file(path)
@@ -53,17 +66,13 @@ fn Harm.apply(self, edit rng: Rng, name: Str) {
   write_file(path, contents)
 }
 
-// A log that's cut just here, beside a bad receipt, is what a crash leaves. The log's own tests try
-// this cut with a good receipt.
 fn is_at_seal(name: Str, contents: [u8], at: Int) -> Bool {
   name.ends_with(".log") and at + frame.header_size <= contents.size and contents.le64(at) == 0
 }
 
-// Only removing a damaged log's receipt may give up on changes, and the user has to be told first.
-fn check_reads(answers: [Text], reports: [Text], may_give_up: Bool) {
+fn check_reads(answers: [Text], reports: [Text]) {
   for at, command in reads {
     outcome = run_command("db {command}")
-    if may_give_up and outcome.stderr.contains(".receipt is missing") { return }
     if outcome.exit_code == 0 {
       expect outcome.stdout == answers[at]
     } else {
@@ -74,6 +83,16 @@ fn check_reads(answers: [Text], reports: [Text], may_give_up: Bool) {
   }
 }
 
+fn check_refused(path: Str) {
+  before = store_files()
+  for command in reads + writes {
+    outcome = run_command("db {command}")
+    expect outcome.exit_code == 4 and outcome.stdout == "" and outcome.stderr.contains(path)
+  }
+
+  expect store_files() == before
+}
+
 // The log and its receipt vouch for each other, so each store has every pair of harms to them.
 test "a command gives the right answer or reports damage" (seed: u64) with scenarios {
   set_time_limit(300s)
@@ -81,31 +100,36 @@ test "a command gives the right answer or reports damage" (seed: u64) with scena
     build_store("db", "bolt", seed)
     build_store("other", "nail", seed)
     answers = reads.map(command => picks(command))
-    manifest = contents_of("db/manifest")
-    files = Map.of(io.list_names("db/data"), name => (name, contents_of("db/data/{name}")))
+    files = store_files()
+    log = files.keys().first_where(name => name.ends_with(".log")) else panic("there's no log")
+    receipt = log.replace(".log", ".receipt")
 
     var rng = random.new(seed +% 1)
     for to_log in Harm.all {
       for to_receipt in Harm.all {
         var reports = List<Text>()
-        write_file("db/manifest", manifest)
         for name, contents in files {
-          write_file("db/data/{name}", contents)
-          harm = if name.ends_with(".log") {
+          write_file("db/{name}", contents)
+          if name == "manifest" { continue }
+          harm = if name == log {
             to_log
-          } else if name.ends_with(".receipt") {
+          } else if name == receipt {
             to_receipt
           } else {
             Harm.all.get(rng.below(3 * Harm.all.size)) else Harm.spare
           }
 
-          harm.apply(edit rng, name)
-          reports.push(
-            "\"db/data/{name}\" is {if harm is :remove { "missing" } else { "damaged" }}"
-          )
+          // A log that's cut at a seal, beside a bad receipt of the right length, is what a crash
+          // leaves.
+          harm.apply(edit rng, name, may_cut_at_seal: to_receipt is not :swap | :zero | :flip)
+          reports.push("\"db/{name}\" is {if harm is :remove { "missing" } else { "damaged" }}")
         }
 
-        check_reads(answers, reports, may_give_up: to_receipt is :remove and to_log is not :spare)
+        if read_file_bytes("db/{receipt}")?.size != files[receipt].size {
+          check_refused(if to_log is :remove { log } else { receipt })
+        }
+
+        check_reads(answers, reports)
       }
     }
   })
