@@ -1,7 +1,6 @@
 # Notes
 
 ## Open questions
-- Removing a receipt is the only way to open a store whose log has lost its end, so a missing one only gives a warning, once. An interrupted copy of a store can look the same. Should that be damage, with a command of its own for giving up on the log?
 
 ## Rules that must always hold
 1. A change that was acknowledged is never lost, whenever the process is killed, even during recovery.
@@ -26,8 +25,7 @@
 - A write that runs out of room gives back what it took, apart from a change that's whole in the log.
 - Files that a crash left behind are removed at a later checkpoint, or when a command runs out of room. No file is removed while a query is running.
 - A folder with no manifest is "no store" if `init` would accept it, as after an interrupted `init`. Otherwise its manifest is reported as missing.
-- A log that has lost any part of an acknowledged change is damaged. Commands report it, or a damaged receipt, and leave the files as they are.
-- Removing the receipt gives up on whatever its log has lost from its end. The next command warns that it's missing, and goes on with a new one.
-- Damage that looks just like a crash is repaired without a report. That's damage to the log's bytes after its last change, which loses nothing, or a bad receipt beside a log that's cut exactly where a change ends.
+- A log that has lost any part of an acknowledged change is damaged. So is a receipt that's missing or of the wrong length, wherever the log ends. Commands name the file, and leave all of the files as they are.
+- Damage that looks just like a crash is repaired without a report. That's damage to the log's bytes after its last change, which loses nothing, or a bad receipt of the right length beside a log that's cut exactly where a change ends.
 - Rule 7 doesn't cover earlier copies that are restored, even a manifest alone, since a backup that's copied over the folder has to work.
 - Files that an earlier version wrote are checked as that version did, until a checkpoint replaces them. It didn't notice another store's files, or a log that was lost along with its receipt.

@@ -59,6 +59,8 @@ A comparison is a field, one of `=`, `!=`, `<`, `<=`, `>` and `>=`, and a value.
 
 When the log holds a page's worth of lines, a checkpoint writes the changed pages to new files and replaces the manifest in one rename. Recovery is the same checkpoint, run by the next command, so interrupting it does no harm.
 
+Damage that a crash could equally have left may go unreported. If the log is cut exactly where a change ends, before the empty frame that seals it, and the receipt is garbled but keeps its length, the later changes are lost with no report.
+
 Back up the whole folder while no command is running, and restore the whole folder. Restoring only some of its files, even the manifest alone, can drop later changes with no report.
 
 On ten million lines, of which 10,000 were open, finding the open ones took 0.02 s by index and 0.7 s by scan, each in under 15 MB. `add-all` holds its input in memory, at about 240 MB for a million rows.
@@ -95,7 +97,7 @@ Changes
 - That input which is cut inside a row adds nothing. Drawn lists are cut at every byte.
 - That a write which fills the disk gives its room back.
 - That commands which run at once take turns, and that a running query keeps its files.
-- That damage is reported: a changed byte in any kind of file, a missing file, a file from another store, a page or a manifest of another length, a log that's cut short or zeroed from any point before its last change ends, and damage to a log and its receipt together. NOTES.md lists what isn't reported.
+- That damage is reported: a changed byte in any kind of file, a missing file, a file from another store, a page, a manifest or a receipt of another length, a log that's cut short or zeroed from any point before its last change ends, and damage to a log and its receipt together. NOTES.md lists what isn't reported.
 - That the last id is counted rightly, so that none is skipped or given twice.
 - That true implications are found. On small conditions, that's compared with trying every kind of line.
 - Reading conditions and rows, saving a predicate, and printing, including the line that says which index was used. Drawn conditions on every field go from their text, through a saved predicate, to a printed answer, which is compared with a plain list's.

@@ -17,6 +17,8 @@ import io
 import ./frame
 import ./line { Batch, Line }
 
+pub const receipt_size = frame.header_size + 8
+
 // `lines` are in the order that they were written, so a later one replaces any with its id.
 pub data Replay { lines: List<Line>, is_sealed: Bool }
 
@@ -58,7 +60,8 @@ pub fn append(log_path: Path, receipt_path: Path, key: Size, change: Batch) {
   log.write_at(end, frame.encode([], key, end)) catch _ {}
 }
 
-// A log with no receipt counts as unsealed, so that recovery replaces it with one that has.
+// Only an earlier version's log has no receipt. It counts as unsealed, so that recovery replaces
+// it.
 pub fn replay(contents: [u8], receipt: [u8]?, key: Size) -> Replay {
   var lines = List<Line>(), offset: Size = 0, changes_end: Size = 0, is_sealed = true
   while frame.decode(contents, key, offset) is some(payload) {

@@ -91,22 +91,17 @@ pub fn Layout.read_log(self, manifest: Manifest) -> Replay {
 }
 
 fn Layout.read_receipt(self, manifest: Manifest) -> List<u8>? {
-  // Earlier versions began a log with no receipt, or with an empty one.
-  is_old = manifest.log_salt is none
   path = @receipt_path(manifest.log_file)
-  receipt = io.read(path) catch io.Error { reason: :missing, .. } {
-    if not is_old {
-      Log.line("picks: warning: {path.display()} is missing, so the latest changes may be too")
-    }
-
-    return none
+  if manifest.log_salt is none {
+    // Earlier versions began a log with no receipt, or with an empty one.
+    receipt = io.read(path) catch io.Error { reason: :missing, .. } { return none }
+    return if receipt.is_empty() { change_log.receipt_for(0, manifest.log_key()) } else { receipt }
   }
 
-  if is_old and receipt.is_empty() {
-    change_log.receipt_for(0, manifest.log_key())
-  } else {
-    receipt
-  }
+  // It's saved before a manifest names it, and then written in place. No crash changes its size.
+  receipt = read_file(path)
+  if receipt.size != change_log.receipt_size { fail damaged(path) }
+  receipt
 }
 
 // Reads a file that the store has to have.

@@ -148,10 +148,7 @@ test "a changed or missing file is reported, and never gives a wrong answer" wit
 
     expect run_command("db verify") == failure(4, "\"{path}\" is damaged")
     remove_file(path)
-    expect run_command(query).exit_code == match name {
-      "data/3.receipt" => 0  // The log has every change without it.
-      else => 4
-    }
+    expect run_command(query) == failure(4, "\"{path}\" is missing")
   })
 }
 
@@ -216,19 +213,6 @@ test "a log that's cut back is reported if its receipt is gone or empty" with sc
     for command in ["query", "verify", "add pin D-1 2", "query"] {
       expect run_command("db {command}") == failure(4, "\"db/data/1.receipt\" is {problem}")
     }
-  })
-}
-
-test "removing the receipt gives up on the log's lost end, with a warning" with scenarios {
-  with_store(() => {
-    write_file("db/data/3.log", [])
-    remove_file("db/data/3.receipt")
-    expect run_command("db verify") == CommandResult {
-      stdout: "ok: 3 lines, 0 indexes\n",
-      stderr: "picks: warning: db/data/3.receipt is missing, so the latest changes may be too\n",
-    }
-
-    expect picks("add pin D-1 2") == "added line 4\n"
   })
 }
 

@@ -1,6 +1,7 @@
 // The files below are a real store's, in the first layout that saved/ records.
 import codec
 import server/scenarios { remove_file, write_file }
+import ./frame
 import ./helpers { picks }
 import ./main
 
@@ -25,12 +26,17 @@ fn write_hex(name: Str, hex: Str) {
   write_file("db/{name}", codec.from_hex(hex) else panic("{name} isn't in hex"))
 }
 
-test "a store that an earlier version wrote keeps its lines, and takes more" with scenarios {
+fn with_old_pages(scene: fn()) {
   scenarios.run(main.main, autostart: false, () => {
     write_hex("manifest", manifest)
     write_hex("data/2.page", history_page)
     write_hex("data/3.page", index_page)
+    scene()
+  })
+}
 
+test "a store that an earlier version wrote keeps its lines, and takes more" with scenarios {
+  with_old_pages(() => {
     is_logged = each(false, true)
     write_hex("data/4.log", if is_logged { log } else { "" })
     write_hex("data/4.receipt", if is_logged { receipt } else { "" })
@@ -45,5 +51,14 @@ test "a store that an earlier version wrote keeps its lines, and takes more" wit
 
     expect picks("query 'status = open' --scan") == "{open}# 2 matched, scanned everything\n"
     expect picks("verify") == "ok: 6 lines, 1 index\n"
+  })
+}
+
+// Its receipt began empty, so a crash could leave one of any length.
+test "an earlier version's log is recovered beside a short receipt" with scenarios {
+  with_old_pages(() => {
+    write_hex("data/4.log", log[..log.size - 2 * frame.header_size])
+    write_hex("data/4.receipt", receipt[..each(0, 20)])
+    expect picks("verify") == "ok: 3 lines, 1 index\n"
   })
 }

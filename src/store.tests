@@ -76,13 +76,12 @@ test "a store isn't created over another, even one that has lost its manifest" {
   expect create("db", 10) fails Refusal.store_exists
 }
 
-test "a store that has lost its receipt keeps its lines, and is given one" {
+test "a store that has lost its receipt takes no changes" {
   create("db", 10)
   _ = add_open(2)
   io.remove("db/data/1.receipt")
-  expect add_open(1) == 3
-  expect View.open("db").open_ids() == [1, 2, 3]
-  expect io.list_names("db/data") == ["2.page", "3.log", "3.receipt"]
+  expect add_open(1) fails layout.Damaged.missing("db/data/1.receipt")
+  expect io.list_names("db/data") == ["1.log"]
 }
 
 test "a checkpoint keeps every one of many indexes in step" {
