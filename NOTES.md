@@ -1,9 +1,11 @@
 # Notes
 
 ## Open questions
+- A damaged seal, the empty frame after each change, is taken not to be a damaged change. So `salvage` keeps the whole changes after it too. Should it stop there?
+- `salvage` reads only the pages that the kept changes touch, so that one bad page doesn't lock away the rest. That means that it trusts the manifest. If an old one or another store's is put in the folder alone, its log looks lost, and `salvage` removes the pages that it doesn't name. Should it check every page first?
 
 ## Rules that must always hold
-1. A change that was acknowledged is never lost, whenever the process is killed, even during recovery.
+1. A change that was acknowledged is never lost, whenever the process is killed, even during recovery. No command but `salvage` gives one up, and never one from before the damage.
 2. A change that wasn't acknowledged is there in full or not at all.
 3. A query uses an index only if every line that could match its filter belongs in that index.
 4. A query gives the same answer from an index as from a scan, and says truly which it used.
@@ -11,6 +13,7 @@
 6. Commands that run at the same time act as if they had taken turns.
 7. A damaged or missing file is reported, and never turned into a wrong answer.
 8. Input that's cut inside a row adds nothing.
+9. After `salvage`, the lines are as they stood after some whole change. If it's killed, the store is salvaged or still reported as damaged, and running it again keeps the same lines.
 
 ## Other rules
 - Ids count from 1 with no gaps. The engine gives them, so an `add` that was never acknowledged should be looked for before it's sent again.
@@ -27,5 +30,7 @@
 - A folder with no manifest is "no store" if `init` would accept it, as after an interrupted `init`. Otherwise its manifest is reported as missing.
 - A log that has lost any part of an acknowledged change is damaged. So is a receipt that's missing or of the wrong length, wherever the log ends. Commands name the file, and leave all of the files as they are.
 - Damage that looks just like a crash is repaired without a report. That's damage to the log's bytes after its last change, which loses nothing, or a bad receipt of the right length beside a log that's cut exactly where a change ends.
+- If the log is sound, `salvage` changes nothing, and leaves any recovery to the next command. An earlier version's log is sound whenever it opens, even with no receipt.
+- If the whole data folder is gone, `salvage` reports that as missing, unless the store had no pages.
 - Rule 7 doesn't cover earlier copies that are restored, even a manifest alone, since a backup that's copied over the folder has to work.
 - Files that an earlier version wrote are checked as that version did, until a checkpoint replaces them. It didn't notice another store's files, or a log that was lost along with its receipt.
