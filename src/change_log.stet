@@ -17,6 +17,7 @@ import io
 import ./frame
 import ./line { Batch, Line }
 
+const seal_size = frame.header_size
 pub const receipt_size = frame.header_size + 8
 
 // `lines` are in the order that they were written, so a later one replaces any with its id.
@@ -87,6 +88,20 @@ pub fn replay(contents: [u8], receipt: [u8]?, key: Size) -> Replay {
   }
 
   Replay { lines, is_sealed: is_sealed and offset == contents.size and receipt is not none }
+}
+
+// Returns the lines of a damaged log's changes, up to the first change that isn't whole.
+pub fn salvage(contents: [u8], key: Size) -> List<Line> {
+  var lines = List<Line>(), offset: Size = 0
+  while frame.decode(contents, key, offset) is some(payload) {
+    change = bytes.try_decode<Batch>(payload) else break
+    lines.append(change.lines)
+
+    // The change's seal is stepped over unread, since damage to a seal loses nothing.
+    offset += frame.header_size + payload.size + seal_size
+  }
+
+  lines
 }
 
 // Even a new log has one of these, so that an emptied file can't pass for its receipt.

@@ -93,3 +93,35 @@ test "a change isn't acknowledged or sealed if either sync fails" {
   expect append_lines([1]) fails io.Error { .. }
   expect not read_files().replay().is_sealed
 }
+
+test "salvage keeps the changes before a changed byte, and all of them if it's in a seal" {
+  (_, first, second) = sample_log()
+  third = append_lines([4])
+  for at in 0..third.log.size {
+    var changed = copy third.log
+    changed[at] ^= 0x10
+    is_in_seal =
+      [first, second, third].any(files => files.log.size - seal_size <= at < files.log.size)
+    ids: List<Id> = if is_in_seal {
+      [1, 2, 3, 4]
+    } else if at < first.log.size {
+      []
+    } else if at < second.log.size {
+      [1]
+    } else {
+      [1, 2, 3]
+    }
+
+    expect salvage(changed, 1) == lines_with(ids)
+  }
+}
+
+test "salvage keeps the changes that a cut leaves whole" {
+  (_, first, second) = sample_log()
+  for size in 0..=second.log.size {
+    var ids = List<Id>()
+    if size >= first.log.size - seal_size { ids.push(1) }
+    if size >= second.log.size - seal_size { ids.append([2, 3]) }
+    expect salvage(second.log[..size], 1) == lines_with(ids)
+  }
+}
