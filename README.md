@@ -39,7 +39,21 @@ A change is acknowledged when its command prints its message.
 | 1 | Refused, as for an unknown line. Nothing was changed. |
 | 2 | A mistake in the arguments, a condition or a row. Nothing was changed. |
 | 3 | Reading or writing failed. As after a kill, the change is there in full or not at all, and a query tells which. |
-| 4 | A file is damaged or missing. |
+| 4 | A file is damaged or missing. If it's the log or its receipt, see `salvage` below. |
+
+## Salvaging a damaged log
+While the log or its receipt is damaged or missing, commands name the file, exit with 4 and change nothing. `salvage` gets the store working again.
+
+    $ picks db query
+    picks: "db/data/1.log" is damaged
+    $ picks db salvage
+    salvaged: 1 line kept
+
+It keeps the pages' lines, every index, and the log's whole changes before the first damaged or lost one. It gives up the rest, even whole changes after that one, and removes the old log, so copy the folder first. If only the receipt is bad, nothing is lost.
+
+**The ids of lost lines are given again,** since new ids follow the last line kept. **Lost changes of status must be made again,** and the count of lines doesn't show those.
+
+If neither file is damaged, as after a mere crash, it prints `the log is sound` and changes nothing. It mends nothing else: if the manifest, or a page that the kept changes touch, is damaged or missing, it exits with 4 and gives up nothing. Run `verify` afterward to check the other pages. If it's killed, run it again.
 
 ## Conditions
 A comparison is a field, one of `=`, `!=`, `<`, `<=`, `>` and `>=`, and a value. Join comparisons with `and`, `or` and parentheses. `and` binds more tightly.

@@ -3,7 +3,7 @@ import io
 import random { Rng }
 import server/scenarios { CommandResult, read_file_bytes, remove_file, run_command, write_file }
 import ./frame
-import ./helpers { picks }
+import ./helpers { contents_of, picks, store_files }
 import ./main
 
 const reads: List<Text> = ["query", "query 'status = open'", "indexes", "verify"]
@@ -30,14 +30,6 @@ fn build_store(folder: Str, item: Str, seed: u64) {
 
   commands.push("add {item} B-2 7")
   for command in commands { expect run_command("{folder} {command}").exit_code == 0 }
-}
-
-fn contents_of(path: Str) -> List<u8> { read_file_bytes(path) else panic("there's no {path}") }
-
-// Each of the store's files, by its path below db.
-fn store_files() -> Map<Text, List<u8>> {
-  names = ["manifest"] + io.list_names("db/data").map(name => "data/{name}")
-  Map.of(names, name => (name, contents_of("db/{name}")))
 }
 
 type Harm = spare | swap | empty | cut | grow | zero | flip | remove

@@ -1,8 +1,21 @@
-import server/scenarios { run_command }
+import io
+import server/scenarios { CommandResult, read_file_bytes, run_command }
 
 // Runs a command that has to succeed with no warning, and returns what it prints.
 pub fn picks(arguments: Str, input: Str = "") -> Text {
   outcome = run_command("db {arguments}", input: input)
   expect outcome.exit_code == 0 and outcome.stderr == ""
   outcome.stdout
+}
+
+pub fn failure(exit_code: Int, message: Str) -> CommandResult {
+  CommandResult { exit_code, stderr: "picks: {message}\n" }
+}
+
+pub fn contents_of(path: Str) -> List<u8> { read_file_bytes(path) else panic("there's no {path}") }
+
+// Each of the store's files, by its path below db.
+pub fn store_files() -> Map<Text, List<u8>> {
+  names = ["manifest"] + io.list_names("db/data").map(name => "data/{name}")
+  Map.of(names, name => (name, contents_of("db/{name}")))
 }

@@ -90,6 +90,20 @@ pub fn Layout.read_log(self, manifest: Manifest) -> Replay {
   }
 }
 
+// Whether the log or its receipt is damaged or missing. A read that fails is neither.
+pub fn Layout.is_log_damaged(self, manifest: Manifest) -> Bool {
+  _ = @read_log(manifest) catch Damaged(_) { return true }
+  false
+}
+
+pub fn Layout.salvage_log(self, manifest: Manifest) -> List<Line> {
+  contents = io.read(@log_path(manifest.log_file)) catch io.Error { reason: :missing, .. } {
+    return []
+  }
+
+  change_log.salvage(contents, manifest.log_key())
+}
+
 fn Layout.read_receipt(self, manifest: Manifest) -> List<u8>? {
   path = @receipt_path(manifest.log_file)
   if manifest.log_salt is none {

@@ -36,6 +36,7 @@ type Command =
   | drop_index(name: Label)  // remove an index
   | indexes  // list each index's name, size and predicate
   | verify  // check every file, and compare each index with the history
+  | salvage  // give up a damaged log's changes, from the first that isn't whole
 
 data InitOptions {
   page_lines: PageLines = 4096,  // lines in a page, and in the log before a checkpoint
@@ -109,6 +110,11 @@ fn run(folder: Path, command: Command) {
     }
     :indexes => list_indexes(folder)
     :verify => verify(folder)
+    :salvage => if store.salvage(folder) is some(kept) {
+      acknowledge("salvaged: {kept.with_noun("line", "lines")} kept")
+    } else {
+      io.write_stdout("the log is sound\n")
+    }
   }
 }
 

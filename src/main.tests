@@ -1,15 +1,11 @@
 // These tests run the real main on a simulated machine.
 import tasks
 import server/scenarios {
-  CommandResult, check_all_or_nothing, check_concurrent, count_files_containing, power_loss,
-  read_file_bytes, remove_file, run_command, write_file,
+  check_all_or_nothing, check_concurrent, count_files_containing, power_loss, read_file_bytes,
+  remove_file, run_command, write_file,
 }
 import ./frame
-import ./helpers { picks }
-
-fn failure(exit_code: Int, message: Str) -> CommandResult {
-  CommandResult { exit_code, stderr: "picks: {message}\n" }
-}
+import ./helpers { failure, picks }
 
 const bolts = "1\tbolt\tA-1\t5\thigh\topen\n"
 const nuts = "2\tnut\tB-2\t40\tnormal\tpicked\n"

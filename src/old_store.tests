@@ -62,3 +62,15 @@ test "an earlier version's log is recovered beside a short receipt" with scenari
     expect picks("verify") == "ok: 3 lines, 1 index\n"
   })
 }
+
+test "an earlier version's log is sound with no receipt, and salvaged if it's cut" with scenarios {
+  with_old_pages(() => {
+    write_hex("data/4.log", log)
+    expect picks("salvage") == "the log is sound\n"
+
+    write_hex("data/4.receipt", receipt)
+    write_hex("data/4.log", log[..40])
+    expect picks("salvage") == "salvaged: 2 lines kept\n"
+    expect picks("verify") == "ok: 2 lines, 1 index\n"
+  })
+}

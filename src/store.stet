@@ -3,7 +3,7 @@ import io
 import ./change_log
 import ./contents { Contents, agrees, is_on_disk, is_sound, stored }
 import ./index { Index, Predicate, entries }
-import ./layout { Layout }
+import ./layout { Damaged, Layout }
 import ./line { Batch, Id, Label, Line, Pick, Status }
 import ./manifest { Manifest, PageLines }
 import ./snapshot { Snapshot }
@@ -99,6 +99,14 @@ fn load(folder: Path) -> (Store, Bool) {
     }
   }
 
+  var store = load_without_log(folder)
+  replay = store.snapshot.layout.read_log(store.snapshot.manifest)
+  store.snapshot.apply(take replay.lines)
+  (store, replay.is_sealed)
+}
+
+// Waits for this command's turn, and returns the store as its last checkpoint left it.
+fn load_without_log(folder: Path) -> Store {
   layout = Layout { folder }
   if not layout.has_store() { fail Refusal.no_store }
   turn = io.lock(turn_path(folder))
@@ -106,10 +114,27 @@ fn load(folder: Path) -> (Store, Bool) {
   // The last command may have been killed between renaming a new manifest and syncing its name.
   io.sync(folder)
 
-  var snapshot = Snapshot(layout, layout.read_manifest())
-  replay = layout.read_log(snapshot.manifest)
-  snapshot.apply(take replay.lines)
-  (Store { _turn: turn, snapshot }, replay.is_sealed)
+  Store { _turn: turn, snapshot: Snapshot(layout, layout.read_manifest()) }
+}
+
+// Gives up a damaged log from its first change that isn't whole. Returns how many lines the store
+// then has, or none if the log is sound. Like recovery, it's a checkpoint, so it's safe to
+// interrupt.
+pub fn salvage(folder: Path) -> Size? {
+  var store = load_without_log(folder)
+  layout = store.snapshot.layout
+  if not layout.is_log_damaged(store.snapshot.manifest) { return none }
+
+  data_folder = layout.data_folder()
+  if not io.exists(data_folder) {
+    // Any pages were lost along with the log, and can't be said to be kept.
+    if store.snapshot.last_id > 0 { fail Damaged.missing(data_folder.display()) }
+    io.make_folders(data_folder)
+  }
+
+  store.snapshot.apply(layout.salvage_log(store.snapshot.manifest))
+  store.checkpoint()
+  store.snapshot.last_id
 }
 
 // Adds all of the picks or none, and returns the first one's id. The others' ids follow it.

@@ -1,0 +1,122 @@
+import io
+import server/scenarios { remove_file, run_command, write_file }
+import ./frame
+import ./helpers { contents_of, failure, picks, store_files }
+import ./main
+
+const bolts = "1\tbolt\tA-1\t5\tnormal\topen\n"
+const nuts = "2\tnut\tB-2\t40\tnormal\topen\n"
+
+fn flip_byte(path: Str, at: Int) {
+  var contents = contents_of(path)
+  contents[at] ^= 1
+  write_file(path, contents)
+}
+
+test "of three adds, the one before the damage is kept" with scenarios {
+  scenarios.run(main.main, autostart: false, () => {
+    path = "db/data/1.log"
+    _ = picks("init")
+    _ = picks("add bolt A-1 5")
+    first = contents_of(path)
+    for _ in 0..2 { _ = picks("add nut B-2 40") }
+
+    match each(0..3) {
+      0 => flip_byte(path, first.size + 20)
+      1 => {
+        write_file(path, first)
+        remove_file("db/data/1.receipt")
+      }
+      else => {
+        write_file(path, first[..first.size - frame.header_size])
+        write_file("db/data/1.receipt", [])
+      }
+    }
+
+    expect run_command("db query").exit_code == 4
+    expect picks("salvage") == "salvaged: 1 line kept\n"
+    expect picks("query") == "{bolts}# 1 matched, scanned everything\n"
+    expect picks("add pin D-1 2") == "added line 2\n"
+    expect picks("verify") == "ok: 2 lines, 0 indexes\n"
+  })
+}
+
+test "nothing is lost if only the receipt is bad" with scenarios {
+  scenarios.run(main.main, autostart: false, () => {
+    _ = picks("init")
+    expect picks("add-all", "bolt\tA-1\t5\nnut\tB-2\t40\r\n") == "added lines 1 to 2\n"
+    write_file("db/data/1.receipt", [])
+    expect run_command("db query") == failure(4, "\"db/data/1.receipt\" is damaged")
+    expect picks("salvage") == "salvaged: 2 lines kept\n"
+    expect picks("query") == "{bolts}{nuts}# 2 matched, scanned everything\n"
+    expect picks("salvage") == "the log is sound\n"
+
+    write_file("db/data/2.page", "x")
+    expect run_command("db query") == failure(4, "\"db/data/2.page\" is damaged")
+  })
+}
+
+// The history is in 2.page and 4.page, and the log has two changes to the second of them.
+fn with_store(scene: fn()) {
+  scenarios.run(main.main, autostart: false, () => {
+    _ = picks("init --page-lines 3")
+    _ = picks("create-index open 'status = open'")
+    _ = picks("add-all", "bolt\tA-1\t5\n".repeat(4))
+    _ = picks("set-status picked 4")
+    _ = picks("add nut B-2 40")
+    scene()
+  })
+}
+
+const log = "db/data/6.log"
+const receipt = "db/data/6.receipt"
+
+test "a sound log is left as it is, even after a crash" with scenarios {
+  with_store(() => {
+    whole = contents_of(log)
+    write_file(log, each(whole, whole + [1, 2, 3], copy whole[..whole.size - frame.header_size]))
+    before = store_files()
+    expect picks("salvage") == "the log is sound\n"
+    expect store_files() == before
+    expect picks("verify") == "ok: 5 lines, 1 index\n"
+  })
+}
+
+test "nothing is given up if the manifest or a page that it needs is bad" with scenarios {
+  path = "db/{each("manifest", "data/4.page")}"
+  problem: Str = each("missing", "damaged")
+  with_store(() => {
+    remove_file(receipt)
+    before = store_files()
+    whole = contents_of(path)
+    if problem == "missing" { remove_file(path) } else { flip_byte(path, 20) }
+    expect run_command("db salvage") == failure(4, "\"{path}\" is {problem}")
+
+    write_file(path, whole)
+    expect store_files() == before
+    expect picks("salvage") == "salvaged: 5 lines kept\n"
+  })
+}
+
+test "a bad page that it doesn't need is still reported afterward" with scenarios {
+  with_store(() => {
+    remove_file(receipt)
+    flip_byte("db/data/2.page", 20)
+    expect picks("salvage") == "salvaged: 5 lines kept\n"
+    expect run_command("db verify") == failure(4, "\"db/data/2.page\" is damaged")
+  })
+}
+
+test "a data folder that's gone is only replaced if it had no pages" with scenarios {
+  with_store(() => {
+    io.remove_tree("db/data")
+    expect run_command("db salvage") == failure(4, "\"db/data\" is missing")
+
+    remove_file("db/manifest")
+    expect run_command("db salvage").exit_code == 1
+    for command in ["init", "add nut B-2 40"] { _ = picks(command) }
+    io.remove_tree("db/data")
+    expect picks("salvage") == "salvaged: 0 lines kept\n"
+    expect picks("add bolt A-1 5") == "added line 1\n"
+  })
+}
