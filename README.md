@@ -112,6 +112,7 @@ Changes
 - That a write which fills the disk gives its room back.
 - That commands which run at once take turns, and that a running query keeps its files.
 - That damage is reported: a changed byte in any kind of file, a missing file, a file from another store, a page, a manifest or a receipt of another length, a log that's cut short or zeroed from any point before its last change ends, and damage to a log and its receipt together. NOTES.md lists what isn't reported.
+- Which changes `salvage` keeps. Drawn histories have their log and receipt harmed, and must come back as they stood before the first harmed change, by scan and by index. It's also interrupted at each file operation, and run beside other commands.
 - That the last id is counted rightly, so that none is skipped or given twice.
 - That true implications are found. On small conditions, that's compared with trying every kind of line.
 - Reading conditions and rows, saving a predicate, and printing, including the line that says which index was used. Drawn conditions on every field go from their text, through a saved predicate, to a printed answer, which is compared with a plain list's.

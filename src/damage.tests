@@ -34,6 +34,9 @@ fn build_store(folder: Str, item: Str, seed: u64) {
 
 type Harm = spare | swap | empty | cut | grow | zero | flip | remove
 
+// Whether it changes a file's bytes, and leaves its length.
+fn Harm.garbles(self) -> Bool { self is :swap | :zero | :flip }
+
 fn Harm.apply(self, edit rng: Rng, name: Str, may_cut_at_seal: Bool) {
   path = "db/{name}"
   var contents = contents_of(path)
@@ -93,7 +96,7 @@ test "a command gives the right answer or reports damage" (seed: u64) with scena
     build_store("other", "nail", seed)
     answers = reads.map(command => picks(command))
     files = store_files()
-    log = files.keys().first_where(name => name.ends_with(".log")) else panic("there's no log")
+    log = log_name()
     receipt = log.replace(".log", ".receipt")
 
     var rng = random.new(seed +% 1)
@@ -113,7 +116,7 @@ test "a command gives the right answer or reports damage" (seed: u64) with scena
 
           // A log that's cut at a seal, beside a bad receipt of the right length, is what a crash
           // leaves.
-          harm.apply(edit rng, name, may_cut_at_seal: to_receipt is not :swap | :zero | :flip)
+          harm.apply(edit rng, name, may_cut_at_seal: not to_receipt.garbles())
           reports.push("\"db/{name}\" is {if harm is :remove { "missing" } else { "damaged" }}")
         }
 
@@ -122,6 +125,101 @@ test "a command gives the right answer or reports damage" (seed: u64) with scena
         }
 
         check_reads(answers, reports)
+      }
+    }
+  })
+}
+
+// The rows that a query printed when the log had this size.
+data Stage { log_size: Size, rows: List<Text> }
+
+fn log_name() -> Text {
+  store_files().keys().first_where(name => name.ends_with(".log")) else panic("there's no log")
+}
+
+fn Stage.now() -> Stage {
+  rows = picks("query").lines().filter(row => not row.starts_with("#")).map(row => "{row}\n")
+  Stage { log_size: contents_of("db/{log_name()}").size, rows }
+}
+
+// Makes drawn changes, and returns the last checkpoint's stage and then each logged change's.
+fn make_history(edit rng: Rng) -> List<Stage> {
+  _ = picks("init --page-lines {3 + rng.below(8)}")
+  _ = picks("create-index open 'status = open'")
+  var stages: List<Stage> = [Stage.now()], count = 0
+  for _ in 0..=rng.below(10) {
+    if count == 0 or rng.below(2) == 0 {
+      added = 1 + rng.below(2)
+      _ = picks("add-all", "bolt\tA-{rng.below(99)}\t5\n".repeat(added))
+      count += added
+    } else {
+      status: Str = if rng.below(3) == 0 { "open" } else { "picked" }
+      _ = picks("set-status {status} {1 + rng.below(count)} {1 + rng.below(count)}")
+    }
+
+    stage = Stage.now()
+    if stage.log_size == 0 { stages.clear() }
+    stages.push(stage)
+  }
+
+  // This index is newer than any change that's lost.
+  _ = picks("create-index picked 'status = picked'")
+  stages
+}
+
+// Returns the stage before the first change that has a byte missing or altered.
+fn last_whole_stage(stages: [Stage], was: [u8], now: [u8]) -> Stage {
+  for at in 1..stages.size {
+    (start, end) = (stages[at - 1].log_size, stages[at].log_size - frame.header_size)
+    if now.slice(start, end) != was[start..end] { return stages[at - 1] }
+  }
+
+  stages[stages.size - 1]
+}
+
+fn check_rows(rows: [Text]) {
+  expect picks("query") == "{rows.join("")}# {rows.size} matched, scanned everything\n"
+  for status in ["open", "picked"] {
+    held = rows.filter(row => row.ends_with("\t{status}\n"))
+    expect picks("query 'status = {status}'")
+      == "{held.join("")}# {held.size} matched, used index {status}\n"
+  }
+
+  expect picks("verify") == "ok: {rows.size.with_noun("line", "lines")}, 2 indexes\n"
+  expect picks("add pin D-1 2") == "added line {rows.size + 1}\n"
+}
+
+test "salvage keeps just the changes before the first that's harmed" (seed: u64) with scenarios {
+  set_time_limit(300s)
+  scenarios.run(main.main, autostart: false, () => {
+    var rng = random.new(seed)
+    stages = make_history(edit rng)
+    files = store_files()
+    log = log_name()
+    receipt = log.replace(".log", ".receipt")
+    harms = Harm.all.filter(harm => harm is not :swap)
+    for to_log in harms {
+      for to_receipt in [Harm.spare, harms[1 + rng.below(harms.size - 1)]] {
+        for name, contents in files { write_file("db/{name}", contents) }
+        to_log.apply(edit rng, log, may_cut_at_seal: not to_receipt.garbles())
+        to_receipt.apply(edit rng, receipt, may_cut_at_seal: true)
+
+        // Harm to the last seal, or after it, is what a crash leaves.
+        harmed = read_file_bytes("db/{log}")
+        changes = files[log].first_items(max(files[log].size - frame.header_size, 0))
+        is_sound = read_file_bytes("db/{receipt}") == files[receipt]
+          and harmed is some(contents)
+          and contents.starts_with(changes)
+
+        rows = last_whole_stage(stages, files[log], harmed else []).rows
+        expect picks("salvage")
+          == if is_sound {
+            "the log is sound\n"
+          } else {
+            "salvaged: {rows.size.with_noun("line", "lines")} kept\n"
+          }
+
+        check_rows(rows)
       }
     }
   })

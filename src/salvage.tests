@@ -1,5 +1,5 @@
 import io
-import server/scenarios { remove_file, run_command, write_file }
+import server/scenarios { check_concurrent, power_loss, remove_file, run_command, write_file }
 import ./frame
 import ./helpers { contents_of, failure, picks, store_files }
 import ./main
@@ -64,6 +64,7 @@ fn with_store(scene: fn()) {
     _ = picks("add-all", "bolt\tA-1\t5\n".repeat(4))
     _ = picks("set-status picked 4")
     _ = picks("add nut B-2 40")
+    io.sync(log)  // A power cut would otherwise undo the last seal, and any damage that's added.
     scene()
   })
 }
@@ -118,5 +119,50 @@ test "a data folder that's gone is only replaced if it had no pages" with scenar
     io.remove_tree("db/data")
     expect picks("salvage") == "salvaged: 0 lines kept\n"
     expect picks("add bolt A-1 5") == "added line 1\n"
+  })
+}
+
+// Leaves the first of the log's two changes whole.
+fn damage_last_change() {
+  flip_byte(log, contents_of(log).size - frame.header_size - 1)
+}
+
+test "whatever interrupts it, the store is salvaged or still damaged" with scenarios {
+  set_time_limit(120s)
+  with_store(() => {
+    kept = picks("query 'id <= 4'")
+    damage_last_change()
+    power_loss()
+    expect run_command("db query") == failure(4, "\"{log}\" is damaged")
+
+    first = simulate(() => run_command("db salvage"))
+    if each(false, true) { power_loss() }
+    query = run_command("db query")
+    if query.exit_code == 0 {
+      expect query.stdout == kept and picks("salvage") == "the log is sound\n"
+    } else {
+      expect first.exit_code != 0 and query == failure(4, "\"{log}\" is damaged")
+      expect picks("salvage") == "salvaged: 4 lines kept\n"
+    }
+
+    power_loss()
+    expect picks("query") == kept and picks("verify") == "ok: 4 lines, 1 index\n"
+  })
+}
+
+test "a failing disk doesn't make it give up a sound log" with scenarios {
+  with_store(() => {
+    before = store_files()
+    _ = simulate(() => run_command("db salvage"))
+    expect store_files() == before
+  })
+}
+
+test "salvage and another command act as if one ran after the other" with scenarios {
+  set_time_limit(120s)
+  other: Str = each("db salvage", "db add pin D-1 2", "db query")
+  with_store(() => {
+    if each(true, false) { damage_last_change() }
+    check_concurrent("db salvage", other, ["db query", "db verify"])
   })
 }
