@@ -1,6 +1,6 @@
 // A write that runs out of room mustn't keep the room that it took.
 import io
-import server/scenarios { main_host, run_command, write_file }
+import server/scenarios { main_host, remove_file, run_command, write_file }
 import ./helpers { picks }
 import ./main
 
@@ -58,6 +58,24 @@ test "wherever the room runs out, only a logged change keeps any" (room: Room) w
 
     leave_room(1_000_000)
     _ = picks("verify")
+  })
+}
+
+test "a salvage that runs out of room keeps none, and gives up nothing" (room: Room)
+    with scenarios {
+  with_store(() => {
+    receipt = file_sizes().keys().first_where(name => name.ends_with(".receipt"))
+    remove_file("db/data/{receipt else panic("there's no receipt")}")
+    sizes = file_sizes()
+    leave_room(room)
+    var outcome = run_command("db salvage")
+    if outcome.exit_code != 0 {
+      expect outcome.exit_code == 3 and file_sizes() == sizes
+      leave_room(1_000_000)
+      outcome = run_command("db salvage")
+    }
+
+    expect outcome.stdout == "salvaged: 13 lines kept\n"
   })
 }
 

@@ -312,7 +312,7 @@ fn Store.try_checkpoint(edit self) {
 
 // For after a command has run out of room. What it wrote would otherwise keep the disk full, and
 // stop the checkpoint that would remove it.
-pub fn free_room(folder: Path) { load(folder).0.free_room() }
+pub fn free_room(folder: Path) { load_without_log(folder).free_room() }
 
 fn Store.free_room(self) {
   // A failed publish may still have replaced the manifest, so this goes by the one on the disk.
