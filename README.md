@@ -98,6 +98,11 @@ Changes
 - Files are cleared out only by a manifest that has been saved, and never one that it names.
 - A command locks the store before it reads the manifest or the log.
 
+Salvage
+- No command but `init` and `salvage` saves a manifest or adds to the log unless reading the log has succeeded, and only `salvage` picks changes out of a damaged one.
+- `salvage` runs a checkpoint only if reading the log reported damage, and not if the read just failed. It finds the log sound only if reading it succeeded.
+- That checkpoint is given the store's manifest and every line that was picked out of the log. Telling damage from a crash, and picking out the changes, are only tested.
+
 ### Where the proofs stop
 - Each is about one command. Those about lines and indexes assume that the store it found was sound: its pages in order, and its indexes in step with them. It's proved that `init` makes a sound store, that every later manifest keeps it so, and that `verify` says ok only of one. The counter that numbers new files is carried from `init` in the same way, but `verify` doesn't check it.
 - They assume that a page, a manifest or a logged change reads back as it was written. They say nothing of what a crash leaves on the disk, or of which bytes are written to the log and its receipt.

@@ -83,6 +83,14 @@ fn run(folder: Path, command: Command) {
   // Nothing is acknowledged until a change has been committed or a manifest published.
   claim before acknowledge(_) { Store.commit returned _ or Layout.publish returned _ }
 
+  // No other command replaces a log, or adds to one, that it hasn't found to be sound.
+  claim before Layout.publish(_, _, _) {
+    command is :init(_) | :salvage or Layout.read_log returned _
+  }
+
+  claim before change_log.append(_, _, _, _) { Layout.read_log returned _ }
+  claim before change_log.salvage(_, _) { command is :salvage }
+
   match command {
     :init(options) => {
       store.create(folder, options.page_lines)

@@ -79,7 +79,6 @@ pub fn View.open(folder: Path) -> View {
 // Also returns whether the log is sealed.
 fn load(folder: Path) -> (Store, Bool) {
   // Nothing is read until it's this command's turn.
-  claim before Layout.read_manifest(_) { has_turn(folder) }
   claim before Layout.read_log(_, _) { has_turn(folder) }
 
   // The store is the manifest that was read, with the last state of each line in its log.
@@ -107,6 +106,8 @@ fn load(folder: Path) -> (Store, Bool) {
 
 // Waits for this command's turn, and returns the store as its last checkpoint left it.
 fn load_without_log(folder: Path) -> Store {
+  claim before Layout.read_manifest(_) { has_turn(folder) }
+
   layout = Layout { folder }
   if not layout.has_store() { fail Refusal.no_store }
   turn = io.lock(turn_path(folder))
@@ -121,6 +122,28 @@ fn load_without_log(folder: Path) -> Store {
 // then has, or none if the log is sound. Like recovery, it's a checkpoint, so it's safe to
 // interrupt.
 pub fn salvage(folder: Path) -> Size? {
+  claim before Layout.read_log(_, _) { has_turn(folder) }
+  claim before Layout.salvage_log(_, _) { has_turn(folder) }
+
+  // Only damage makes it give up a log, and never a read that failed.
+  claim before Store.checkpoint(_) { Layout.read_log failed Damaged(_) }
+  claim if succeeds {
+    if result is none { Layout.read_log returned _ } else { Store.checkpoint returned _ }
+  }
+
+  // The checkpoint is of the manifest that was read, with the last state of each salvaged line.
+  claim before Store.checkpoint(store) {
+    any Layout.read_manifest(_) returned manifest { identical(store.snapshot.manifest, manifest) }
+  }
+
+  claim before Store.checkpoint(store) {
+    any Layout.salvage_log(_, manifest) returned lines {
+      identical(manifest, store.snapshot.manifest) and every id: Id {
+        store.snapshot.logged(id) == lines.filter(line => line.id == id).last()
+      }
+    }
+  }
+
   var store = load_without_log(folder)
   layout = store.snapshot.layout
   if not layout.is_log_damaged(store.snapshot.manifest) { return none }
