@@ -14,6 +14,7 @@ awk 'BEGIN {
 }' > rows
 
 picks init > /dev/null
+expect "$(head -c -1 rows | picks add-all 2>&1 | cut -d : -f 2)" ' row 1000000'
 expect "$(picks add-all < rows)" 'added lines 1 to 1000000'
 picks create-index open 'status = open' > /dev/null
 
@@ -42,3 +43,14 @@ expect "$(picks verify)" 'ok: 1,000,000 lines, 1 index'
 # That leaves 245 pages, a log and its receipt.
 picks drop-index open > /dev/null
 expect "$(ls -A db/data | grep -c .)" 247
+
+# A log of a million lines, with a bad byte in the change that follows them.
+"$PROGRAM" logged init --page-lines 2000000 > /dev/null
+"$PROGRAM" logged create-index open 'status = open' > /dev/null
+"$PROGRAM" logged add-all < rows > /dev/null
+size=$(wc -c < logged/data/1.log)
+for item in bolt nut; do "$PROGRAM" logged add "$item" A-1 5 > /dev/null; done
+printf x | dd of=logged/data/1.log bs=1 seek="$size" conv=notrunc 2> /dev/null
+expect "$("$PROGRAM" logged salvage)" 'salvaged: 1,000,000 lines kept'
+"$PROGRAM" logged query 'status = open' > answer
+echo '# 10000 matched, used index open' | cat open - | cmp - answer
