@@ -158,6 +158,13 @@ test "a missing page, log or manifest is named as damage" with scenarios {
   })
 }
 
+test "a folder with only a page has lost its manifest" with scenarios {
+  scenarios.run(main, autostart: false, () => {
+    write_file("db/data/2.page", "x")
+    expect run_command("db query") == failure(4, "\"db/manifest\" is missing")
+  })
+}
+
 test "a log whose end is zeroed or cut off is reported, and left as it is" with scenarios {
   scenarios.run(main, autostart: false, () => {
     path = "db/data/1.log"
