@@ -40,7 +40,7 @@ fn Harm.garbles(self) -> Bool { self is :swap | :zero | :flip }
 fn Harm.apply(self, edit rng: Rng, name: Str, may_cut_at_seal: Bool) {
   path = "db/{name}"
   var contents = contents_of(path)
-  seals = List.filled_by(contents.size, at => at).filter(at => is_at_seal(name, contents, at))
+  seals = if name.ends_with(".log") { seals_in(contents) } else { [] }
   at = if rng.below(2) == 0 and rng.choice(seals) is some(seal) {
     seal
   } else {
@@ -61,8 +61,15 @@ fn Harm.apply(self, edit rng: Rng, name: Str, may_cut_at_seal: Bool) {
   write_file(path, contents)
 }
 
-fn is_at_seal(name: Str, contents: [u8], at: Int) -> Bool {
-  name.ends_with(".log") and at + frame.header_size <= contents.size and contents.le64(at) == 0
+// Returns where each of a whole log's seals begins.
+fn seals_in(log: [u8]) -> List<Int> {
+  var seals = List<Int>(), offset = 0
+  while log.le64(offset) is some(size) {
+    if size == 0 { seals.push(offset) }
+    offset += frame.header_size + Int(size)
+  }
+
+  seals
 }
 
 fn check_reads(answers: [Text], reports: [Text]) {
