@@ -1,8 +1,7 @@
 # Notes
 
 ## Open questions
-- A damaged seal, the empty frame after each change, is taken not to be a damaged change. So `salvage` keeps the whole changes after it too. Should it stop there?
-- `salvage` reads only the pages that the kept changes touch, so that one bad page doesn't lock away the rest. That means that it trusts the manifest. If an old one or another store's is put in the folder alone, its log looks lost, and `salvage` removes the pages that it doesn't name. Should it check every page first?
+- `salvage` can give up a `take` or a `confirm` like any other change. A line whose `take` is lost is open again, and can be handed to a second picker while the first still has it. Should `salvage` do more than README.md's warning?
 
 ## Rules that must always hold
 1. A change that was acknowledged is never lost, whenever the process is killed, even during recovery. No command but `salvage` gives one up, and never one from before the damage.
@@ -14,13 +13,18 @@
 7. A damaged or missing file is reported, and never turned into a wrong answer.
 8. Input that's cut inside a row adds nothing.
 9. After `salvage`, the lines are as they stood after some whole change. If it's killed, the store is salvaged or still reported as damaged, and running it again keeps the same lines.
+10. A line is never given to a picker while it's taken, however many commands run at once or are killed. Only `take` makes a line taken.
+11. A short pick and the line for its rest are stored together or not at all, and the fetched count plus the rest equals the quantity.
+12. `salvage` gives nothing up unless every page of the history is there and undamaged.
 
 ## Other rules
 - Ids count from 1 with no gaps. The engine gives them, so an `add` that was never acknowledged should be looked for before it's sent again.
-- Lines are never removed, and only their status changes. Any change of status is allowed.
+- Lines are never removed, and only their status, picker and fetched count change. `set-status` makes any change but to `taken`. A line that already has the status keeps its picker and fetched count.
+- `confirm` gives the first reason to refuse that applies: the line is unknown, isn't taken, is another picker's, or has a smaller quantity. A negative count is a mistake in the arguments.
+- Implication takes each field by itself. So `status = taken` isn't known to imply `picker != ''`, nor `status = open` to imply `picker = ''`.
 - An index is declared or dropped by durably replacing the manifest before it's acknowledged, and not through the log.
 - A quantity is at least 1. A new line is `open` and `normal` unless it says otherwise.
-- An item, a shelf or an index's name can't be empty or have control characters. Case matters, there and in conditions.
+- An item, a shelf, a picker or an index's name can't be empty or have control characters. Case matters, there and in conditions.
 - Of the indexes that cover a query, it uses the one that was smallest at the last checkpoint or when it was built, and the oldest if they tie.
 - The search for an implication gives up after 5,000 cases, and that index isn't used. Parentheses nest at most 200 deep.
 - Writers wait for each other. A query waits for its turn too, but then holds nobody up, and answers as of that moment.
@@ -30,7 +34,9 @@
 - A folder with no manifest is "no store" if `init` would accept it, as after an interrupted `init`. Otherwise its manifest is reported as missing.
 - A log that has lost any part of an acknowledged change is damaged. So is a receipt that's missing or of the wrong length, wherever the log ends. Commands name the file, and leave all of the files as they are.
 - Damage that looks just like a crash is repaired without a report. That's damage to the log's bytes after its last change, which loses nothing, or a bad receipt of the right length beside a log that's cut exactly where a change ends.
-- If the log is sound, `salvage` changes nothing, and leaves any recovery to the next command. An earlier version's log is sound whenever it opens, even with no receipt.
+- If the log is sound, `salvage` checks no pages, changes nothing, and leaves any recovery to the next command. An earlier version's log is sound whenever it opens, even with no receipt.
+- A damaged seal, the empty frame after each change, isn't a damaged change, so `salvage` goes on past it.
+- `salvage` checks the history's pages even if only the receipt is bad. It doesn't check the indexes' pages.
 - If the whole data folder is gone, `salvage` reports that as missing, unless the store had no pages.
 - Rule 7 doesn't cover earlier copies that are restored, even a manifest alone, since a backup that's copied over the folder has to work.
 - Files that an earlier version wrote are checked as that version did, until a checkpoint replaces them. It didn't notice another store's files, or a log that was lost along with its receipt.
