@@ -53,7 +53,9 @@ It keeps the pages' lines, every index, and the log's whole changes before the f
 
 **The ids of lost lines are given again,** since new ids follow the last line kept. **Lost changes of status must be made again,** and the count of lines doesn't show those.
 
-If neither file is damaged, as after a mere crash, it prints `the log is sound` and changes nothing. It mends nothing else: if the manifest, or a page that the kept changes touch, is damaged or missing, it exits with 4 and gives up nothing. Run `verify` afterward to check the other pages. If it's killed, run it again.
+If neither file is damaged, as after a mere crash, it prints `the log is sound` and changes nothing. It mends nothing else: before it gives anything up, it checks the manifest and every page of the history, and exits with 4 if one is damaged or missing. Run `verify` afterward to check the indexes. If it's killed, run it again.
+
+**A wrong manifest can still go unnoticed.** If an old one, or another store's, names no pages or only pages that are still there, `salvage` trusts it, and removes the pages that it doesn't name.
 
 ## Conditions
 A comparison is a field, one of `=`, `!=`, `<`, `<=`, `>` and `>=`, and a value. Join comparisons with `and`, `or` and parentheses. `and` binds more tightly.

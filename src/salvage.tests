@@ -83,8 +83,8 @@ test "a sound log is left as it is, even after a crash" with scenarios {
   })
 }
 
-test "nothing is given up if the manifest or a page that it needs is bad" with scenarios {
-  path = "db/{each("manifest", "data/4.page")}"
+test "nothing is given up if the manifest or any page of the history is bad" with scenarios {
+  path = "db/{each("manifest", "data/2.page", "data/4.page")}"
   problem: Str = each("missing", "damaged")
   with_store(() => {
     remove_file(receipt)
@@ -99,12 +99,23 @@ test "nothing is given up if the manifest or a page that it needs is bad" with s
   })
 }
 
-test "a bad page that it doesn't need is still reported afterward" with scenarios {
+test "an old manifest doesn't make it remove the newer pages" with scenarios {
+  with_store(() => {
+    old_manifest = contents_of("db/manifest")
+    _ = picks("set-status short 1 2 3")
+    write_file("db/manifest", old_manifest)
+    before = store_files()
+    expect run_command("db salvage") == failure(4, "\"db/data/2.page\" is missing")
+    expect store_files() == before
+  })
+}
+
+test "an index's bad page doesn't stop it, and is still reported afterward" with scenarios {
   with_store(() => {
     remove_file(receipt)
-    flip_byte("db/data/2.page", 20)
+    flip_byte("db/data/3.page", 20)
     expect picks("salvage") == "salvaged: 5 lines kept\n"
-    expect run_command("db verify") == failure(4, "\"db/data/2.page\" is damaged")
+    expect run_command("db verify") == failure(4, "\"db/data/3.page\" is damaged")
   })
 }
 

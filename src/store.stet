@@ -155,6 +155,9 @@ pub fn salvage(folder: Path) -> Size? {
     io.make_folders(data_folder)
   }
 
+  // An old manifest's log looks lost too, and the checkpoint would remove every newer page.
+  for _, file in store.snapshot.manifest.history { _ = layout.read_page(file) }
+
   store.snapshot.apply(layout.salvage_log(store.snapshot.manifest))
   store.checkpoint()
   store.snapshot.last_id
