@@ -4,7 +4,7 @@ import ./line { Line }
 
 // A priority or a status is compared by its position among its type's cases.
 pub type NumberField = id | quantity | priority | status
-pub type TextField = item | shelf
+pub type TextField = item | shelf | picker
 
 // The columns say whether it accepts a field that's below, equal to or above the value.
 pub table Operator | below: Bool | same: Bool | above: Bool {
@@ -36,6 +36,7 @@ fn TextField.value_in(self, line: Line) -> Str {
   match self {
     :item => line.pick.item
     :shelf => line.pick.shelf
+    :picker => line.picker()
   }
 }
 
@@ -63,6 +64,8 @@ pub fn Comparison.matches(self, line: Line) -> Bool {
     :number(:status, operator, value) => operator.means(Int(line.pick.status), value)
     :text(:item, operator, value) => operator.means(line.pick.item[..], value[..])
     :text(:shelf, operator, value) => operator.means(line.pick.shelf[..], value[..])
+    :text(:picker, operator, value) =>
+      operator.means<Str>(line.assignment?.picker else "", value[..])
   }
 
   match self {

@@ -1,4 +1,4 @@
-import ./line { Label, Pick }
+import ./line { Assignment, Label, Pick }
 
 fn bolts() -> Line {
   pick = Pick { item: "bolt", shelf: "B-2", quantity: 5, priority: :high, status: :open }
@@ -31,6 +31,11 @@ test "each operator compares each text" {
     == plainly("bolt", operator, value)
   expect Comparison.text(:shelf, operator, value).matches(bolts())
     == plainly("B-2", operator, value)
+
+  by_picker = Comparison.text(:picker, operator, value)
+  expect by_picker.matches(bolts()) == plainly("", operator, value)
+  assignment = Box.of(Assignment { picker: "Bolt", fetched: none })
+  expect by_picker.matches(Line { ..bolts(), assignment }) == plainly("Bolt", operator, value)
 }
 
 test "a conjunction needs all its parts, and an alternative needs one" {

@@ -16,6 +16,7 @@ const facts_of_every_line: List<Comparison> = [
   :number(:priority, :less, Priority.all.size),
   :number(:status, :at_least, 0),
   :number(:status, :less, Status.all.size),
+  :text(:picker, :at_least, ""),
 ]
 
 // False means "not proved": the filter doesn't imply the predicate, or there were too many cases.

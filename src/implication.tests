@@ -1,5 +1,5 @@
 import random
-import ./line { Pick }
+import ./line { Assignment, Label, Pick }
 import ./syntax { parse }
 
 fn covers(filter: Str, predicate: Str) -> Bool { implies(parse(filter), parse(predicate)) }
@@ -24,7 +24,11 @@ test "a filter that lets in one other line doesn't" {
 }
 
 test "it knows which values a field can have" {
-  expect covers("status != picked and status != short and status != canceled", "status = open")
+  unfinished = "status != picked and status != short and status != canceled"
+  expect not covers(unfinished, "status = open")
+  expect covers(unfinished, "status = open or status = taken")
+  expect covers("{unfinished} and status != taken", "status = open")
+  expect covers("picker != ''", "picker > ''") and covers("picker <= ''", "picker = ''")
   expect covers("priority > normal", "priority = high or priority = urgent")
   expect covers("quantity > 3 and quantity < 5", "quantity = 4")
   expect covers("quantity < 2", "quantity = 1")
@@ -67,9 +71,10 @@ fn random_condition(edit rng: random.Rng, depth: Int) -> Condition {
   }
 
   operator = Operator.all[rng.below(6)]
-  :compare(match rng.below(3) {
+  :compare(match rng.below(4) {
     0 => :number(:quantity, operator, rng.below(5))
-    1 => :number(:status, operator, rng.below(4))
+    1 => :number(:status, operator, rng.below(5))
+    2 => :text(:picker, operator, if rng.below(2) == 0 { "" } else { "B" })
     else => :text(:shelf, operator, if rng.below(2) == 0 { "B" } else { "D" })
   })
 }
@@ -78,8 +83,12 @@ fn holds_for_each_kind_of_line(filter: Condition, predicate: Condition) -> Bool 
   for quantity in 1..=5 {
     for status in Status.all {
       for shelf in ["A", "B", "C", "D", "E"] {
-        line = Line { id: 1, pick: Pick { item: "bolt", shelf, quantity, priority: :low, status } }
-        if filter.matches(line) and not predicate.matches(line) { return false }
+        pick = Pick { item: "bolt", shelf, quantity, priority: :low, status }
+        for name in ["", "A", "B", "C"] {
+          assignment = Label.of(name).map(picker => Box.of(Assignment { picker, fetched: none }))
+          line = Line { id: 1, pick, assignment }
+          if filter.matches(line) and not predicate.matches(line) { return false }
+        }
       }
     }
   }

@@ -3,18 +3,34 @@ import bytes { Bytes }
 
 pub type Id = Int where it >= 1
 pub type Quantity = Int where it >= 1
-pub type Status = open | picked | short | canceled
+pub type Fetched = Int where it >= 0, "can't be negative"
+pub type Status = open | picked | short | canceled | taken
+
+// A status that a line can be added with, or set to. Only `take` makes a line taken.
+pub table GivenStatus | status: Status {
+  open                | :open
+  picked              | :picked
+  short               | :short
+  canceled            | :canceled
+}
 
 // Conditions compare priorities in the order that they're listed here.
 pub type Priority = low | normal | high | urgent
 
-// The name of an item or a shelf.
+// The name of an item, a shelf or a picker.
 pub type Label = Text where is_label(it), "can't be empty or have control characters"
 
 pub data Pick { item: Label, shelf: Label, quantity: Quantity, priority: Priority, status: Status }
 
 // A pick that has been given its place in the history.
-pub data Line { id: Id, pick: Pick }
+pub data Line {
+  id: Id,
+  pick: Pick,
+  assignment: Box<Assignment>? = none,  // boxed, since larger lines slow down every scan
+}
+
+// Who took a line, and how many they fetched once they've confirmed it.
+pub data Assignment { picker: Label, fetched: Fetched? }
 
 // Some lines, as they're written to a file.
 pub data Batch { lines: List<Line> }
@@ -25,10 +41,25 @@ pub fn is_label(text: Str) -> Bool {
   not text.is_empty() and not text.chars.any(char => char < ' ' or char.is_unsafe_to_print())
 }
 
+// The picker's name, which is empty if it has none.
+pub fn Line.picker(self) -> Str { @assignment?.picker else "" }
+
 // The line as a query prints it.
 pub fn Line.row(self) -> Text {
   Pick { item, shelf, quantity, priority, status } = @pick
   "{@id}\t{item}\t{shelf}\t{quantity}\t{priority.name}\t{status.name}"
+}
+
+// The line as `query --long` prints it.
+pub fn Line.long_row(self) -> Text {
+  fetched = if @assignment?.fetched is some(count) { "{count}" } else { "" }
+  "{@row()}\t{@picker()}\t{fetched}"
+}
+
+pub fn Line.set_status(edit self, given: GivenStatus) {
+  if @pick.status == given.status { return }
+  @pick.status = given.status
+  @assignment = none
 }
 
 test "a label is any text that's safe in one column" {
@@ -39,4 +70,22 @@ test "a label is any text that's safe in one column" {
 test "a row has each field in its own column" {
   pick = Pick { item: "M8 bolt", shelf: "A-1", quantity: 5, priority: :high, status: :open }
   expect Line { id: 7, pick }.row() == "7\tM8 bolt\tA-1\t5\thigh\topen"
+}
+
+test "a long row adds the picker and the fetched count, or empty columns" {
+  pick = Pick { item: "bolt", shelf: "A-1", quantity: 5, priority: :high, status: :short }
+  line = Line { id: 7, pick }
+  expect line.long_row() == "{line.row()}\t\t"
+  assignment = Box.of(Assignment { picker: "ann", fetched: 0 })
+  expect Line { ..line, assignment }.long_row() == "{line.row()}\tann\t0"
+}
+
+test "the picker and the fetched count are emptied only if the status changes" {
+  pick = Pick { item: "bolt", shelf: "A-1", quantity: 5, priority: :high, status: :short }
+  assignment = Box.of(Assignment { picker: "ann", fetched: 2 })
+  var line = Line { id: 7, pick, assignment }
+  line.set_status(:short)
+  expect line == Line { id: 7, pick, assignment }
+  line.set_status(:picked)
+  expect line == Line { id: 7, pick: Pick { ..pick, status: :picked } }
 }

@@ -11,7 +11,7 @@ import ./change_log
 import ./condition { Condition }
 import ./index { Predicate }
 import ./layout { Damaged, Layout }
-import ./line { Id, Label, Pick, Priority, Quantity, Status }
+import ./line { GivenStatus, Id, Label, Pick, Priority, Quantity }
 import ./manifest { PageLines }
 import ./pick_list { BadRow }
 import ./snapshot { Snapshot }
@@ -30,7 +30,7 @@ type Command =
   | init(InitOptions)  // create an empty store
   | add(item: Label, shelf: Label, quantity: Quantity, AddOptions)  // add a line
   | add_all  // add a line for each row of standard input
-  | set_status(status: Status, ids: Ids)  // change the status of some lines
+  | set_status(status: GivenStatus, ids: Ids)  // change the status of some lines
   | query(filter: Text?, QueryOptions)  // print the lines that match a condition
   | create_index(name: Label, predicate: Text)  // index the lines that match a condition
   | drop_index(name: Label)  // remove an index
@@ -42,10 +42,11 @@ data InitOptions {
   page_lines: PageLines = 4096,  // lines in a page, and in the log before a checkpoint
 }
 
-data AddOptions { priority: Priority = :normal, status: Status = :open }
+data AddOptions { priority: Priority = :normal, status: GivenStatus = :open }
 
 data QueryOptions {
   scan: Bool,  // don't use an index
+  long: Bool,  // add the picker and the fetched count
 }
 
 type Ids = List<Id> where it.size > 0
@@ -96,8 +97,8 @@ fn run(folder: Path, command: Command) {
       store.create(folder, options.page_lines)
       acknowledge("created an empty store")
     }
-    :add(item, shelf, quantity, AddOptions { priority, status }) => {
-      id = Store.open(folder).add([Pick { item, shelf, quantity, priority, status }])
+    :add(item, shelf, quantity, AddOptions { priority, status: given }) => {
+      id = Store.open(folder).add([Pick { item, shelf, quantity, priority, status: given.status }])
       acknowledge("added line {id}")
     }
     :add_all => add_all(folder)
@@ -159,7 +160,7 @@ fn query(folder: Path, filter_text: Text?, options: QueryOptions) {
   io.with_stdout(print => {
     var matched = 0
     used = view.snapshot.query(filter, not options.scan, line => {
-      print("{line.row()}\n")
+      print("{if options.long { line.long_row() } else { line.row() }}\n")
       matched += 1
     })
 

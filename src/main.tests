@@ -41,7 +41,7 @@ test "a bad request changes nothing" with scenarios {
     expect run_command("other query")
       == failure(1, "there's no store in that folder (init creates one)")
     expect run_command("db query 'status = done'")
-      == failure(2, "column 10 of the condition: expected open, picked, short or canceled")
+      == failure(2, "column 10 of the condition: expected open, picked, short, canceled or taken")
     for arguments in [
       "add a b 0", "add '' b 1", "add a 'b\tc' 1", "set-status open", "set-status open 0",
     ] {
@@ -49,6 +49,23 @@ test "a bad request changes nothing" with scenarios {
     }
 
     expect picks("query") == before
+  })
+}
+
+test "no line is added as taken, or set to it" with scenarios {
+  with_store(() => {
+    before = picks("query --long")
+    command: Str = each("add a b 1 --status taken", "add-all", "set-status taken 1")
+    expect run_command("db {command}", input: "a\tb\t1\na\tb\t1\tlow\ttaken\n").exit_code == 2
+    expect picks("query --long") == before
+  })
+}
+
+test "a new line has no picker and no fetched count" with scenarios {
+  with_store(() => {
+    expect picks("query \"picker = '' and id = 2\" --long")
+      == "2\tnut\tB-2\t40\tnormal\tpicked\t\t\n# 1 matched, scanned everything\n"
+    expect picks("query 'picker = ann or status = taken'") == "# 0 matched, scanned everything\n"
   })
 }
 

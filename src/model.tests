@@ -4,7 +4,7 @@ import io
 import system { FakeDisk }
 import ./audit
 import ./index { Predicate }
-import ./line { Id, Line, Pick, Priority, Status }
+import ./line { GivenStatus, Id, Line, Pick, Priority }
 import ./store { Refusal, Store, View }
 import ./syntax
 
@@ -33,8 +33,8 @@ table is_narrower(filter: Filter, predicate: Filter) -> Bool {
 }
 
 type Step =
-  | add(List<(Priority, Status)>)
-  | set_status(List<u8>, Status)
+  | add(List<(Priority, GivenStatus)>)
+  | set_status(List<u8>, GivenStatus)
   | toggle_index(Filter)
   | power_cut(u8)
   | torn_write
@@ -44,25 +44,25 @@ data Model { lines: List<Line> = [], indexes: List<Filter> = [] }
 fn Model.take_step(edit self, step: Step) {
   match step {
     :add(kinds) => {
-      picks = kinds.map(((priority, status)) => Pick {
+      picks = kinds.map(((priority, given)) => Pick {
         item: "bolt",
         shelf: "A-1",
         quantity: 5,
         priority,
-        status,
+        status: given.status,
       })
 
       expect Store.open("db").add(picks) == @lines.size + 1
       for pick in picks { @lines.push(Line { id: @lines.size + 1, pick }) }
     }
-    :set_status(choices, status) => {
+    :set_status(choices, given) => {
       unknown = @lines.size + 1
       ids: List<Id> = choices.map(choice => Int(choice) % unknown + 1)
       if ids.has(unknown) {
-        expect Store.open("db").set_status(Set.of(ids), status) fails Refusal.no_line(_)
+        expect Store.open("db").set_status(Set.of(ids), given) fails Refusal.no_line(_)
       } else {
-        Store.open("db").set_status(Set.of(ids), status)
-        for id in ids { @lines[id - 1].pick.status = status }
+        Store.open("db").set_status(Set.of(ids), given)
+        for id in ids { @lines[id - 1].pick.status = given.status }
       }
     }
     :toggle_index(filter) => if @indexes.has(filter) {

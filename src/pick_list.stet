@@ -2,7 +2,7 @@
 // and a status, with tabs between them. It ends with LF or CRLF.
 import streams
 import system
-import ./line { Label, Pick, Priority, Quantity, Status }
+import ./line { GivenStatus, Label, Pick, Priority, Quantity }
 
 const byte_order_mark = "\u{feff}"
 
@@ -37,12 +37,13 @@ fn parse_row(row: [u8]) -> Pick {
   columns = text.split('\t').list()
   if not (3 <= columns.size <= 5) { fail Problem.columns }
   quantity = columns[2].to_int() else fail Problem.bad_quantity
+  given = GivenStatus.from_name(columns.get(4) else "open")
   Pick {
     item: Label.of(columns[0]) else fail Problem.bad_label,
     shelf: Label.of(columns[1]) else fail Problem.bad_label,
     quantity: Quantity.of(quantity) else fail Problem.bad_quantity,
     priority: Priority.from_name(columns.get(3) else "normal") else fail Problem.bad_priority,
-    status: Status.from_name(columns.get(4) else "open") else fail Problem.bad_status,
+    status: given?.status else fail Problem.bad_status,
   }
 }
 
@@ -58,5 +59,5 @@ test "each kind of mistake is refused" {
   expect parse_row(each("\tb\t1", "a\t\u{7}\t1")) fails :bad_label
   expect parse_row("a\tb\t{each("0", "-1", "1.5", "9223372036854775808")}") fails :bad_quantity
   expect parse_row("a\tb\t1\t") fails :bad_priority
-  expect parse_row("a\tb\t1\tlow\tdone") fails :bad_status
+  expect parse_row("a\tb\t1\tlow\t{each("done", "taken")}") fails :bad_status
 }

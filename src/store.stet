@@ -4,7 +4,7 @@ import ./change_log
 import ./contents { Contents, agrees, is_on_disk, is_sound, stored }
 import ./index { Index, Predicate, entries }
 import ./layout { Damaged, Layout }
-import ./line { Batch, Id, Label, Line, Pick, Status }
+import ./line { Batch, GivenStatus, Id, Label, Line, Pick, Status }
 import ./manifest { Manifest, PageLines }
 import ./snapshot { Snapshot }
 import ./transition { declares_the_same, differs_only_at, keeps_lines, stays_sound, wrote_between }
@@ -189,9 +189,10 @@ pub fn Store.add(take self, take picks: List<Pick>) -> Id {
 }
 
 // Changes all of the lines or none.
-pub fn Store.set_status(take self, ids: Set<Id>, status: Status) {
-  // What's committed is the named lines and no others, with only their status changed.
+pub fn Store.set_status(take self, ids: Set<Id>, given: GivenStatus) {
+  // What's committed is the named lines and no others, each as `with_status` leaves it.
   spec was = old @snapshot
+  spec status = given.status
   claim if succeeds { Store.commit returned _ }
   claim before Store.commit(_, change) {
     every disk: Contents {
@@ -215,7 +216,7 @@ pub fn Store.set_status(take self, ids: Set<Id>, status: Status) {
 
   var lines = @snapshot.current_lines(ids)
   spec found = lines
-  for edit line in lines { line.pick.status = status }
+  for edit line in lines { line.set_status(given) }
   prove every disk: Contents {
     if is_on_disk(disk) and is_sound(was.manifest, disk) {
       every line in found { ids.has(line.id) and was.has(line, disk) }
@@ -226,7 +227,8 @@ pub fn Store.set_status(take self, ids: Set<Id>, status: Status) {
 }
 
 spec fn with_status(line: Line, status: Status) -> Line {
-  Line { ..line, pick: Pick { ..line.pick, status } }
+  if line.pick.status == status { return line }
+  Line { id: line.id, pick: Pick { ..line.pick, status }, assignment: none }
 }
 
 // Builds an index from the history's pages. The log applies to it as it does to them.

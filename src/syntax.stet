@@ -54,10 +54,11 @@ fn parse_term(edit input: Scanner) -> Condition {
   inner
 }
 
-type Field = id | item | shelf | quantity | priority | status
+type Field = id | item | shelf | quantity | priority | status | picker
 
 fn parse_comparison(edit input: Scanner) -> Comparison {
-  field = parse_word(edit input, "id, item, shelf, quantity, priority or status", Field.from_name)
+  field =
+    parse_word(edit input, "id, item, shelf, quantity, priority, status or picker", Field.from_name)
   _ = input.skip_to_token()
   operator_at = input.offset()
   operator = parse_operator(edit input)
@@ -66,6 +67,7 @@ fn parse_comparison(edit input: Scanner) -> Comparison {
     :quantity => :number(:quantity, operator, parse_number(edit input))
     :item => :text(:item, operator, parse_text(edit input))
     :shelf => :text(:shelf, operator, parse_text(edit input))
+    :picker => :text(:picker, operator, parse_text(edit input))
     :priority => {
       priority = parse_word(edit input, "low, normal, high or urgent", Priority.from_name)
       :number(:priority, operator, Int(priority))
@@ -75,7 +77,7 @@ fn parse_comparison(edit input: Scanner) -> Comparison {
         fail input.error_at(operator_at, "expected = or !=, since statuses have no order")
       }
 
-      status = parse_word(edit input, "open, picked, short or canceled", Status.from_name)
+      status = parse_word(edit input, "open, picked, short, canceled or taken", Status.from_name)
       :number(:status, operator, Int(status))
     }
   }

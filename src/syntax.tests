@@ -12,6 +12,8 @@ test "every field and every operator is read" {
   expect parse("priority > normal") == :compare(:number(:priority, :greater, 1))
   expect parse("status != canceled") == :compare(:number(:status, :not_equal, 3))
   expect parse(" shelf < A-01/2 ") == :compare(:text(:shelf, :less, "A-01/2"))
+  expect parse("status = taken") == :compare(:number(:status, :equal, 4))
+  expect parse("picker != ''") == :compare(:text(:picker, :not_equal, ""))
   expect parse("item = or") == item_is("or")
 }
 
@@ -27,12 +29,13 @@ test "any text can be written in quotes" (text: Text) {
 }
 
 test "a mistake is reported with its column" {
-  expect complaint("") == "1: expected id, item, shelf, quantity, priority or status"
+  expect complaint("") == "1: expected id, item, shelf, quantity, priority, status or picker"
   expect complaint("id = 1 and color = red")
-    == "12: expected id, item, shelf, quantity, priority or status"
+    == "12: expected id, item, shelf, quantity, priority, status or picker"
+  expect complaint("fetched = 1") == complaint("")
   expect complaint("id 1") == "4: expected =, !=, <, <=, > or >="
   expect complaint("id = 9223372036854775808") == "6: expected a whole number of at most 64 bits"
-  expect complaint("status = done") == "10: expected open, picked, short or canceled"
+  expect complaint("status = done") == "10: expected open, picked, short, canceled or taken"
   expect complaint("status < open") == "8: expected = or !=, since statuses have no order"
   expect complaint("priority = 2") == "12: expected low, normal, high or urgent"
   expect complaint("item =") == "7: expected a word, or a text in quotes"
