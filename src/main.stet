@@ -9,11 +9,12 @@ import system { unquoted_line }
 import ./audit
 import ./change_log
 import ./condition { Condition }
-import ./index { Predicate }
+import ./index { Index, Predicate }
 import ./layout { Damaged, Layout }
 import ./line { GivenStatus, Id, Label, Pick, Priority, Quantity }
 import ./manifest { PageLines }
 import ./pick_list { BadRow }
+import ./picking { Count }
 import ./snapshot { Snapshot }
 import ./store { Refusal, Store, View }
 import ./syntax
@@ -31,6 +32,8 @@ type Command =
   | add(item: Label, shelf: Label, quantity: Quantity, AddOptions)  // add a line
   | add_all  // add a line for each row of standard input
   | set_status(status: GivenStatus, ids: Ids)  // change the status of some lines
+  // give a picker the most urgent open lines
+  | take_lines(picker: Label, filter: Text?, TakeOptions)
   | query(filter: Text?, QueryOptions)  // print the lines that match a condition
   | create_index(name: Label, predicate: Text)  // index the lines that match a condition
   | drop_index(name: Label)  // remove an index
@@ -44,6 +47,11 @@ data InitOptions {
 
 data AddOptions { priority: Priority = :normal, status: GivenStatus = :open }
 
+data TakeOptions {
+  count: Count = 1,  // take up to this many
+  scan: Bool,        // don't use an index
+}
+
 data QueryOptions {
   scan: Bool,  // don't use an index
   long: Bool,  // add the picker and the fetched count
@@ -52,6 +60,7 @@ data QueryOptions {
 type Ids = List<Id> where it.size > 0
 
 Options is cli.Cli { store as "STORE", command as "COMMAND" }
+Command is cli.Cli { take_lines as "take" }
 AddOptions is cli.Cli { priority as "--priority", status as "--status" }
 
 // A manifest is only published by these, and each claims that it leaves the indexes in step.
@@ -107,6 +116,7 @@ fn run(folder: Path, command: Command) {
       Store.open(folder).set_status(distinct_ids, status)
       acknowledge("set {distinct_ids.size.with_noun("line", "lines")} to {status.name}")
     }
+    :take_lines(picker, filter, options) => take_lines(folder, picker, filter, options)
     :query(filter, options) => query(folder, filter, options)
     :create_index(name, source) => {
       predicate = Predicate(source)
@@ -139,6 +149,23 @@ fn add_all(folder: Path) {
   )
 }
 
+fn take_lines(folder: Path, picker: Label, filter_text: Text?, options: TakeOptions) {
+  filter = parse_filter(filter_text)
+  (lines, used) = Store.open(folder).take_lines(picker, filter, options.count, not options.scan)
+  var answer = ""
+  for line in lines { answer.add("{line.row()}\n") }
+  answer.add("# {lines.size} taken, {search_method(used)}")
+  acknowledge(answer)
+}
+
+fn parse_filter(filter_text: Text?) -> Condition {
+  if filter_text is some(text) { syntax.parse(text) } else { Condition.anything() }
+}
+
+fn search_method(used: Index?) -> Text {
+  if used is some(index) { "used index {index.name}" } else { "scanned everything" }
+}
+
 fn query(folder: Path, filter_text: Text?, options: QueryOptions) {
   // It asks once, of the store that it opened, with the filter and the option that it was given.
   claim if succeeds { Snapshot.query returned _ }
@@ -155,7 +182,7 @@ fn query(folder: Path, filter_text: Text?, options: QueryOptions) {
       }
   }
 
-  filter = if filter_text is some(text) { syntax.parse(text) } else { Condition.anything() }
+  filter = parse_filter(filter_text)
   view = View.open(folder)
   io.with_stdout(print => {
     var matched = 0
@@ -165,8 +192,7 @@ fn query(folder: Path, filter_text: Text?, options: QueryOptions) {
     })
 
     // This comes last, so that a reader can tell a whole answer from one that was cut short.
-    method = if used is some(index) { "used index {index.name}" } else { "scanned everything" }
-    print("# {matched} matched, {method}\n")
+    print("# {matched} matched, {search_method(used)}\n")
   })
 }
 

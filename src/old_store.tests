@@ -1,4 +1,4 @@
-// The files below are a real store's, in the first layout that saved/ records.
+// The files below are real stores', in the first two layouts that saved/ records.
 import codec
 import server/scenarios { remove_file, write_file }
 import ./frame
@@ -72,5 +72,56 @@ test "an earlier version's log is sound with no receipt, and salvaged if it's cu
     write_hex("data/4.log", log[..40])
     expect picks("salvage") == "salvaged: 2 lines kept\n"
     expect picks("verify") == "ok: 2 lines, 1 index\n"
+  })
+}
+
+// The last layout before pickers. It has an index `open`, and one called `live` that only rules out
+// picked, short and canceled. Lines 1 and 4 are open, and line 4 is in the log.
+const files_before_pickers: List<(Text, Text)> = [
+  (
+    "manifest",
+    "b1000000000000001b962040d9e7cd17865c16d124033319a07ea5aecba203df302f3ef09b446f70"
+      + "656e620083766b06a887ab03011f8af9e4555f0dda2f4d737461747573203d206f70656e446c6976"
+      + "65620083766b06a887ab04011fa5f8664076086b2b583b73746174757320213d207069636b656420"
+      + "616e642073746174757320213d2073686f727420616e642073746174757320213d2063616e63656c"
+      + "65641e4809f18a1f183e060503620083766b06a887ab02031f366c8c690b9cc233",
+  ),
+  (
+    "data/2.page",
+    "5c00000000000000366c8c690b9cc23381d8c7a302b917d85d85ed77deacaac4a4cda2ebc0d97a44"
+      + "626f6c7405c0971743412d310185ed77deacaac4a4cda2ebc02084436e75741828c0f7d143422d32"
+      + "0285ed77deacaac4a4cda2ebc0d0254370696e02c0742543432d3103",
+  ),
+  (
+    "data/3.page",
+    "25000000000000008af9e4555f0dda2f81d8c7a102b917d85d85ed77deacaac4a4cda2ebc0d97a44"
+      + "626f6c7405c0971743412d3101",
+  ),
+  (
+    "data/4.page",
+    "2500000000000000a5f8664076086b2b81d8c7a102b917d85d85ed77deacaac4a4cda2ebc0d97a44"
+      + "626f6c7405c0971743412d3101",
+  ),
+  (
+    "data/5.log",
+    "25000000000000004176a83080813d9181d8c7a102b917d85d85ed77deacaac4a4cda2ebc0d97a44"
+      + "636c697003c0971743412d350400000000000000008fe0d1b230cd03e3",
+  ),
+  ("data/5.receipt", "08000000000000000d97a2de20a7f81c3500000000000000"),
+]
+
+test "a store from before pickers keeps its indexes, and hands out its lines" with scenarios {
+  scenarios.run(main.main, autostart: false, () => {
+    for (name, hex) in files_before_pickers { write_hex(name, hex) }
+    (bolts, clips) = ("1\tbolt\tA-1\t5\tnormal", "4\tclip\tA-5\t3\tnormal")
+    expect picks("query --long")
+      == "{bolts}\topen\t\t\n2\tnut\tB-2\t40\thigh\tshort\t\t\n3\tpin\tC-1\t2\tlow\tcanceled\t\t\n"
+        + "{clips}\topen\t\t\n# 4 matched, scanned everything\n"
+
+    expect picks("take ann") == "{bolts}\ttaken\n# 1 taken, used index open\n"
+    expect picks("take bob") == "{clips}\ttaken\n# 1 taken, used index open\n"
+    expect picks("query 'status = taken' --long")
+      == "{bolts}\ttaken\tann\t\n{clips}\ttaken\tbob\t\n# 2 matched, used index live\n"
+    expect picks("verify") == "ok: 4 lines, 2 indexes\n"
   })
 }

@@ -1,11 +1,13 @@
 // Changes a store. Each command has the store to itself from when it opens it until it drops it.
 import io
 import ./change_log
+import ./condition { Condition }
 import ./contents { Contents, agrees, is_on_disk, is_sound, stored }
 import ./index { Index, Predicate, entries }
 import ./layout { Damaged, Layout }
 import ./line { Batch, GivenStatus, Id, Label, Line, Pick, Status }
 import ./manifest { Manifest, PageLines }
+import ./picking { Count, Shortlist }
 import ./snapshot { Snapshot }
 import ./transition { declares_the_same, differs_only_at, keeps_lines, stays_sound, wrote_between }
 
@@ -229,6 +231,23 @@ pub fn Store.set_status(take self, ids: Set<Id>, given: GivenStatus) {
 spec fn with_status(line: Line, status: Status) -> Line {
   if line.pick.status == status { return line }
   Line { id: line.id, pick: Pick { ..line.pick, status }, assignment: none }
+}
+
+// Gives a picker the most urgent open lines that match a filter. Returns them in that order, with
+// the index that found them, or none if it scanned everything.
+pub fn Store.take_lines(
+  take self,
+  picker: Label,
+  filter: Condition,
+  count: Count,
+  may_use_index: Bool,
+) -> (List<Line>, Index?) {
+  var shortlist = Shortlist(count)
+  used = @snapshot.query(picking.available(filter), may_use_index, line => shortlist.offer(line))
+  var lines = shortlist.into_lines()
+  for edit line in lines { picking.give(edit line, picker) }
+  @commit(Batch { lines })
+  (lines, used)
 }
 
 // Builds an index from the history's pages. The log applies to it as it does to them.

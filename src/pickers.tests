@@ -1,0 +1,96 @@
+// Runs the pickers' commands on a simulated machine.
+import server/scenarios { run_command }
+import ./helpers { picks }
+import ./main
+
+const rows = "bolt\tA-1\t5\nscrew\tA-4\t12\thigh\nwasher\tA-3\t8\turgent\tcanceled\n"
+  + "nut\tB-2\t40\turgent\nclip\tA-5\t3\thigh\npin\tC-1\t2\turgent\n"
+
+const bolts = "1\tbolt\tA-1\t5\tnormal"
+const screws = "2\tscrew\tA-4\t12\thigh"
+const nuts = "4\tnut\tB-2\t40\turgent"
+const clips = "5\tclip\tA-5\t3\thigh"
+const pins = "6\tpin\tC-1\t2\turgent"
+
+// The store has its lines in the log, or else in pages.
+fn with_store(scene: fn()) {
+  scenarios.run(main.main, autostart: false, () => {
+    _ = picks("init --page-lines {each(4096, 2)}")
+    expect picks("add-all", rows) == "added lines 1 to 6\n"
+    _ = picks("create-index open 'status = open'")
+    scene()
+  })
+}
+
+fn long_row(id: Int) -> Text { picks("query 'id = {id}' --long").lines()[0] }
+
+test "take gives out the most urgent open lines that match, by index or by scan" with scenarios {
+  (option, method) = each(("", "used index open"), ("--scan", "scanned everything"))
+  with_store(() => {
+    expect picks("take ann 'item = nut or shelf < B' --count 2 {option}")
+      == "{nuts}\ttaken\n{screws}\ttaken\n# 2 taken, {method}\n"
+    expect picks("take bob {option}") == "{pins}\ttaken\n# 1 taken, {method}\n"
+    expect picks("take bob --count {Int.max_value()} {option}")
+      == "{clips}\ttaken\n{bolts}\ttaken\n# 2 taken, {method}\n"
+    expect picks("take ann {option}") == "# 0 taken, {method}\n"
+    expect long_row(4) == "{nuts}\ttaken\tann\t" and long_row(6) == "{pins}\ttaken\tbob\t"
+  })
+}
+
+test "no filter makes take give out a line that isn't open" with scenarios {
+  with_store(() => {
+    _ = picks("take ann")
+    filter: Str = each("status = taken", "id = 3 or id = 4", "picker = ann or status = canceled")
+    expect picks("take bob '{filter}'") == "# 0 taken, used index open\n"
+  })
+}
+
+test "take uses an index only if it covers the open lines that match" with scenarios {
+  with_store(() => {
+    _ = picks("drop-index open")
+    _ = picks("create-index rush 'status = open and priority >= high'")
+    expect picks("take ann 'priority = urgent'") == "{nuts}\ttaken\n# 1 taken, used index rush\n"
+    expect picks("take ann") == "{pins}\ttaken\n# 1 taken, scanned everything\n"
+  })
+}
+
+test "taken lines can be queried and indexed by their picker" with scenarios {
+  with_store(() => {
+    _ = picks("create-index held \"picker != ''\"")
+    for picker in ["ann", "bob"] { _ = picks("take {picker}") }
+    expect picks("query 'status = taken and picker = bob'")
+      == "{pins}\ttaken\n# 1 matched, used index held\n"
+    expect picks("query 'status != picked and status != short and status != canceled'")
+      .ends_with("# 5 matched, scanned everything\n")
+  })
+}
+
+test "set-status takes a line away from its picker" with scenarios {
+  status: Str = each("open", "picked", "short", "canceled")
+  with_store(() => {
+    _ = picks("take ann")
+    _ = picks("set-status {status} 4")
+    expect long_row(4) == "{nuts}\t{status}\t\t"
+  })
+}
+
+test "a mistake in the arguments exits with 2, and changes nothing" with scenarios {
+  with_store(() => {
+    _ = picks("take ann")
+    before = picks("query --long")
+    for arguments in [
+      "take",
+      "take ''",
+      "take 'a\tb'",
+      "take ann ''",
+      "take ann 'fetched = 1'",
+      "take ann 'id = 1) or (id = 4'",
+      "take ann --count 0",
+      "take ann --count x",
+    ] {
+      expect run_command("db {arguments}").exit_code == 2
+    }
+
+    expect picks("query --long") == before
+  })
+}
