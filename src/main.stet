@@ -11,12 +11,12 @@ import ./change_log
 import ./condition { Condition }
 import ./index { Index, Predicate }
 import ./layout { Damaged, Layout }
-import ./line { GivenStatus, Id, Label, Pick, Priority, Quantity }
+import ./line { Fetched, GivenStatus, Id, Label, Pick, Priority, Quantity }
 import ./manifest { PageLines }
 import ./pick_list { BadRow }
-import ./picking { Count }
+import ./picking { Count, Mismatch }
 import ./snapshot { Snapshot }
-import ./store { Refusal, Store, View }
+import ./store { Confirmation, Refusal, Store, View }
 import ./syntax
 
 const exit_refused: u8 = 1
@@ -34,6 +34,7 @@ type Command =
   | set_status(status: GivenStatus, ids: Ids)  // change the status of some lines
   // give a picker the most urgent open lines
   | take_lines(picker: Label, filter: Text?, TakeOptions)
+  | confirm(picker: Label, id: Id, count: Fetched, ConfirmOptions)  // record how many were fetched
   | query(filter: Text?, QueryOptions)  // print the lines that match a condition
   | create_index(name: Label, predicate: Text)  // index the lines that match a condition
   | drop_index(name: Label)  // remove an index
@@ -52,6 +53,10 @@ data TakeOptions {
   scan: Bool,        // don't use an index
 }
 
+data ConfirmOptions {
+  rest: Label?,  // if it's short, add a line for the rest on this shelf
+}
+
 data QueryOptions {
   scan: Bool,  // don't use an index
   long: Bool,  // add the picker and the fetched count
@@ -62,6 +67,7 @@ type Ids = List<Id> where it.size > 0
 Options is cli.Cli { store as "STORE", command as "COMMAND" }
 Command is cli.Cli { take_lines as "take" }
 AddOptions is cli.Cli { priority as "--priority", status as "--status" }
+ConfirmOptions is cli.Cli { rest as "--rest SHELF" }
 
 // A manifest is only published by these, and each claims that it leaves the indexes in step.
 claim never uses Layout.publish except [
@@ -117,6 +123,10 @@ fn run(folder: Path, command: Command) {
       acknowledge("set {distinct_ids.size.with_noun("line", "lines")} to {status.name}")
     }
     :take_lines(picker, filter, options) => take_lines(folder, picker, filter, options)
+    :confirm(picker, id, count, options) => {
+      confirmation = Store.open(folder).confirm(picker, id, count, options.rest)
+      acknowledge("line {id} {describe(confirmation)}")
+    }
     :query(filter, options) => query(folder, filter, options)
     :create_index(name, source) => {
       predicate = Predicate(source)
@@ -156,6 +166,12 @@ fn take_lines(folder: Path, picker: Label, filter_text: Text?, options: TakeOpti
   for line in lines { answer.add("{line.row()}\n") }
   answer.add("# {lines.size} taken, {search_method(used)}")
   acknowledge(answer)
+}
+
+fn describe(confirmation: Confirmation) -> Text {
+  if confirmation.missing == 0 { return "picked" }
+  added = if confirmation.rest_id is some(id) { ", added line {id}" } else { "" }
+  "short by {confirmation.missing}{added}"
 }
 
 fn parse_filter(filter_text: Text?) -> Condition {
@@ -219,6 +235,7 @@ fn main() -> u8 {
   run(options.store.path(), options.command) catch failure {
     return match failure {
       Refusal(refusal) => io.report(exit_refused, "picks: {refusal}")
+      Mismatch(mismatch) => io.report(exit_refused, "picks: {mismatch}")
       scan.ParseError(e) => io.report(
         exit_bad_input,
         "picks: column {e.column} of the condition: {unquoted_line(e.message)}",

@@ -1,6 +1,6 @@
 // Runs the pickers' commands on a simulated machine.
 import server/scenarios { run_command }
-import ./helpers { picks }
+import ./helpers { failure, picks }
 import ./main
 
 const rows = "bolt\tA-1\t5\nscrew\tA-4\t12\thigh\nwasher\tA-3\t8\turgent\tcanceled\n"
@@ -74,6 +74,79 @@ test "set-status takes a line away from its picker" with scenarios {
   })
 }
 
+test "a full pick adds no rest" with scenarios {
+  with_store(() => {
+    _ = picks("take ann")
+    expect picks("confirm ann 4 40 {each("", "--rest D-9")}") == "line 4 picked\n"
+    expect picks("query 'id = 4 or id > 6' --long")
+      == "{nuts}\tpicked\tann\t40\n# 1 matched, scanned everything\n"
+  })
+}
+
+test "a short pick adds no rest unless it's asked to" with scenarios {
+  fetched = each(0, 39)
+  with_store(() => {
+    _ = picks("take ann")
+    expect picks("confirm ann 4 {fetched}") == "line 4 short by {40 - fetched}\n"
+    expect picks("query 'id = 4 or id > 6' --long")
+      == "{nuts}\tshort\tann\t{fetched}\n# 1 matched, scanned everything\n"
+  })
+}
+
+test "a short pick adds its rest once, however often it's sent" with scenarios {
+  with_store(() => {
+    _ = picks("take ann 'item = nut or shelf < B' --count 2")
+    expect picks("confirm ann 4 25 --rest D-9") == "line 4 short by 15, added line 7\n"
+    expect run_command("db confirm ann 4 25 --rest D-9") == failure(1, "line 4 is short, not taken")
+    expect picks("query 'picker = ann or id >= 7' --long")
+      == "{screws}\ttaken\tann\t\n{nuts}\tshort\tann\t25\n7\tnut\tD-9\t15\turgent\topen\t\t\n"
+        + "# 3 matched, scanned everything\n"
+  })
+}
+
+test "counts as large as a quantity are kept, and printed in plain digits" with scenarios {
+  most = Int.max_value()
+  fetched = each(0, most - 1000)
+  with_store(() => {
+    _ = picks("add sand E-1 {most}")
+    _ = picks("take ann 'id = 7'")
+    expect picks("confirm ann 7 {fetched} --rest E-2")
+      == "line 7 short by {most - fetched}, added line 8\n"
+    expect long_row(7) == "7\tsand\tE-1\t{most}\tnormal\tshort\tann\t{fetched}"
+    expect long_row(8) == "8\tsand\tE-2\t{most - fetched}\tnormal\topen\t\t"
+  })
+}
+
+test "confirm is refused unless the line is that picker's, and has that many" with scenarios {
+  with_store(() => {
+    _ = picks("take ann")
+    before = picks("query --long")
+    for (arguments, reason) in [
+      ("ann 7 1", "there's no line 7"),
+      ("ann {Int.max_value()} 1", "there's no line {Int.max_value()}"),
+      ("ann 1 1", "line 1 is open, not taken"),
+      ("ann 3 1", "line 3 is canceled, not taken"),
+      ("bob 4 40", "line 4 is taken by ann"),
+      ("Ann 4 41", "line 4 is taken by ann"),
+      ("ann 4 41", "line 4 has a quantity of only 40"),
+    ] {
+      expect run_command("db confirm {arguments} --rest D-9") == failure(1, reason)
+    }
+
+    expect picks("query --long") == before
+  })
+}
+
+test "set-status keeps a confirmed line's picker and count only if its status stays"
+    with scenarios {
+  with_store(() => {
+    _ = picks("take ann --count 2")
+    for arguments in ["4 25", "6 2"] { _ = picks("confirm ann {arguments}") }
+    expect picks("set-status short 4 6") == "set 2 lines to short\n"
+    expect long_row(4) == "{nuts}\tshort\tann\t25" and long_row(6) == "{pins}\tshort\t\t"
+  })
+}
+
 test "a mistake in the arguments exits with 2, and changes nothing" with scenarios {
   with_store(() => {
     _ = picks("take ann")
@@ -87,6 +160,13 @@ test "a mistake in the arguments exits with 2, and changes nothing" with scenari
       "take ann 'id = 1) or (id = 4'",
       "take ann --count 0",
       "take ann --count x",
+      "confirm ann 4",
+      "confirm '' 4 1",
+      "confirm ann 0 1",
+      "confirm ann 4 -1",
+      "confirm ann 4 1.5",
+      "confirm ann 4 1 --rest ''",
+      "confirm ann 4 40 --rest",
     ] {
       expect run_command("db {arguments}").exit_code == 2
     }

@@ -1,6 +1,6 @@
-// The rules for handing lines to pickers.
+// The rules for handing lines to pickers, and for recording what they fetched.
 import ./condition { Condition }
-import ./line { Assignment, Label, Line, Status }
+import ./line { Assignment, Fetched, Id, Label, Line, Pick, Quantity, Status }
 
 pub type Count = Int where it >= 1, "has to be at least 1"
 
@@ -35,4 +35,34 @@ fn is_less_urgent(line: Line, other: Line) -> Bool {
 pub fn give(edit line: Line, picker: Label) {
   line.pick.status = :taken
   line.assignment = Box.of(Assignment { picker, fetched: none })
+}
+
+// Records what a line's picker fetched, and returns how many are missing.
+pub fn confirm(edit line: Line, picker: Label, fetched: Fetched) -> Int {
+  if line.pick.status is not :taken { fail Mismatch.not_taken(line.id, line.pick.status) }
+  if line.picker() != picker { fail Mismatch.other_picker(line.id, line.picker()) }
+  if fetched > line.pick.quantity { fail Mismatch.too_many(line.id, line.pick.quantity) }
+
+  missing = line.pick.quantity - fetched
+  line.pick.status = if missing == 0 { :picked } else { :short }
+  line.assignment = Box.of(Assignment { picker, fetched })
+  missing
+}
+
+// The reasons to refuse a confirmation.
+pub type Mismatch = not_taken(Id, Status) | other_picker(Id, Text) | too_many(Id, Quantity)
+
+pub Mismatch is Shown {
+  fn text(self) -> LogLine {
+    match self {
+      :not_taken(id, status) => "line {id} is {status.name}, not taken"
+      :other_picker(id, picker) => "line {id} is taken by {picker}"
+      :too_many(id, quantity) => "line {id} has a quantity of only {quantity}"
+    }
+  }
+}
+
+// What's still to be fetched after a short pick.
+pub fn rest_of(short: Pick, shelf: Label, missing: Quantity) -> Pick {
+  Pick { item: short.item, shelf, quantity: missing, priority: short.priority, status: :open }
 }

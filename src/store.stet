@@ -5,7 +5,7 @@ import ./condition { Condition }
 import ./contents { Contents, agrees, is_on_disk, is_sound, stored }
 import ./index { Index, Predicate, entries }
 import ./layout { Damaged, Layout }
-import ./line { Batch, GivenStatus, Id, Label, Line, Pick, Status }
+import ./line { Batch, Fetched, GivenStatus, Id, Label, Line, Pick, Status }
 import ./manifest { Manifest, PageLines }
 import ./picking { Count, Shortlist }
 import ./snapshot { Snapshot }
@@ -248,6 +248,31 @@ pub fn Store.take_lines(
   for edit line in lines { picking.give(edit line, picker) }
   @commit(Batch { lines })
   (lines, used)
+}
+
+pub data Confirmation { missing: Int, rest_id: Id? }
+
+// Records what a picker fetched. If that's short and there's a `rest_shelf`, the same change adds a
+// line for what's missing.
+pub fn Store.confirm(
+  take self,
+  picker: Label,
+  id: Id,
+  fetched: Fetched,
+  rest_shelf: Label?,
+) -> Confirmation {
+  var line = @snapshot.current_lines(Set.of([id])).first() else fail Refusal.no_line(id)
+  missing = picking.confirm(edit line, picker, fetched)
+
+  var lines: List<Line> = [line], rest_id: Id? = none
+  if missing > 0 and rest_shelf is some(shelf) {
+    rest = Line { id: @snapshot.last_id + 1, pick: picking.rest_of(line.pick, shelf, missing) }
+    rest_id = rest.id
+    lines.push(rest)
+  }
+
+  @commit(Batch { lines })
+  Confirmation { missing, rest_id }
 }
 
 // Builds an index from the history's pages. The log applies to it as it does to them.
