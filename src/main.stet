@@ -35,6 +35,7 @@ type Command =
   // give a picker the most urgent open lines
   | take_lines(picker: Label, filter: Text?, TakeOptions)
   | confirm(picker: Label, id: Id, count: Fetched, ConfirmOptions)  // record how many were fetched
+  | release(picker: Label)  // make a picker's taken lines open again
   | query(filter: Text?, QueryOptions)  // print the lines that match a condition
   | create_index(name: Label, predicate: Text)  // index the lines that match a condition
   | drop_index(name: Label)  // remove an index
@@ -126,6 +127,10 @@ fn run(folder: Path, command: Command) {
     :confirm(picker, id, count, options) => {
       confirmation = Store.open(folder).confirm(picker, id, count, options.rest)
       acknowledge("line {id} {describe(confirmation)}")
+    }
+    :release(picker) => {
+      count = Store.open(folder).release(picker)
+      acknowledge("released {count.with_noun("line", "lines")}")
     }
     :query(filter, options) => query(folder, filter, options)
     :create_index(name, source) => {

@@ -147,6 +147,32 @@ test "set-status keeps a confirmed line's picker and count only if its status st
   })
 }
 
+test "release gives back just the lines that one picker still has" with scenarios {
+  with_store(() => {
+    _ = picks("take ann --count 3")
+    _ = picks("take \"ann' or picker = 'ann\"")
+    _ = picks("confirm ann 4 25")
+    expect picks("release \"ann' or picker = 'ann\"") == "released 1 line\n"
+    _ = picks("take bob")
+
+    expect picks("release ann") == "released 2 lines\n"
+    expect picks("release ann") == "released 0 lines\n"
+    expect picks("query 'priority >= high and status != canceled' --long")
+      == "{screws}\topen\t\t\n{nuts}\tshort\tann\t25\n{clips}\ttaken\tbob\t\n{pins}\topen\t\t\n"
+        + "# 4 matched, scanned everything\n"
+    expect run_command("db confirm ann 6 2") == failure(1, "line 6 is open, not taken")
+  })
+}
+
+test "take counts in plain digits, and release as set-status does" with scenarios {
+  scenarios.run(main.main, autostart: false, () => {
+    _ = picks("init")
+    _ = picks("add-all", "bolt\tA-1\t5\n".repeat(1000))
+    expect picks("take ann --count 1000").ends_with("\n# 1000 taken, scanned everything\n")
+    expect picks("release ann") == "released 1,000 lines\n"
+  })
+}
+
 test "a mistake in the arguments exits with 2, and changes nothing" with scenarios {
   with_store(() => {
     _ = picks("take ann")
@@ -167,6 +193,8 @@ test "a mistake in the arguments exits with 2, and changes nothing" with scenari
       "confirm ann 4 1.5",
       "confirm ann 4 1 --rest ''",
       "confirm ann 4 40 --rest",
+      "release",
+      "release ''",
     ] {
       expect run_command("db {arguments}").exit_code == 2
     }

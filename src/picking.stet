@@ -9,6 +9,11 @@ fn has_status(status: Status) -> Condition { :compare(:number(:status, :equal, I
 // The lines that `take` chooses from.
 pub fn available(filter: Condition) -> Condition { :all_of([has_status(:open), filter]) }
 
+// The lines that `release` gives back.
+pub fn taken_by(picker: Label) -> Condition {
+  :all_of([has_status(:taken), :compare(:text(:picker, :equal, picker))])
+}
+
 // Keeps the most urgent of the lines that it's offered, so that memory goes by the count that was
 // asked for, and not by how many lines are open.
 pub type Shortlist { count: Count, least_urgent_first: Heap<Line> }

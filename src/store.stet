@@ -275,6 +275,16 @@ pub fn Store.confirm(
   Confirmation { missing, rest_id }
 }
 
+// Makes all of a picker's taken lines open, and returns how many there were.
+pub fn Store.release(take self, picker: Label) -> Size {
+  var lines = List<Line>()
+  _ = @snapshot.query(picking.taken_by(picker), may_use_index: true, line => lines.push(line))
+  for edit line in lines { line.set_status(:open) }
+  count = lines.size
+  @commit(Batch { lines })
+  count
+}
+
 // Builds an index from the history's pages. The log applies to it as it does to them.
 pub fn Store.create_index(take self, name: Label, predicate: Predicate) {
   spec was = old @snapshot.manifest

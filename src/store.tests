@@ -56,6 +56,19 @@ test "a query that uses an index reads none of the history" {
   expect view.open_ids() == [4]
 }
 
+test "take and release read none of the history if an index covers their lines" {
+  create("db", 10)
+  Store.open("db").create_index("open", Predicate("status = open"))
+  Store.open("db").create_index("held", Predicate(each("status = taken", "picker != ''")))
+  _ = add_open(10)
+
+  view = View.open("db")
+  for _, file in view.snapshot.manifest.history { io.remove(view.snapshot.layout.page_path(file)) }
+  (lines, _) = Store.open("db").take_lines("ann", Condition.anything(), 2, may_use_index: true)
+  expect lines.map(line => line.id) == [1, 2]
+  expect Store.open("db").release("ann") == 2
+}
+
 test "a full disk refuses changes, but can be read even before recovery" {
   create("db", 10)
   _ = add_open(2)
