@@ -12,6 +12,9 @@ const writes: List<Text> = [
   "add pin D-1 2",
   "add-all",
   "set-status short 1",
+  "take ann",
+  "confirm ann 1 2 --rest D-9",
+  "release ann",
   "create-index first 'id = 1'",
   "drop-index open",
 ]
@@ -145,25 +148,31 @@ fn log_name() -> Text {
 }
 
 fn Stage.now() -> Stage {
-  rows = picks("query").lines().filter(row => not row.starts_with("#")).map(row => "{row}\n")
+  rows = picks("query --long").lines().filter(row => not row.starts_with("#")).map(row => "{row}\n")
   Stage { log_size: contents_of("db/{log_name()}").size, rows }
+}
+
+fn make_change(edit rng: Rng, rows: [Text]) {
+  taken = rows.find_where(row => row.contains("\ttaken\t"))
+  _ = if rows.is_empty() or rng.below(3) == 0 {
+    picks("add-all", "bolt\tA-{rng.below(99)}\t5\n".repeat(1 + rng.below(2)))
+  } else if taken is some(at) and rng.below(3) > 0 {
+    picks(if rng.below(3) == 0 { "release ann" } else { "confirm ann {at + 1} 1 --rest D-9" })
+  } else if rows.any(row => row.contains("\topen\t")) and rng.below(2) == 0 {
+    picks("take ann --count 2")
+  } else {
+    status: Str = if rng.below(3) == 0 { "open" } else { "picked" }
+    picks("set-status {status} {1 + rng.below(rows.size)} {1 + rng.below(rows.size)}")
+  }
 }
 
 // Makes drawn changes, and returns the last checkpoint's stage and then each logged change's.
 fn make_history(edit rng: Rng) -> List<Stage> {
   _ = picks("init --page-lines {3 + rng.below(8)}")
   _ = picks("create-index open 'status = open'")
-  var stages: List<Stage> = [Stage.now()], count = 0
-  for _ in 0..=rng.below(10) {
-    if count == 0 or rng.below(2) == 0 {
-      added = 1 + rng.below(2)
-      _ = picks("add-all", "bolt\tA-{rng.below(99)}\t5\n".repeat(added))
-      count += added
-    } else {
-      status: Str = if rng.below(3) == 0 { "open" } else { "picked" }
-      _ = picks("set-status {status} {1 + rng.below(count)} {1 + rng.below(count)}")
-    }
-
+  var stages: List<Stage> = [Stage.now()]
+  for _ in 0..=rng.below(14) {
+    make_change(edit rng, stages[stages.size - 1].rows)
     stage = Stage.now()
     if stage.log_size == 0 { stages.clear() }
     stages.push(stage)
@@ -185,10 +194,10 @@ fn last_whole_stage(stages: [Stage], was: [u8], now: [u8]) -> Stage {
 }
 
 fn check_rows(rows: [Text]) {
-  expect picks("query") == "{rows.join("")}# {rows.size} matched, scanned everything\n"
+  expect picks("query --long") == "{rows.join("")}# {rows.size} matched, scanned everything\n"
   for status in ["open", "picked"] {
-    held = rows.filter(row => row.ends_with("\t{status}\n"))
-    expect picks("query 'status = {status}'")
+    held = rows.filter(row => row.contains("\t{status}\t"))
+    expect picks("query 'status = {status}' --long")
       == "{held.join("")}# {held.size} matched, used index {status}\n"
   }
 

@@ -24,6 +24,9 @@ table Write  | arguments: Str                      | row_count: Size {
   old_pages  | "set-status picked 1 5 9 13"        | 0
   new_index  | "create-index small 'quantity < 9'" | 0
   drop_index | "drop-index open"                   | 0
+  take_lines | "take bob --count 6"                | 0
+  short_pick | "confirm ann 1 2 --rest D-9"        | 0
+  release    | "release ann"                       | 0
 }
 
 fn with_store(scene: fn()) {
@@ -31,6 +34,7 @@ fn with_store(scene: fn()) {
     _ = picks("init --page-lines 4")
     _ = picks("create-index open 'status = open'")
     for count in [12, 1] { _ = picks("add-all", rows(count)) }
+    _ = picks("take ann")
     scene()
   })
 }
