@@ -56,7 +56,15 @@ pub fn Line.long_row(self) -> Text {
   "{@row()}\t{@picker()}\t{fetched}"
 }
 
+// Where the status changes, the picker and the fetched count are emptied.
+pub spec fn with_status(line: Line, status: Status) -> Line {
+  if line.pick.status == status { return line }
+  Line { id: line.id, pick: Pick { ..line.pick, status }, assignment: none }
+}
+
 pub fn Line.set_status(edit self, given: GivenStatus) {
+  claim self == with_status(old self, given.status)
+
   if @pick.status == given.status { return }
   @pick.status = given.status
   @assignment = none

@@ -20,6 +20,10 @@ pub data BadRow { number: Int, problem: Problem }
 
 // `next_chunk` returns the list a piece at a time, and then none.
 pub fn read<E>(next_chunk: fn() -> List<u8>? fails E) -> List<Pick> {
+  claim if succeeds {
+    every pick in result { pick.status is not :taken }
+  }
+
   var rows = streams.LineReader(system.no_limit), picks = List<Pick>()
   while rows.next(() => next_chunk()) catch streams.LineTooLong(_) { panic("there's no limit") } {
     number = rows.number

@@ -10,7 +10,7 @@ test "a shortlist has the highest priorities, and then the lowest ids" (
   count = each(1, 2, 5, Int.max_value())
   lines = List.filled_by(priorities.size, at => bolts(at + 1, priorities[at]))
   var shortlist = Shortlist(count)
-  for line in lines { shortlist.offer(line) }
+  for page in lines.chunks(3) { shortlist.offer(page) }
 
   in_order = [Priority.urgent, :high, :normal, :low].flat_map(
     priority => lines.filter(line => line.pick.priority == priority)

@@ -7,6 +7,7 @@ import ./layout { Layout }
 import ./line { Id, Line }
 import ./manifest { Manifest, Pages, count_lines, pages_are_in_order }
 import ./page { Changes, is_in_order }
+import ./picking { Count, Shortlist, has_no_repeats, is_by_urgency, is_in_or_behind }
 
 pub type Snapshot {
   pub readonly layout: Layout,
@@ -202,16 +203,7 @@ pub fn Snapshot.each_match<E>(self, pages: Pages, filter: Condition, visit: fn(L
     }
   } except [visit]
 
-  var numbers = (pages.keys() + @changed_pages()).sorted()
-  numbers.dedup()
-  prove every later in 0..numbers.size {
-    every earlier in 0..later { numbers[earlier] < numbers[later] }
-  }
-
-  prove every number: Int {
-    if pages.has(number) or @changes.has(number) { numbers.has(number) }
-  }
-
+  numbers = @page_numbers(pages)
   for done, number in numbers {
     invariant every disk: Contents {
       if is_on_disk(disk) and is_paged(@manifest, pages, disk) {
@@ -249,6 +241,96 @@ pub fn Snapshot.each_match<E>(self, pages: Pages, filter: Condition, visit: fn(L
       hand_over(line, visit)
     }
   }
+}
+
+// Returns the most urgent lines that match a filter, up to a count. It searches where `query`
+// would, and also returns the index that it used.
+pub fn Snapshot.most_urgent(
+  self,
+  filter: Condition,
+  count: Count,
+  may_use_index: Bool,
+) -> (List<Line>, Index?) {
+  claim if succeeds { result.0.size <= count and is_by_urgency(result.0) }
+  claim every disk: Contents {
+    if succeeds and is_on_disk(disk) and is_sound(@manifest, disk) {
+      has_no_repeats(result.0)
+        and (every line in result.0 { @has(line, disk) and satisfies(line, filter) })
+        and every line: Line {
+          if @has(line, disk) and satisfies(line, filter) { is_in_or_behind(line, result.0, count) }
+        }
+    }
+  }
+
+  chosen = if may_use_index { choose(@manifest.indexes, filter) } else { none }
+  prove every disk: Contents {
+    if is_sound(@manifest, disk) {
+      is_paged(@manifest, chosen?.pages else @manifest.history, disk)
+    }
+  } by {
+    if is_sound(@manifest, disk) { indexes_are_paged(@manifest, disk) }
+  }
+
+  (@most_urgent_in(chosen?.pages else @manifest.history, filter, count), chosen)
+}
+
+fn Snapshot.most_urgent_in(self, pages: Pages, filter: Condition, count: Count) -> List<Line> {
+  claim if succeeds { result.size <= count and is_by_urgency(result) }
+  claim every disk: Contents {
+    if succeeds and is_on_disk(disk) and is_paged(@manifest, pages, disk) {
+      has_no_repeats(result)
+        and (every line in result { @finds(line, pages, disk) and satisfies(line, filter) })
+        and every line: Line {
+          if @finds(line, pages, disk) and satisfies(line, filter) {
+            is_in_or_behind(line, result, count)
+          }
+        }
+    }
+  }
+
+  var shortlist = Shortlist(count)
+  numbers = @page_numbers(pages)
+  for done, number in numbers {
+    invariant shortlist.count == count
+    invariant every disk: Contents {
+      if is_on_disk(disk) and is_paged(@manifest, pages, disk) {
+        (every line in shortlist.lines() { @finds(line, pages, disk) and satisfies(line, filter) })
+          and every line: Line {
+            if @finds(line, pages, disk)
+                and satisfies(line, filter)
+                and numbers[..done].has(@manifest.page_of(line.id)) {
+              is_in_or_behind(line, shortlist.lines(), count)
+            }
+          }
+      }
+    }
+
+    invariant every disk: Contents {
+      if is_on_disk(disk) and is_paged(@manifest, pages, disk) {
+        has_no_repeats(shortlist.lines())
+          and every line in shortlist.lines() { numbers[..done].has(@manifest.page_of(line.id)) }
+      }
+    }
+
+    shortlist.offer(@select(pages, number, filter))
+  }
+
+  shortlist.into_lines()
+}
+
+// Returns the number of each page that has lines in `pages` or in the log, in order.
+fn Snapshot.page_numbers(self, pages: Pages) -> List<Int> {
+  claim every later in 0..result.size {
+    every earlier in 0..later { result[earlier] < result[later] }
+  }
+
+  claim every number: Int {
+    if pages.has(number) or @changes.has(number) { result.has(number) }
+  }
+
+  var numbers = (pages.keys() + @changed_pages()).sorted()
+  numbers.dedup()
+  numbers
 }
 
 // A claim can't name the calls of `visit`, so it names these.

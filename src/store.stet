@@ -1,13 +1,13 @@
 // Changes a store. Each command has the store to itself from when it opens it until it drops it.
 import io
 import ./change_log
-import ./condition { Condition }
+import ./condition { Condition, satisfies }
 import ./contents { Contents, agrees, is_on_disk, is_sound, stored }
 import ./index { Index, Predicate, entries }
 import ./layout { Damaged, Layout }
-import ./line { Batch, Fetched, GivenStatus, Id, Label, Line, Pick, Status }
+import ./line { Batch, Fetched, GivenStatus, Id, Label, Line, Pick, with_status }
 import ./manifest { Manifest, PageLines }
-import ./picking { Count, Shortlist }
+import ./picking { Count }
 import ./snapshot { Snapshot }
 import ./transition { declares_the_same, differs_only_at, keeps_lines, stays_sound, wrote_between }
 
@@ -133,6 +133,13 @@ pub fn salvage(folder: Path) -> Size? {
     if result is none { Layout.read_log returned _ } else { Store.checkpoint returned _ }
   }
 
+  // Nothing is given up until every page of the history has been read.
+  claim before Store.checkpoint(store) {
+    every _, file in store.snapshot.manifest.history {
+      any Layout.read_page(_, checked) returned _ { checked == file }
+    }
+  }
+
   // The checkpoint is of the manifest that was read, with the last state of each salvaged line.
   claim before Store.checkpoint(store) {
     any Layout.read_manifest(_) returned manifest { identical(store.snapshot.manifest, manifest) }
@@ -167,6 +174,8 @@ pub fn salvage(folder: Path) -> Size? {
 
 // Adds all of the picks or none, and returns the first one's id. The others' ids follow it.
 pub fn Store.add(take self, take picks: List<Pick>) -> Id {
+  proved require every pick in picks { pick.status is not :taken }
+
   // What's committed is these picks, under the ids that follow the last one.
   claim if succeeds {
     result == old @snapshot.last_id + 1
@@ -212,6 +221,10 @@ pub fn Store.set_status(take self, ids: Set<Id>, given: GivenStatus) {
     }
   }
 
+  claim before Store.commit(_, change) {
+    every changed in change.lines { changed.pick.status is not :taken }
+  }
+
   for id in ids {
     if id > @snapshot.last_id { fail Refusal.no_line(id) }
   }
@@ -219,6 +232,7 @@ pub fn Store.set_status(take self, ids: Set<Id>, given: GivenStatus) {
   var lines = @snapshot.current_lines(ids)
   spec found = lines
   for edit line in lines { line.set_status(given) }
+  prove lines == found.map(line => with_status(line, status))
   prove every disk: Contents {
     if is_on_disk(disk) and is_sound(was.manifest, disk) {
       every line in found { ids.has(line.id) and was.has(line, disk) }
@@ -226,11 +240,6 @@ pub fn Store.set_status(take self, ids: Set<Id>, given: GivenStatus) {
   }
 
   @commit(Batch { lines })
-}
-
-spec fn with_status(line: Line, status: Status) -> Line {
-  if line.pick.status == status { return line }
-  Line { id: line.id, pick: Pick { ..line.pick, status }, assignment: none }
 }
 
 // Gives a picker the most urgent open lines that match a filter. Returns them in that order, with
@@ -242,10 +251,51 @@ pub fn Store.take_lines(
   count: Count,
   may_use_index: Bool,
 ) -> (List<Line>, Index?) {
-  var shortlist = Shortlist(count)
-  used = @snapshot.query(picking.available(filter), may_use_index, line => shortlist.offer(line))
-  var lines = shortlist.into_lines()
+  // What it returns is what it committed: at most `count` lines, with the most urgent first.
+  spec was = old @snapshot
+  claim if succeeds {
+    any Store.commit(_, change) returned _ { change.lines == result.0 }
+  }
+
+  claim before Store.commit(_, change) {
+    change.lines.size <= count and picking.is_by_urgency(change.lines)
+  }
+
+  // Each was open and is there once, so no line is given to a picker while it's taken.
+  claim before Store.commit(_, change) {
+    every disk: Contents {
+      if is_on_disk(disk) and is_sound(was.manifest, disk) {
+        picking.has_no_repeats(change.lines) and every changed in change.lines {
+          any line: Line {
+            was.has(line, disk)
+              and line.pick.status is :open
+              and satisfies(line, filter)
+              and picking.is_given(line, changed, picker)
+          }
+        }
+      }
+    }
+  }
+
+  // An open line that matches is only left out for `count` others that are more urgent.
+  claim before Store.commit(_, change) {
+    every disk: Contents {
+      if is_on_disk(disk) and is_sound(was.manifest, disk) {
+        every line: Line {
+          if was.has(line, disk) and line.pick.status is :open and satisfies(line, filter) {
+            (any changed in change.lines { picking.is_given(line, changed, picker) })
+              or picking.is_behind(line, change.lines, count)
+          }
+        }
+      }
+    }
+  }
+
+  var (lines, used) = @snapshot.most_urgent(picking.available(filter), count, may_use_index)
+  spec found = lines
   for edit line in lines { picking.give(edit line, picker) }
+  prove lines.size == found.size
+    and every at in 0..found.size { picking.is_given(found[at], lines[at], picker) }
   @commit(Batch { lines })
   (lines, used)
 }
@@ -261,6 +311,36 @@ pub fn Store.confirm(
   fetched: Fetched,
   rest_shelf: Label?,
 ) -> Confirmation {
+  // One change holds the picker's own taken line, as confirmed, and any rest. Nothing else does.
+  spec was = old @snapshot
+  claim if succeeds { Store.commit returned _ }
+  claim before Store.commit(_, change) {
+    not Store.commit called and every disk: Contents {
+      if is_on_disk(disk) and is_sound(was.manifest, disk) {
+        any line: Line {
+          was.has(line, disk)
+            and line.id == id
+            and picking.may_confirm(line, picker, fetched)
+            and change.lines.size > 0
+            and picking.is_confirmed(line, change.lines[0], fetched)
+        }
+      }
+    }
+  }
+
+  // No item is lost or fetched twice: the count and the rest add up to the quantity.
+  claim before Store.commit(_, change) {
+    if change.lines[0].pick.status is :short and rest_shelf is some(shelf) {
+      change.lines is [short, rest]
+        and fetched + rest.pick.quantity == short.pick.quantity
+        and rest.id == was.last_id + 1
+        and rest.assignment is none
+        and rest.pick == Pick { ..short.pick, shelf, quantity: rest.pick.quantity, status: :open }
+    } else {
+      change.lines.size == 1
+    }
+  }
+
   var line = @snapshot.current_lines(Set.of([id])).first() else fail Refusal.no_line(id)
   missing = picking.confirm(edit line, picker, fetched)
 
@@ -277,9 +357,45 @@ pub fn Store.confirm(
 
 // Makes all of a picker's taken lines open, and returns how many there were.
 pub fn Store.release(take self, picker: Label) -> Size {
-  var lines = List<Line>()
-  _ = @snapshot.query(picking.taken_by(picker), may_use_index: true, line => lines.push(line))
+  // What's committed is that picker's taken lines and no others, each open and with no picker.
+  spec was = old @snapshot
+  claim if succeeds {
+    any Store.commit(_, change) returned _ { change.lines.size == result }
+  }
+
+  claim before Store.commit(_, change) {
+    every disk: Contents {
+      if is_on_disk(disk) and is_sound(was.manifest, disk) {
+        picking.has_no_repeats(change.lines)
+          and (every line: Line {
+            if was.has(line, disk) and picking.is_held_by(line, picker) {
+              change.lines.has(with_status(line, :open))
+            }
+          })
+          and every changed in change.lines {
+            any line: Line {
+              was.has(line, disk)
+                and picking.is_held_by(line, picker)
+                and changed == with_status(line, :open)
+            }
+          }
+      }
+    }
+  }
+
+  var (lines, _) =
+    @snapshot.most_urgent(picking.taken_by(picker), Int.max_value(), may_use_index: true)
+  spec found = lines
+  prove every disk: Contents {
+    if is_on_disk(disk) and is_sound(was.manifest, disk) {
+      every line: Line {
+        found.has(line) == (was.has(line, disk) and picking.is_held_by(line, picker))
+      }
+    }
+  }
+
   for edit line in lines { line.set_status(:open) }
+  prove lines == found.map(line => with_status(line, :open))
   count = lines.size
   @commit(Batch { lines })
   count
