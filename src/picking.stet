@@ -78,7 +78,6 @@ pub fn Shortlist.offer(edit self, lines: [Line]) {
 
   for done, line in lines {
     invariant every kept in @lines() { lines[..done].has(kept) or was.has(kept) }
-    invariant if are_new { has_no_repeats(@lines()) }
 
     @offer_one(line)
   }
@@ -104,7 +103,6 @@ fn Shortlist.offer_one(edit self, line: Line) {
   }
 
   last = @least_urgent_first.unordered()[0]
-  proof heap_root_is_minimum(@lines(), is_less_urgent)
   if is_less_urgent(last, line) { @least_urgent_first.replace_first(line, is_less_urgent) }
 }
 

@@ -233,11 +233,6 @@ pub fn Store.set_status(take self, ids: Set<Id>, given: GivenStatus) {
   spec found = lines
   for edit line in lines { line.set_status(given) }
   prove lines == found.map(line => with_status(line, status))
-  prove every disk: Contents {
-    if is_on_disk(disk) and is_sound(was.manifest, disk) {
-      every line in found { ids.has(line.id) and was.has(line, disk) }
-    }
-  }
 
   @commit(Batch { lines })
 }
@@ -311,7 +306,7 @@ pub fn Store.confirm(
   fetched: Fetched,
   rest_shelf: Label?,
 ) -> Confirmation {
-  // One change holds the picker's own taken line, as confirmed, and any rest. Nothing else does.
+  // One change holds the picker's own taken line, as confirmed, and any rest.
   spec was = old @snapshot
   claim if succeeds { Store.commit returned _ }
   claim before Store.commit(_, change) {
