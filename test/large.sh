@@ -54,3 +54,22 @@ printf x | dd of=logged/data/1.log bs=1 seek="$size" conv=notrunc 2> /dev/null
 expect "$("$PROGRAM" logged salvage)" 'salvaged: 1,000,000 lines kept'
 "$PROGRAM" logged query 'status = open' > answer
 echo '# 10000 matched, used index open' | cat open - | cmp - answer
+
+# One picker takes all of a million open lines, and gives back all but one.
+"$PROGRAM" busy init > /dev/null
+"$PROGRAM" busy create-index open 'status = open' > /dev/null
+awk -F '\t' '{ print $1 "\t" $2 "\t" $3 "\t" (NR % 2 ? "low" : "high") }' rows > mixed
+"$PROGRAM" busy add-all < mixed > /dev/null
+"$PROGRAM" busy take ann --count 1000000 > answer
+for priority in high low; do
+  awk -v priority="$priority" '$4 == priority { print NR "\t" $0 "\ttaken" }' mixed
+done > taken
+echo '# 1000000 taken, used index open' | cat taken - | cmp - answer
+expect "$("$PROGRAM" busy confirm ann 2 1 --rest D-9)" 'line 2 short by 2, added line 1000001'
+expect "$("$PROGRAM" busy release ann)" 'released 999,999 lines'
+expect "$("$PROGRAM" busy take bob --scan | cut -f 1 | head -n 1)" 4
+
+# Salvage checks all of its pages.
+rm busy/data/*.receipt
+expect "$("$PROGRAM" busy salvage)" 'salvaged: 1,000,001 lines kept'
+expect "$("$PROGRAM" busy verify)" 'ok: 1,000,001 lines, 1 index'
