@@ -28,7 +28,7 @@ A crash-safe storage engine for a warehouse's pick lines. The history can be hug
     $ picks db drop-index open
     dropped index open
 
-A query prints id, item, shelf, quantity, priority and status, with tabs between them, in order of id. With no filter it prints every line, and `--scan` keeps it from using an index. `add-all` reads the same columns without the id, and the last two are optional. `set-status` takes any number of ids.
+A query prints id, item, shelf, quantity, priority and status, with tabs between them, in order of id. With no filter it prints every line, and `--scan` keeps it from using an index. `--long` adds the picker and the fetched count, each empty if there's none. `add-all` reads the first six columns without the id, and the last two are optional. `set-status` takes any number of ids.
 
 Every row for `add-all` has to end in LF or CRLF, even the last, so input that's cut inside a row adds nothing. A cut between rows can't be noticed, so check the ids that it prints against the number of rows that you sent.
 
@@ -41,6 +41,31 @@ A change is acknowledged when its command prints its message.
 | 3 | Reading or writing failed. As after a kill, the change is there in full or not at all, and a query tells which. |
 | 4 | A file is damaged or missing. If it's the log or its receipt, see `salvage` below. |
 
+## Handing lines to pickers
+    $ picks db take ann 'item = nut or shelf < B' --count 2
+    4	nut	B-2	40	urgent	taken
+    2	screw	A-4	12	high	taken
+    # 2 taken, used index open
+    $ picks db confirm ann 4 25 --rest D-9
+    line 4 short by 15, added line 7
+    $ picks db release ann
+    released 1 line
+
+- `take PICKER [FILTER]` gives a picker up to `--count` open lines that match, or one by default. The highest priority comes first, and then the lowest id. It uses an index as a query for `status = open and (FILTER)` would, unless it's given `--scan`. Finding none isn't an error.
+- `confirm PICKER ID COUNT` records how many were fetched. The full quantity makes the line `picked`, and fewer makes it `short`. If it's short, `--rest SHELF` adds an open line for what's missing, in the same change. It's refused unless that picker has the line taken and COUNT is at most its quantity, so it's safe to send twice.
+- `release PICKER` makes all of that picker's taken lines open again. It uses an index that covers `status = taken and picker = PICKER`, such as one on `status = taken`, and otherwise scans.
+
+Only `take` makes a line taken, and `add`, `add-all` and `set-status` refuse that status with 2. `set-status` can change a taken line. Where the status changes, it empties the picker and the fetched count.
+
+**If a `take` never answered,** it may still have taken the lines, and sending it again would take more. Look first, and then fetch those lines or `release` them.
+
+    $ picks db query 'status = taken and picker = ann'
+    2	screw	A-4	12	high	taken
+    4	nut	B-2	40	urgent	taken
+    # 2 matched, scanned everything
+
+Stores from before pickers open as they are, with their indexes. Don't go back to an earlier version once this one has written to a store: it reports the new files as damaged, and its `salvage` would give up their changes.
+
 ## Salvaging a damaged log
 While the log or its receipt is damaged or missing, commands name the file, exit with 4 and change nothing. `salvage` gets the store working again.
 
@@ -51,7 +76,7 @@ While the log or its receipt is damaged or missing, commands name the file, exit
 
 It keeps the pages' lines, every index, and the log's whole changes before the first damaged or lost one. It gives up the rest, even whole changes after that one, and removes the old log, so copy the folder first. If only the receipt is bad, nothing is lost.
 
-**The ids of lost lines are given again,** since new ids follow the last line kept. **Lost changes of status must be made again,** and the count of lines doesn't show those.
+**The ids of lost lines are given again,** since new ids follow the last line kept. **Lost changes of status must be made again,** and the count of lines doesn't show those. That includes `take`, `confirm` and `release`. A line whose `take` was lost is open again, so check what the pickers have in hand before any more are given out.
 
 If neither file is damaged, as after a mere crash, it prints `the log is sound` and changes nothing. It mends nothing else: before it gives anything up, it checks the manifest and every page of the history, and exits with 4 if one is damaged or missing. Run `verify` afterward to check the indexes. If it's killed, run it again.
 
@@ -64,8 +89,11 @@ A comparison is a field, one of `=`, `!=`, `<`, `<=`, `>` and `>=`, and a value.
 |-|-|
 | `id`, `quantity` | whole numbers |
 | `item`, `shelf` | a word such as `A-01/2`, or any text in quotes, compared byte by byte. A doubled quote stands for itself. |
+| `picker` | as for `item`. A line with no picker has `''`. |
 | `priority` | `low` < `normal` < `high` < `urgent` |
-| `status` | `open`, `picked`, `short` or `canceled`, with `=` and `!=` only |
+| `status` | `open`, `taken`, `picked`, `short` or `canceled`, with `=` and `!=` only |
+
+A filter that only rules out `picked`, `short` and `canceled` matches taken lines too, so an index of open lines doesn't cover it.
 
 ## The files
 - `data/N.log` has the recent changes. Each is synced there before it's acknowledged.
@@ -79,7 +107,7 @@ Damage that a crash could equally have left may go unreported. If the log is cut
 
 Back up the whole folder while no command is running, and restore the whole folder. Restoring only some of its files, even the manifest alone, can drop later changes with no report.
 
-On ten million lines, of which 10,000 were open, finding the open ones took 0.02 s by index and 0.7 s by scan, each in under 15 MB. `add-all` holds its input in memory, at about 240 MB for a million rows.
+On ten million lines, of which 10,000 were open, finding the open ones took 0.02 s by index and 0.7 s by scan, each in under 15 MB. `add-all` holds its input in memory, at about 250 MB for a million rows. `take` reads every line that matches but keeps only `--count` of them: out of a million open lines, taking one took 0.14 s and 13 MB, and taking all took 1.3 s and 480 MB.
 
 ## What's proved
 Conditions
@@ -91,7 +119,7 @@ Queries
 - A query finds exactly the current lines that match its filter, once each and in order of id, whether it uses an index or scans. A line's current state is its last one in the log, or else the one in its page.
 
 Changes
-- `add` commits the given picks under the ids that follow the last one, and `set-status` commits the named lines with only their status changed.
+- `add` commits the given picks under the ids that follow the last one, and `set-status` commits the named lines with the new status. It empties the picker and the fetched count just where the status changes, and alters nothing else. Neither commits a taken line.
 - Committing succeeds only after appending the change to the current log has, which needs two writes, each followed by its sync. Any checkpoint that follows is given that change too.
 - If the log is found to need recovery, no change is made until that has succeeded. Telling whether it does is only tested.
 - Every manifest that's saved leaves each index with exactly the qualifying lines of the history, however many indexes there are.
@@ -100,9 +128,17 @@ Changes
 - Files are cleared out only by a manifest that has been saved, and never one that it names.
 - A command locks the store before it reads the manifest or the log.
 
+Pickers
+- `take` commits only lines that were open and match its filter, once each, as taken by that picker. So it never gives out a line that's taken.
+- It returns the lines that it committed, most urgent first, and no more than the count. It leaves out an open line that matches only if it took the full count and that line outranks none of them. That holds by index and by scan.
+- `confirm` commits only for a line that this picker has taken, and a count that's at most its quantity. The line becomes picked if that's all of it and otherwise short, gets the count, and keeps everything else.
+- A short pick and its rest are committed as one change, and the count plus the rest equals the quantity. The rest is open, on the given shelf, with the same item and priority and no picker. Otherwise no line is added.
+- `release` commits exactly that picker's taken lines, as open and with no picker, and returns how many there were.
+
 Salvage
 - No command but `init` and `salvage` saves a manifest or adds to the log unless reading the log has succeeded, and only `salvage` picks changes out of a damaged one.
 - `salvage` runs a checkpoint only if reading the log reported damage, and not if the read just failed. It finds the log sound only if reading it succeeded.
+- It runs that checkpoint only after reading every page of the history has succeeded.
 - That checkpoint is given the store's manifest and every line that was picked out of the log. Telling damage from a crash, and picking out the changes, are only tested.
 
 ### Where the proofs stop
@@ -117,7 +153,9 @@ Salvage
 - That acknowledged changes survive, and that others are whole or absent. The tests simulate kills, power cuts and failing disks at the file operations of each kind of write and of recovery, compare the store with a plain list, and kill the real program at random.
 - That input which is cut inside a row adds nothing. Drawn lists are cut at every byte.
 - That a write which fills the disk gives its room back.
-- That commands which run at once take turns, and that a running query keeps its files.
+- That commands which run at once take turns, and that a running query keeps its files. Four real pickers also work at once and are killed at random, and each line must be fetched by just one.
+- Which index `take` and `release` use, and that `confirm` accepts every valid request and reports it rightly. Drawn runs of the three commands are compared with a plain list.
+- That stores from earlier versions open.
 - That damage is reported: a changed byte in any kind of file, a missing file, a file from another store, a page, a manifest or a receipt of another length, a log that's cut short or zeroed from any point before its last change ends, and damage to a log and its receipt together. NOTES.md lists what isn't reported.
 - Which changes `salvage` keeps. Drawn histories have their log and receipt harmed, and must come back as they stood before the first harmed change, by scan and by index. It's also interrupted at each file operation, and run beside other commands.
 - That the last id is counted rightly, so that none is skipped or given twice.
