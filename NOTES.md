@@ -1,7 +1,7 @@
 # Notes
 
 ## Open questions
-- `salvage` can give up a `take` or a `confirm` like any other change. A line whose `take` is lost is open again, and can be handed to a second picker while the first still has it. Should `salvage` do more than README.md's warning?
+None.
 
 ## Rules that must always hold
 1. A change that was acknowledged is never lost, whenever the process is killed, even during recovery. No command but `salvage` gives one up, and never one from before the damage.
@@ -16,12 +16,16 @@
 10. A line is never given to a picker while it's taken, however many commands run at once or are killed. Only `take` makes a line taken.
 11. A short pick and the line for its rest are stored together or not at all, and the fetched count plus the rest equals the quantity.
 12. `salvage` gives nothing up unless every page of the history is there and undamaged.
+13. Of any two different shelves, exactly one comes first.
+14. If one shelf comes before a second, and the second before a third, the first comes before the third.
 
 ## Other rules
 - Ids count from 1 with no gaps. The engine gives them, so an `add` that was never acknowledged should be looked for before it's sent again.
 - Lines are never removed, and only their status, picker and fetched count change. `set-status` makes any change but to `taken`. A line that already has the status keeps its picker and fetched count.
 - `confirm` gives the first reason to refuse that applies: the line is unknown, isn't taken, is another picker's, or has a smaller quantity. A negative count is a mistake in the arguments.
 - Implication takes each field by itself. So `status = taken` isn't known to imply `picker != ''`, nor `status = open` to imply `picker = ''`.
+- Implication doesn't know that two texts can have no other between them, as the shelves A-02 and A-2 do. A query that would need that scans.
+- An index is outdated if an earlier version built it, and its predicate has `<`, `<=`, `>` or `>=` on `shelf`. For rules 3 to 5, its pages are never read, and any command but `init` and `salvage` first rebuilds it from the history. It keeps its name, its predicate and its place among the indexes.
 - An index is declared or dropped by durably replacing the manifest before it's acknowledged, and not through the log.
 - A quantity is at least 1. A new line is `open` and `normal` unless it says otherwise.
 - An item, a shelf, a picker or an index's name can't be empty or have control characters. Case matters, there and in conditions.
