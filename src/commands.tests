@@ -4,12 +4,18 @@
 // So it's checked on its whole way: parsed, saved as a predicate, read back and answered.
 import random { Rng }
 import server/scenarios { power_loss, run_command }
+import ./aisle
 import ./helpers { picks }
 import ./main
 
 // Each field's values, in rising order. A row or a comparison holds a position in one of these,
 // except for a quantity, since the rest of a short pick can have any.
-const labels: List<Text> = ["5\" nail", "A-1", "A-10", "A-2", "Bolt", "bolt", "it's", "or", "écrou"]
+const items: List<Text> = ["5\" nail", "A-1", "A-10", "A-2", "Bolt", "bolt", "it's", "or", "écrou"]
+
+const shelves: List<Text> = [
+  "5\" bin", "A-1", "A-02", "A-2", "A-2/9", "A-02/10", "A-10", "Bay", "bay", "it's", "or", "étage",
+]
+
 const pickers: List<Text> = ["", "Ann", "ann", "o'neil"]
 const quantities: List<Int> = [1, 2, 3, 9, 10, 4294967297, 9223372036854775807]
 const priorities: List<Text> = ["low", "normal", "high", "urgent"]
@@ -36,8 +42,8 @@ data Row {
 fn Row.draw(edit rng: Rng, id: Int) -> Row {
   Row {
     id,
-    item: rng.below(labels.size),
-    shelf: rng.below(labels.size),
+    item: rng.below(items.size),
+    shelf: rng.below(shelves.size),
     quantity: quantities[rng.below(quantities.size)],
     priority: rng.below(priorities.size),
     status: if rng.below(2) == 0 { open } else { rng.below(taken) },
@@ -45,7 +51,7 @@ fn Row.draw(edit rng: Rng, id: Int) -> Row {
 }
 
 fn Row.columns(self) -> Text {
-  place = "{labels[@item]}\t{labels[@shelf]}"
+  place = "{items[@item]}\t{shelves[@shelf]}"
   "{place}\t{@quantity}\t{priorities[@priority]}\t{statuses[@status]}"
 }
 
@@ -121,7 +127,12 @@ fn write_value(edit rng: Rng, field: Field, value: Int) -> Text {
     :priority => priorities[value]
     :status => statuses[value]
     :item | :shelf | :picker => {
-      label = if field is :picker { pickers[value] } else { labels[value] }
+      label = match field {
+        :item => items[value]
+        :shelf => shelves[value]
+        else => pickers[value]
+      }
+
       is_word = label.bytes.all(byte => byte.is_letter() or byte.is_digit() or byte == '-')
       if is_word and not label.is_empty() and rng.below(2) == 0 { return label }
       quote: Str = if rng.below(2) == 0 { "'" } else { `"` }
@@ -180,8 +191,8 @@ fn Model.confirm(edit self, edit rng: Rng) {
   row = rng.choice(candidates) else return
   picker = if row.picker > 0 and rng.below(5) > 0 { row.picker } else { draw_picker(edit rng) }
   fetched = [0, 1, 2, row.quantity - 1, row.quantity][rng.below(5)]
-  (has_rest, shelf) = (rng.below(3) > 0, rng.below(labels.size))
-  option = if has_rest { "--rest {as_argument(labels[shelf])}" } else { "" }
+  (has_rest, shelf) = (rng.below(3) > 0, rng.below(shelves.size))
+  option = if has_rest { "--rest {as_argument(shelves[shelf])}" } else { "" }
   command = "confirm {as_argument(pickers[picker])} {row.id} {fetched} {option}"
   if row.status != taken or row.picker != picker or fetched > row.quantity {
     expect run_command("db {command}").exit_code == 1
@@ -278,5 +289,6 @@ test "the commands agree with a plain list, for any lines and conditions" (seed:
 }
 
 test "the model's values are in the order that the README gives" {
-  expect labels.is_sorted() and pickers.is_sorted() and quantities.is_sorted()
+  expect items.is_sorted() and pickers.is_sorted() and quantities.is_sorted()
+  for at in 1..shelves.size { expect aisle.is_before(shelves[at - 1], shelves[at]) }
 }

@@ -1,5 +1,6 @@
 // Conditions on a line, and what they mean. A query's filter and an index's predicate are both
 // conditions.
+import ./aisle
 import ./line { Line }
 
 // A priority or a status is compared by its position among its type's cases.
@@ -15,6 +16,9 @@ pub table Operator | below: Bool | same: Bool | above: Bool {
   greater          | false       | false      | true
   at_least         | false       | true       | true
 }
+
+// Whether it's one of <, <=, > and >=.
+fn Operator.uses_order(self) -> Bool { @below != @above }
 
 pub type Comparison = number(NumberField, Operator, Int) | text(TextField, Operator, Text)
 
@@ -40,8 +44,12 @@ fn TextField.value_in(self, line: Line) -> Str {
   }
 }
 
-fn Operator.accepts<T: Ordered + Equal>(self, found: T, value: T) -> Bool {
-  if found == value { @same } else if found < value { @below } else { @above }
+pub fn TextField.is_before(self, first: Str, second: Str) -> Bool {
+  if self is :shelf { aisle.is_before(first, second) } else { first < second }
+}
+
+fn Operator.accepts(self, is_same: Bool, is_below: fn() -> Bool) -> Bool {
+  if is_same { @same } else if @uses_order() and is_below() { @below } else { @above }
 }
 
 spec fn Operator.means<T: Ordered + Equal>(self, found: T, value: T) -> Bool {
@@ -55,6 +63,17 @@ spec fn Operator.means<T: Ordered + Equal>(self, found: T, value: T) -> Bool {
   }
 }
 
+spec fn Operator.means_of_shelves(self, found: Str, value: Str) -> Bool {
+  match self {
+    :equal => found == value
+    :not_equal => found != value
+    :less => aisle.is_before(found, value)
+    :at_most => aisle.is_before(found, value) or found == value
+    :greater => aisle.is_before(value, found)
+    :at_least => aisle.is_before(value, found) or found == value
+  }
+}
+
 pub fn Comparison.matches(self, line: Line) -> Bool {
   // Each comparison reads the field that it names, and its operator has the usual meaning.
   claim result == match self {
@@ -63,14 +82,20 @@ pub fn Comparison.matches(self, line: Line) -> Bool {
     :number(:priority, operator, value) => operator.means(Int(line.pick.priority), value)
     :number(:status, operator, value) => operator.means(Int(line.pick.status), value)
     :text(:item, operator, value) => operator.means(line.pick.item[..], value[..])
-    :text(:shelf, operator, value) => operator.means(line.pick.shelf[..], value[..])
+    :text(:shelf, operator, value) => operator.means_of_shelves(line.pick.shelf, value)
     :text(:picker, operator, value) =>
       operator.means<Str>(line.assignment?.picker else "", value[..])
   }
 
   match self {
-    :number(field, operator, value) => operator.accepts(field.value_in(line), value)
-    :text(field, operator, value) => operator.accepts(field.value_in(line), value[..])
+    :number(field, operator, value) => {
+      found = field.value_in(line)
+      operator.accepts(found == value, () => found < value)
+    }
+    :text(field, operator, value) => {
+      found = field.value_in(line)
+      operator.accepts(found == value, () => field.is_before(found, value))
+    }
   }
 }
 

@@ -38,6 +38,19 @@ test "each operator compares each text" {
   expect by_picker.matches(Line { ..bolts(), assignment }) == plainly("Bolt", operator, value)
 }
 
+test "only a shelf's numbers are compared by their value" {
+  operator = each(Operator.all)
+  in_aisle: List<Text> = ["A-1", "A-02", "A-2", "A-10"]
+  (found_at, value_at) = (each(0..4), each(0..4))
+  (found, value) = (in_aisle[found_at], in_aisle[value_at])
+  pick = Pick { ..bolts().pick, item: found, shelf: found }
+  line = Line { id: 7, pick, assignment: Box.of(Assignment { picker: found, fetched: none }) }
+  expect Comparison.text(:shelf, operator, value).matches(line)
+    == plainly(found_at, operator, value_at)
+  expect Comparison.text(each(:item, :picker), operator, value).matches(line)
+    == plainly(found, operator, value)
+}
+
 test "a conjunction needs all its parts, and an alternative needs one" {
   yes = Condition.compare(:number(:id, :equal, 7))
   no = Condition.compare(:number(:id, :equal, 8))

@@ -142,7 +142,8 @@ fn excludes(first: Comparison, second: Comparison) -> Bool {
     }
     (:text(field, left, a), :text(other, right, b)) if field == other => {
       if a == b { return not overlap_at_one_value(left, right) }
-      if a < b { not overlap(left, right, true) } else { not overlap(right, left, true) }
+      (low, high) = if field.is_before(a, b) { (left, right) } else { (right, left) }
+      not overlap(low, high, true)
     }
     else => false
   }

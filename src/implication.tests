@@ -23,6 +23,17 @@ test "a filter that lets in one other line doesn't" {
   expect not implies(Condition.anything(), parse("status = open"))
 }
 
+test "a range of shelves is in the aisle's order, and any other text's is in byte order" {
+  zone = "shelf >= A-2 and shelf <= A-10"
+  expect covers("shelf = A-9", zone) and covers("shelf > A-2/9 and shelf < A-3", zone)
+  expect not covers("shelf = A-02", zone) and not covers(zone, "item = bolt")
+  expect covers("shelf < A-9", "shelf < A-10") and not covers("shelf < A-10", "shelf < A-9")
+  expect not covers("shelf = A-02", "shelf = A-2")
+
+  field: Str = each("item", "picker")
+  expect covers("{field} < A-10", "{field} < A-9") and not covers("{field} < A-9", "{field} < A-10")
+}
+
 test "it knows which values a field can have" {
   unfinished = "status != picked and status != short and status != canceled"
   expect not covers(unfinished, "status = open")
@@ -75,14 +86,14 @@ fn random_condition(edit rng: random.Rng, depth: Int) -> Condition {
     0 => :number(:quantity, operator, rng.below(5))
     1 => :number(:status, operator, rng.below(5))
     2 => :text(:picker, operator, if rng.below(2) == 0 { "" } else { "B" })
-    else => :text(:shelf, operator, if rng.below(2) == 0 { "B" } else { "D" })
+    else => :text(:shelf, operator, if rng.below(2) == 0 { "A-2" } else { "A-10" })
   })
 }
 
 fn holds_for_each_kind_of_line(filter: Condition, predicate: Condition) -> Bool {
   for quantity in 1..=5 {
     for status in Status.all {
-      for shelf in ["A", "B", "C", "D", "E"] {
+      for shelf in ["A-02", "A-2", "A-9", "A-10", "A-100"] {
         pick = Pick { item: "bolt", shelf, quantity, priority: :low, status }
         for name in ["", "A", "B", "C"] {
           assignment = Label.of(name).map(picker => Box.of(Assignment { picker, fetched: none }))
