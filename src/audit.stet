@@ -59,6 +59,7 @@ fn verify_page(snapshot: Snapshot, number: Int, last_id: Size) {
       }
     }
 
+    if index.is_outdated() { continue }  // No command reads its pages.
     if snapshot.stored_page(index.pages, number) != entries(lines, index.predicate.condition) {
       fail Damaged.index(index.name)
     }

@@ -99,6 +99,14 @@ pub fn Comparison.matches(self, line: Line) -> Bool {
   }
 }
 
+// Whether it has <, <=, > or >= on a shelf.
+pub fn Condition.uses_shelf_order(self) -> Bool {
+  match self {
+    :compare(comparison) => comparison is :text(:shelf, operator, _) and operator.uses_order()
+    :all_of(parts) | :any_of(parts) => parts.any(part => part.uses_shelf_order())
+  }
+}
+
 // What a condition means. The claims about implication and indexes are in these terms.
 pub spec fn satisfies(line: Line, condition: Condition) -> Bool {
   match condition {

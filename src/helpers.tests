@@ -1,5 +1,6 @@
+import codec
 import io
-import server/scenarios { CommandResult, read_file_bytes, run_command }
+import server/scenarios { CommandResult, read_file_bytes, run_command, write_file }
 
 // Runs a command that has to succeed with no warning, and returns what it prints.
 pub fn picks(arguments: Str, input: Str = "") -> Text {
@@ -13,6 +14,10 @@ pub fn failure(exit_code: Int, message: Str) -> CommandResult {
 }
 
 pub fn contents_of(path: Str) -> List<u8> { read_file_bytes(path) else panic("there's no {path}") }
+
+pub fn write_hex(name: Str, hex: Str) {
+  write_file("db/{name}", codec.from_hex(hex) else panic("{name} isn't in hex"))
+}
 
 // Each of the store's files, by its path below db.
 pub fn store_files() -> Map<Text, List<u8>> {

@@ -10,7 +10,22 @@ import ./manifest { Pages, count_lines }
 import ./page { Changes }
 import ./syntax
 
-pub data Index { name: Label, predicate: Predicate, pages: Pages }
+pub data Index {
+  name: Label,
+  predicate: Predicate,
+  pages: Pages,
+  // false if an earlier version built it, with shelves in byte order
+  has_aisle_order: Bool = false,
+}
+
+pub fn Index.new(name: Label, predicate: Predicate) -> Index {
+  Index { name, predicate, pages: Map(), has_aisle_order: true }
+}
+
+// Its predicate meant something else when it was built, so its pages may have the wrong lines.
+pub fn Index.is_outdated(self) -> Bool {
+  not @has_aisle_order and @predicate.condition.uses_shelf_order()
+}
 
 // A condition that's saved and shown as the operator wrote it.
 pub type Predicate { source: Text, pub readonly condition: Condition }
@@ -42,16 +57,19 @@ pub spec fn covers(index: Index, filter: Condition) -> Bool {
 
 // Returns the smallest index that's sure to cover the filter, and the oldest of those that tie.
 pub fn choose(indexes: [Index], filter: Condition) -> Index? {
-  claim if result is some(chosen) { covers(chosen, filter) }
+  claim if result is some(chosen) { covers(chosen, filter) and not chosen.is_outdated() }
   claim if result is some(chosen) {
     any index in indexes { identical(index, chosen) }
   }
 
   claim if result is none {
-    every index in indexes { not implies(filter, index.predicate.condition) }
+    every index in indexes {
+      index.is_outdated() or not implies(filter, index.predicate.condition)
+    }
   }
 
-  usable = indexes.filter(index => implies(filter, index.predicate.condition))
+  usable =
+    indexes.filter(index => not index.is_outdated() and implies(filter, index.predicate.condition))
   usable.min_by(index => count_lines(index.pages))
 }
 

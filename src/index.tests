@@ -22,3 +22,12 @@ test "the smallest index that covers the filter is chosen, and the oldest wins a
   expect chosen_for("priority = urgent") is none
   expect chosen_for("status = open or quantity > 100") is none
 }
+
+test "an earlier version's index is outdated only if it has a range of shelves" {
+  field: Str = each("item", "shelf", "picker")
+  operator: Str = each("=", "!=", "<", "<=", ">", ">=")
+  comparison = "{field} {operator} A-2"
+  earlier = index_of("old", each(comparison, "id = 1 or id > 5 and {comparison}"), 5)
+  expect earlier.is_outdated() == (field == "shelf" and operator != "=" and operator != "!=")
+  expect not Index("new", earlier.predicate).is_outdated()
+}

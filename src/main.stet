@@ -221,7 +221,8 @@ fn list_indexes(folder: Path) {
   view = View.open(folder)
   for index in view.snapshot.manifest.indexes {
     var size = 0
-    view.snapshot.each_match(index.pages, index.predicate.condition, _ => size += 1)
+    pages = if index.is_outdated() { view.snapshot.manifest.history } else { index.pages }
+    view.snapshot.each_match(pages, index.predicate.condition, _ => size += 1)
     predicate = printf.replace_control_chars(index.predicate.text())
     io.write_stdout("{index.name}\t{size}\t{predicate}\n")
   }

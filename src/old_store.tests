@@ -1,8 +1,7 @@
 // The files below are real stores', in the first two layouts that saved/ records.
-import codec
-import server/scenarios { remove_file, write_file }
+import server/scenarios { remove_file }
 import ./frame
-import ./helpers { picks }
+import ./helpers { picks, write_hex }
 import ./main
 
 const manifest = "3b000000000000003a350b0c62614fe9855c16033319a07ea5aecba103df302f3ef09b446f70656e"
@@ -21,10 +20,6 @@ const log = "2700000000000000b5dfd6b12a4cba4e81d8c7a102b917d85d85ed77deacaac4a4c
   + "77617368657208c0971743412d3303000000000000000032c360841c516523"
 
 const receipt = "080000000000000015f5ca42f4af66d03700000000000000"
-
-fn write_hex(name: Str, hex: Str) {
-  write_file("db/{name}", codec.from_hex(hex) else panic("{name} isn't in hex"))
-}
 
 fn with_old_pages(scene: fn()) {
   scenarios.run(main.main, autostart: false, () => {

@@ -402,7 +402,7 @@ pub fn Store.create_index(take self, name: Label, predicate: Predicate) {
   claim before Layout.publish(_, next, _) { stays_sound(was, next) and keeps_lines(was, next) }
 
   claim before Layout.publish(_, next, _) {
-    declares_the_same(was.indexes + [Index { name, predicate, pages: Map() }], next.indexes)
+    declares_the_same(was.indexes + [Index(name, predicate)], next.indexes)
   }
 
   // It writes no file twice, and none that the store is using.
@@ -414,7 +414,7 @@ pub fn Store.create_index(take self, name: Label, predicate: Predicate) {
   var next = copy @snapshot.manifest
   if next.find_index(name) is not none { fail Refusal.index_exists(name) }
   position = next.indexes.size
-  next.indexes.push(Index { name, predicate, pages: Map() })
+  next.indexes.push(Index(name, predicate))
 
   history = @snapshot.manifest.history
   for number, _ in history {

@@ -1,0 +1,79 @@
+// A real store from the last version that compared shelves byte by byte. Its pages have two lines
+// each, and line 5 is in the log. The index `far` wrongly has lines 1 and 2, and `near` is empty.
+import server/scenarios
+import ./helpers { picks, write_hex }
+import ./main
+
+const files: List<(Text, Text)> = [
+  (
+    "manifest",
+    "03010000000000005546a7de355b7cf9865c16d124033319a07ea5aecba303df302f3ef09b436661"
+      + "72640083766b06a887ab05021fec23f65834d6190f0183766b06a887ab06011f45d729e365abc2c5"
+      + "5833737461747573203d206f70656e20616e6420287368656c66203e3d20412d313020616e642073"
+      + "68656c66203c3d20412d323029446e65617260581e7368656c66203e3d20412d3220616e64207368"
+      + "656c66203c3d20412d3130456578616374620083766b06a887ab07011f36f86c6312da5407581a73"
+      + "68656c66203d20412d31303020616e64206974656d203e20611e1719714760ca4408040264008376"
+      + "6b06a887ab02021f789f4d0aaf20df830183766b06a887ab03021fd1c9bb8ae52ddfde",
+  ),
+  (
+    "data/2.page",
+    "4700000000000000789f4d0aaf20df8381d8c7a203b9174733d85d85ed77deacaac4a4cda2ebc0d9"
+      + "7a436e757405c0971743412d32e00185ed77deacaac4a4cda2ebc0d97a45736372657707c0971745"
+      + "412d313030e002",
+  ),
+  (
+    "data/3.page",
+    "4500000000000000d1c9bb8ae52ddfde81d8c7a203b9174733d85d85ed77deacaac4a4cda2ebc0d9"
+      + "7a4370696e02c0971743412d39e00385ed77deacaac4a4cda2ebc0d97a44636c697003c097174441"
+      + "2d3130e004",
+  ),
+  (
+    "data/4.log",
+    "2900000000000000549edd2a92f2265181d8c7a103b9174733d85d85ed77deacaac4a4cda2ebc0d9"
+      + "7a447461636b01c0971744412d3135e00500000000000000002727ac240eb6dff0",
+  ),
+  ("data/4.receipt", "08000000000000002cef07ebc8d792b53900000000000000"),
+  (
+    "data/5.page",
+    "4700000000000000ec23f65834d6190f81d8c7a203b9174733d85d85ed77deacaac4a4cda2ebc0d9"
+      + "7a436e757405c0971743412d32e00185ed77deacaac4a4cda2ebc0d97a45736372657707c0971745"
+      + "412d313030e002",
+  ),
+  (
+    "data/6.page",
+    "290000000000000045d729e365abc2c581d8c7a103b9174733d85d85ed77deacaac4a4cda2ebc0d9"
+      + "7a44636c697003c0971744412d3130e004",
+  ),
+  (
+    "data/7.page",
+    "2b0000000000000036f86c6312da540781d8c7a103b9174733d85d85ed77deacaac4a4cda2ebc0d9"
+      + "7a45736372657707c0971745412d313030e002",
+  ),
+]
+
+const nuts = "1\tnut\tA-2\t5\tnormal\topen\n"
+const screws = "2\tscrew\tA-100\t7\tnormal\topen\n"
+const pins = "3\tpin\tA-9\t2\tnormal\topen\n"
+const clips = "4\tclip\tA-10\t3\tnormal\topen\n"
+
+const near = "shelf >= A-2 and shelf <= A-10"
+const exact = "shelf = A-100 and item > a"
+
+const indexes = "far\t2\tstatus = open and (shelf >= A-10 and shelf <= A-20)\n"
+  + "near\t3\t{near}\nexact\t1\t{exact}\n"
+
+fn with_old_store(scene: fn()) {
+  scenarios.run(main.main, autostart: false, () => {
+    for (name, hex) in files { write_hex(name, hex) }
+    scene()
+  })
+}
+
+test "an index that was built in byte order gives no wrong answer" with scenarios {
+  with_old_store(() => {
+    expect picks("query '{near}'") == "{nuts}{pins}{clips}# 3 matched, scanned everything\n"
+    expect picks("query '{exact}'") == "{screws}# 1 matched, used index exact\n"
+    expect picks("indexes") == indexes
+    expect picks("verify") == "ok: 5 lines, 3 indexes\n"
+  })
+}
