@@ -74,12 +74,18 @@ ConfirmOptions is cli.Cli { rest as "--rest SHELF" }
 claim never uses Layout.publish except [
   store.create,
   Store.create_index,
+  Store.rebuild_index,
   Store.drop_index,
   Store.checkpoint,
 ]
 
 // No command changes a file in a way that the claims on these don't cover.
-claim never uses Layout.write_page except [Store.create_index, Store.checkpoint]
+claim never uses Layout.write_page except [
+  Store.create_index,
+  Store.rebuild_index,
+  Store.checkpoint,
+]
+
 claim never uses Layout.write_empty_log except [store.create, Store.checkpoint]
 claim never uses Layout.remove_unused except [Store.switch_to, Store.free_room]
 claim never uses change_log.append except [Store.commit]

@@ -1,7 +1,9 @@
 // A real store from the last version that compared shelves byte by byte. Its pages have two lines
 // each, and line 5 is in the log. The index `far` wrongly has lines 1 and 2, and `near` is empty.
-import server/scenarios
-import ./helpers { picks, write_hex }
+import server/scenarios {
+  check_concurrent, main_host, power_loss, remove_file, run_command, write_file,
+}
+import ./helpers { contents_of, picks, store_files, write_hex }
 import ./main
 
 const files: List<(Text, Text)> = [
@@ -55,7 +57,9 @@ const nuts = "1\tnut\tA-2\t5\tnormal\topen\n"
 const screws = "2\tscrew\tA-100\t7\tnormal\topen\n"
 const pins = "3\tpin\tA-9\t2\tnormal\topen\n"
 const clips = "4\tclip\tA-10\t3\tnormal\topen\n"
+const tacks = "5\ttack\tA-15\t1\tnormal\topen\n"
 
+const far = "shelf >= A-10 and shelf <= A-20"
 const near = "shelf >= A-2 and shelf <= A-10"
 const exact = "shelf = A-100 and item > a"
 
@@ -69,11 +73,118 @@ fn with_old_store(scene: fn()) {
   })
 }
 
-test "an index that was built in byte order gives no wrong answer" with scenarios {
+fn expect_rebuilt() {
+  expect picks("query '{near}'") == "{nuts}{pins}{clips}# 3 matched, used index near\n"
+  expect picks("query 'status = open and {far}'") == "{clips}{tacks}# 2 matched, used index far\n"
+  expect picks("indexes") == indexes
+  _ = picks("verify")
+}
+
+test "the first command rebuilds the outdated indexes, and writes no other page" with scenarios {
   with_old_store(() => {
-    expect picks("query '{near}'") == "{nuts}{pins}{clips}# 3 matched, scanned everything\n"
-    expect picks("query '{exact}'") == "{screws}# 1 matched, used index exact\n"
-    expect picks("indexes") == indexes
-    expect picks("verify") == "ok: 5 lines, 3 indexes\n"
+    expect picks("salvage") == "the log is sound\n"
+    before = store_files()
+    expect before.size == files.size and before.has("data/5.page")
+
+    _ = picks(each("query", "indexes", "verify", "release ann"))
+    after = store_files()
+    for name in ["2.page", "3.page", "4.log", "7.page"] {
+      expect after["data/{name}"] == before["data/{name}"]
+    }
+
+    expect not after.has("data/5.page") and not after.has("data/6.page")
+    expect_rebuilt()
+    expect store_files() == after
   })
+}
+
+test "the first take is given the lines that the outdated index lacked" with scenarios {
+  with_old_store(() => {
+    expect picks("take ann '{near}' --count 5")
+      == "{nuts}{pins}{clips}# 3 taken, used index near\n".replace("open", "taken")
+  })
+}
+
+test "the indexes are rebuilt after recovery or salvage" with scenarios {
+  with_old_store(() => {
+    if each(false, true) {
+      tear_log()
+    } else {
+      remove_file("db/data/4.receipt")
+      expect picks("salvage") == "salvaged: 5 lines kept\n"
+    }
+
+    expect_rebuilt()
+  })
+}
+
+fn tear_log() {
+  write_file("db/data/4.log", contents_of("db/data/4.log") + [1])
+}
+
+fn leave_room(size: Int) { main_host().edit_disk(disk => disk.free_bytes = size) }
+
+// Runs a command that has to succeed with a warning about `near`, and returns what it prints.
+fn warned(arguments: Str) -> Text {
+  outcome = run_command("db {arguments}")
+  expect outcome.exit_code == 0
+  expect outcome.stderr.contains("warning: index near isn't used or checked until it's rebuilt")
+  outcome.stdout
+}
+
+test "on a full disk, an outdated index gives no wrong answer" with scenarios {
+  with_old_store(() => {
+    before = store_files()
+    leave_room(each(0, 100, 200))
+    expect warned("query '{near}'") == "{nuts}{pins}{clips}# 3 matched, scanned everything\n"
+    expect warned("query '{exact}'") == "{screws}# 1 matched, used index exact\n"
+    expect warned("indexes") == indexes
+    expect warned("verify") == "ok: 5 lines, 3 indexes\n"
+    expect store_files() == before
+
+    leave_room(1_000_000)
+    expect_rebuilt()
+  })
+}
+
+test "a page that stops the rebuild only stops the commands that need it" with scenarios {
+  with_old_store(() => {
+    write_file("db/data/2.page", "x")
+    for command in ["query '{near}'", "take ann '{near}'", "indexes", "verify"] {
+      outcome = run_command("db {command}")
+      expect outcome.exit_code == 4 and outcome.stdout == ""
+      expect outcome.stderr.ends_with("picks: \"db/data/2.page\" is damaged\n")
+    }
+
+    expect warned("add bolt B-1 5") == "added line 6\n"
+    for name in ["far", "near"] { _ = warned("drop-index {name}") }
+    expect picks("query '{exact}'") == "{screws}# 1 matched, used index exact\n"
+  })
+}
+
+// The write is followed by a checkpoint, and the query may have to recover first.
+const first_commands: List<Text> = ["db set-status open 1 3", "db query '{near}'"]
+
+test "a rebuild that's interrupted loses nothing, and is finished later" with scenarios {
+  set_time_limit(120s)
+  command = each(first_commands)
+  with_old_store(() => {
+    if each(false, true) { tear_log() }
+    outcome = simulate(() => run_command(command))
+    if outcome.exit_code == 0 and command.contains("query") {
+      expect outcome.stdout.starts_with("{nuts}{pins}{clips}# 3 matched")
+    }
+
+    if each(false, true) { power_loss() }
+    expect_rebuilt()
+  })
+}
+
+test "two first commands at once act as if one ran after the other" with scenarios {
+  set_time_limit(120s)
+  with_old_store(() => check_concurrent(each(first_commands), "db take ann '{near}' --count 2", [
+    "db query '{near}'",
+    "db indexes",
+    "db verify",
+  ]))
 }

@@ -67,13 +67,17 @@ pub fn Store.open(folder: Path) -> Store {
 
   var (store, is_sealed) = load(folder)
   if not is_sealed { store.checkpoint() }
+  store.rebuild_outdated()
   store
 }
 
 // Recovers too, so that what it shows can't be lost later. It can still read from a full disk.
 pub fn View.open(folder: Path) -> View {
   var (store, is_sealed) = load(folder)
-  if not is_sealed { store.try_checkpoint() }
+  if is_sealed or store.try_checkpoint() {
+    store.rebuild_outdated() catch e { Log.line("picks: warning: rebuilding an index failed: {e}") }
+  }
+
   pin = io.lock("{store.snapshot.layout.data_folder()}/", shared: true)
   View { _pin: pin, snapshot: take store.snapshot }
 }
@@ -415,6 +419,37 @@ pub fn Store.create_index(take self, name: Label, predicate: Predicate) {
   if next.find_index(name) is not none { fail Refusal.index_exists(name) }
   position = next.indexes.size
   next.indexes.push(Index(name, predicate))
+  @write_index(edit next, position)
+  @switch_to(@snapshot.with_manifest(next))
+}
+
+// An index that can't be rebuilt stays unused, so that a full disk or a damaged page doesn't stop
+// the commands that can do without it, such as the one that drops it.
+fn Store.rebuild_outdated(edit self) {
+  for position in 0..@snapshot.manifest.indexes.size {
+    index = @snapshot.manifest.indexes[position]
+    if not index.is_outdated() { continue }
+    @rebuild_index(position) catch e {
+      // A failed publish may still have replaced the manifest. Going on from the old one would then
+      // overwrite the new one's pages.
+      if @snapshot.layout.read_manifest() != @snapshot.manifest { fail e }
+      Log.line("picks: warning: index {index.name} isn't used or checked until it's rebuilt: {e}")
+      @free_room() catch _ {}
+    }
+  }
+}
+
+fn Store.rebuild_index(edit self, position: Size) {
+  var next = copy @snapshot.manifest
+  outdated = @snapshot.manifest.indexes[position]
+  next.indexes[position] = Index(outdated.name, outdated.predicate)
+  @write_index(edit next, position)
+  @switch_to(@snapshot.with_manifest(next))
+}
+
+// Fills the empty index at `position` from the history's pages.
+fn Store.write_index(self, edit next: Manifest, position: Size) {
+  spec was = old next
 
   history = @snapshot.manifest.history
   for number, _ in history {
@@ -436,8 +471,6 @@ pub fn Store.create_index(take self, name: Label, predicate: Predicate) {
 
     @write_index_page(edit next, position, number, @snapshot.stored_page(history, number))
   }
-
-  @switch_to(@snapshot.with_manifest(next))
 }
 
 pub fn Store.drop_index(take self, name: Label) {
@@ -490,17 +523,21 @@ fn Store.commit(take self, take change: Batch) {
   log_key = @snapshot.manifest.log_key()
   change_log.append(layout.log_path(log_file), layout.receipt_path(log_file), log_key, change)
   @snapshot.apply(take change.lines)
-  if @snapshot.logged_lines >= @snapshot.manifest.page_lines { @try_checkpoint() }
+  if @snapshot.logged_lines >= @snapshot.manifest.page_lines { _ = @try_checkpoint() }
 }
 
-// For a command that has done its job whether or not the checkpoint works.
-fn Store.try_checkpoint(edit self) {
+// For a command that has done its job whether or not the checkpoint works. Returns whether it did.
+fn Store.try_checkpoint(edit self) -> Bool {
   @checkpoint() catch e {
     Log.line("picks: warning: a checkpoint failed: {e}")
     if e is io.Error(failure) and failure.reason is :full {
       @free_room() catch _ {}
     }
+
+    return false
   }
+
+  true
 }
 
 // For after a command has run out of room. What it wrote would otherwise keep the disk full, and
