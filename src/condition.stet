@@ -67,15 +67,16 @@ spec fn Operator.means_of_shelves(self, found: Str, value: Str) -> Bool {
   match self {
     :equal => found == value
     :not_equal => found != value
-    :less => aisle.is_before(found, value)
-    :at_most => aisle.is_before(found, value) or found == value
-    :greater => aisle.is_before(value, found)
-    :at_least => aisle.is_before(value, found) or found == value
+    :less => aisle.precedes(found, value)
+    :at_most => aisle.precedes(found, value) or found == value
+    :greater => aisle.precedes(value, found)
+    :at_least => aisle.precedes(value, found) or found == value
   }
 }
 
 pub fn Comparison.matches(self, line: Line) -> Bool {
-  // Each comparison reads the field that it names, and its operator has the usual meaning.
+  // Each comparison reads the field that it names, and its operator has the usual meaning. For a
+  // shelf, that's in the aisle's order.
   claim result == match self {
     :number(:id, operator, value) => operator.means<Int>(line.id, value)
     :number(:quantity, operator, value) => operator.means<Int>(line.pick.quantity, value)
