@@ -33,10 +33,12 @@ pub spec fn is_page(manifest: Manifest, number: Int, lines: [Line]) -> Bool {
   is_in_order(lines) and every line in lines { manifest.page_of(line.id) == number }
 }
 
-// One page of an index holds exactly those of `lines` that satisfy its predicate.
+// One page of an index holds exactly those of `lines` that satisfy its predicate. Nothing is asked
+// of an outdated index, since no command reads its pages.
 pub spec fn agrees(index: Index, number: Int, lines: [Line], disk: Contents) -> Bool {
-  stored(disk, index.pages, number)
-    == lines.filter(line => satisfies(line, index.predicate.condition))
+  index.is_outdated()
+    or stored(disk, index.pages, number)
+      == lines.filter(line => satisfies(line, index.predicate.condition))
 }
 
 // The history's pages are well formed, and every index agrees with each of them.
@@ -51,10 +53,14 @@ pub spec fn is_sound(manifest: Manifest, disk: Contents) -> Bool {
 pub proof fn indexes_are_paged(manifest: Manifest, disk: Contents) {
   require is_sound(manifest, disk)
 
-  claim every index in manifest.indexes { is_paged(manifest, index.pages, disk) }
+  claim every index in manifest.indexes {
+    index.is_outdated() or is_paged(manifest, index.pages, disk)
+  }
 
   prove every index in manifest.indexes {
-    every number: Int { is_page(manifest, number, stored(disk, index.pages, number)) }
+    every number: Int {
+      index.is_outdated() or is_page(manifest, number, stored(disk, index.pages, number))
+    }
   } by {
     filtered_page(
       manifest,

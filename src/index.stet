@@ -19,6 +19,8 @@ pub data Index {
 }
 
 pub fn Index.new(name: Label, predicate: Predicate) -> Index {
+  claim not result.is_outdated()
+
   Index { name, predicate, pages: Map(), has_aisle_order: true }
 }
 

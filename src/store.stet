@@ -9,7 +9,9 @@ import ./line { Batch, Fetched, GivenStatus, Id, Label, Line, Pick, with_status 
 import ./manifest { Manifest, PageLines }
 import ./picking { Count }
 import ./snapshot { Snapshot }
-import ./transition { declares_the_same, differs_only_at, keeps_lines, stays_sound, wrote_between }
+import ./transition {
+  declares_the_same, differs_only_at, is_declared_as, keeps_lines, stays_sound, wrote_between,
+}
 
 // The reasons to refuse a request. Nothing has been changed after any of them.
 pub type Refusal = no_store | store_exists | no_line(Id) | no_index(Label) | index_exists(Label)
@@ -440,6 +442,34 @@ fn Store.rebuild_outdated(edit self) {
 }
 
 fn Store.rebuild_index(edit self, position: Size) {
+  proved require position < @snapshot.manifest.indexes.size
+
+  // It's replaced by a new index of the same name and predicate, and the rest stays as it was.
+  spec was = old @snapshot.manifest
+  claim before Layout.publish(_, next, _) { stays_sound(was, next) and keeps_lines(was, next) }
+  claim before Layout.publish(_, next, _) {
+    declares_the_same(
+      was.indexes.with_item_at(
+        position,
+        Index(was.indexes[position].name, was.indexes[position].predicate),
+      ),
+      next.indexes,
+    )
+  }
+
+  // The command goes on with the same log, and with the manifest that was published or its own.
+  claim every id: Id { @snapshot.logged(id) == (old @snapshot).logged(id) }
+  claim if fails { identical(@snapshot.manifest, was) }
+  claim if succeeds {
+    last Layout.publish(_, next, _) returned _ and identical(@snapshot.manifest, next)
+  }
+
+  // It writes no file twice, and none that the store is using.
+  claim before Layout.write_page(_, file, _) { wrote_between(was.next_file, file) }
+  claim before Layout.publish(_, next, first_new_file) {
+    wrote_between(first_new_file, next.next_file) and if was.is_numbered() { next.is_numbered() }
+  }
+
   var next = copy @snapshot.manifest
   outdated = @snapshot.manifest.indexes[position]
   next.indexes[position] = Index(outdated.name, outdated.predicate)
@@ -449,14 +479,17 @@ fn Store.rebuild_index(edit self, position: Size) {
 
 // Fills the empty index at `position` from the history's pages.
 fn Store.write_index(self, edit next: Manifest, position: Size) {
+  proved require position < next.indexes.size and next.indexes[position].pages.is_empty()
+
   spec was = old next
 
   history = @snapshot.manifest.history
   for number, _ in history {
     invariant wrote_between(was.next_file, next.next_file)
-    invariant keeps_lines(was, next) and next.indexes.size == position + 1
-    invariant every at in 0..position {
-      identical(next.indexes[at], @snapshot.manifest.indexes[at])
+    invariant keeps_lines(was, next) and next.indexes.size == was.indexes.size
+    invariant is_declared_as(was.indexes[position], next.indexes[position])
+    invariant every at in 0..next.indexes.size {
+      at == position or identical(next.indexes[at], was.indexes[at])
     }
 
     invariant every disk: Contents {

@@ -24,8 +24,10 @@ pub spec fn keeps_lines(was: Manifest, next: Manifest) -> Bool {
     and identical(next.history, was.history)
 }
 
-spec fn is_declared_as(was: Index, now: Index) -> Bool {
-  now.name == was.name and identical(now.predicate, was.predicate)
+pub spec fn is_declared_as(was: Index, now: Index) -> Bool {
+  now.name == was.name
+    and identical(now.predicate, was.predicate)
+    and now.has_aisle_order == was.has_aisle_order
 }
 
 pub spec fn declares_the_same(was: [Index], now: [Index]) -> Bool {
