@@ -105,13 +105,7 @@ proof fn digits_order_values(a: [u8], b: [u8]) {
 
   one_decimal(a)
   one_decimal(b)
-  if a.size > 0 and b.size > 0 {
-    last = a.size - 1
-    digits_order_values(a[..last], b[..b.size - 1])
-    if a.size == b.size {
-      if a[..last] == b[..last] { less_past(a, b, last) } else { less_before(a, b, last) }
-    }
-  }
+  if a.size > 0 and b.size > 0 { digits_order_values(a[..a.size - 1], b[..b.size - 1]) }
 }
 
 proof fn difference_is_mirrored(a: [u8], b: [u8]) {

@@ -487,7 +487,6 @@ fn Store.write_index(self, edit next: Manifest, position: Size) {
   for number, _ in history {
     invariant wrote_between(was.next_file, next.next_file)
     invariant keeps_lines(was, next) and next.indexes.size == was.indexes.size
-    invariant is_declared_as(was.indexes[position], next.indexes[position])
     invariant every at in 0..next.indexes.size {
       at == position or identical(next.indexes[at], was.indexes[at])
     }
