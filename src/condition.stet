@@ -48,8 +48,13 @@ pub fn TextField.is_before(self, first: Str, second: Str) -> Bool {
   if self is :shelf { aisle.is_before(first, second) } else { first < second }
 }
 
-fn Operator.accepts(self, is_same: Bool, is_below: fn() -> Bool) -> Bool {
-  if is_same { @same } else if @uses_order() and is_below() { @below } else { @above }
+fn Operator.accepts_number(self, found: Int, value: Int) -> Bool {
+  if found == value { @same } else if found < value { @below } else { @above }
+}
+
+fn Operator.accepts_text(self, field: TextField, found: Str, value: Str) -> Bool {
+  if found == value { return @same }
+  if @uses_order() and field.is_before(found, value) { @below } else { @above }
 }
 
 spec fn Operator.means<T: Ordered + Equal>(self, found: T, value: T) -> Bool {
@@ -89,14 +94,8 @@ pub fn Comparison.matches(self, line: Line) -> Bool {
   }
 
   match self {
-    :number(field, operator, value) => {
-      found = field.value_in(line)
-      operator.accepts(found == value, () => found < value)
-    }
-    :text(field, operator, value) => {
-      found = field.value_in(line)
-      operator.accepts(found == value, () => field.is_before(found, value))
-    }
+    :number(field, operator, value) => operator.accepts_number(field.value_in(line), value)
+    :text(field, operator, value) => operator.accepts_text(field, field.value_in(line), value)
   }
 }
 
