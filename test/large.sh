@@ -24,9 +24,21 @@ echo '# 10000 matched, used index open' | cat open - | cmp - answer
 picks query 'status = open' --scan > answer
 echo '# 10000 matched, scanned everything' | cat open - | cmp - answer
 
+# A zone, by scan and by an index of its own.
+zone='shelf >= A-9 and shelf <= A-20'
+awk '{ bay = substr($2, 3) + 0 } bay >= 9 && bay <= 20 { print NR "\t" $0 }' rows > zone
+picks query "$zone" > answer
+echo '# 13236 matched, scanned everything' | cat zone - | cmp - answer
+picks create-index zone "$zone" > /dev/null
+picks query "$zone" > answer
+echo '# 13236 matched, used index zone' | cat zone - | cmp - answer
+picks drop-index zone > /dev/null
+
 # Conditions nearly as long as an argument can be.
 some_ids() { seq 100 100 "$1" | awk '{ printf "%sid=%d", (NR > 1 ? " or " : ""), $1 }'; }
 expect "$(picks query "status = open and ($(some_ids 900000))" | tail -n 1)" '# 9000 matched, used index open'
+far_shelf="A-1$(printf %0120000d 0)"
+expect "$(picks query "status = open and shelf < $far_shelf" | tail -n 1)" '# 10000 matched, used index open'
 "$PROGRAM" empty init > /dev/null
 "$PROGRAM" empty create-index listed "$(some_ids 900000)" > /dev/null
 expect "$("$PROGRAM" empty query "$(some_ids 899900)")" '# 0 matched, scanned everything'
