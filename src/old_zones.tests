@@ -180,6 +180,17 @@ test "a rebuild that's interrupted loses nothing, and is finished later" with sc
   })
 }
 
+// One of these syncs follows the manifest's rename, so the save fails and yet replaces it.
+test "a rebuild does no harm if every sync fails from some point on" with scenarios {
+  with_old_store(() => {
+    good_syncs = each(0..15)
+    main_host().edit_disk(disk => disk.syncs_before_failure = good_syncs)
+    _ = run_command(each(first_commands))
+    main_host().edit_disk(disk => disk.syncs_before_failure = none)
+    expect_rebuilt()
+  })
+}
+
 test "two first commands at once act as if one ran after the other" with scenarios {
   set_time_limit(120s)
   with_old_store(() => check_concurrent(each(first_commands), "db take ann '{near}' --count 2", [
