@@ -136,6 +136,7 @@ pub fn Snapshot.query<E>(
   } except [visit]
 
   claim if succeeds and result is some(index) { may_use_index and covers(index, filter) }
+  claim if succeeds and result is some(index) { not index.is_outdated() }
 
   // It only visits lines that the store has and that match.
   claim before hand_over(line, _) {

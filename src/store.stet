@@ -9,9 +9,7 @@ import ./line { Batch, Fetched, GivenStatus, Id, Label, Line, Pick, with_status 
 import ./manifest { Manifest, PageLines }
 import ./picking { Count }
 import ./snapshot { Snapshot }
-import ./transition {
-  declares_the_same, differs_only_at, is_declared_as, keeps_lines, stays_sound, wrote_between,
-}
+import ./transition { declares_the_same, differs_only_at, keeps_lines, stays_sound, wrote_between }
 
 // The reasons to refuse a request. Nothing has been changed after any of them.
 pub type Refusal = no_store | store_exists | no_line(Id) | no_index(Label) | index_exists(Label)

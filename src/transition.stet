@@ -24,7 +24,7 @@ pub spec fn keeps_lines(was: Manifest, next: Manifest) -> Bool {
     and identical(next.history, was.history)
 }
 
-pub spec fn is_declared_as(was: Index, now: Index) -> Bool {
+spec fn is_declared_as(was: Index, now: Index) -> Bool {
   now.name == was.name
     and identical(now.predicate, was.predicate)
     and now.has_aisle_order == was.has_aisle_order
