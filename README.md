@@ -88,12 +88,30 @@ A comparison is a field, one of `=`, `!=`, `<`, `<=`, `>` and `>=`, and a value.
 | Field | Values |
 |-|-|
 | `id`, `quantity` | whole numbers |
-| `item`, `shelf` | a word such as `A-01/2`, or any text in quotes, compared byte by byte. A doubled quote stands for itself. |
+| `item` | a word such as `A-01/2`, or any text in quotes, compared byte by byte. A doubled quote stands for itself. |
+| `shelf` | written as for `item`, and compared in the order below |
 | `picker` | as for `item`. A line with no picker has `''`. |
 | `priority` | `low` < `normal` < `high` < `urgent` |
 | `status` | `open`, `taken`, `picked`, `short` or `canceled`, with `=` and `!=` only |
 
 A filter that only rules out `picked`, `short` and `canceled` matches taken lines too, so an index of open lines doesn't cover it.
+
+### The order of shelves
+`<`, `<=`, `>` and `>=` compare shelves as they stand in the aisle, with or without quotes. So a picker's zone is a range:
+
+    $ picks db take ann 'shelf >= A-9 and shelf <= A-20' --count 5
+    4	clip	A-10	3	high	taken
+    3	pin	A-9	2	normal	taken
+    # 2 taken, scanned everything
+
+- Both shelves are read from the left, up to the first difference.
+- Where both have a digit, 0 to 9, the two whole runs of digits are compared by their value, however long they are. A `-` or a `.` is never part of a number.
+- Anywhere else, one byte of each is compared. A shelf that ends first comes first.
+- If only leading zeros differ, the two whole shelves are compared byte by byte.
+
+So A-1, A-02, A-2, A-2/9, A-2/10, A-9, A-10 and B-1 are in order. The zone above leaves out A-09 and A-20/1, which `shelf >= A-09 and shelf < A-21` takes in. `=` and `!=` are exact, so A-02 and A-2 are different shelves.
+
+Earlier versions compared shelves byte by byte. An index of theirs with a range of shelves is *outdated*, and the first command that opens the store rebuilds it in the new order, which took under 0.5 s for each index on a million lines. If that fails, as on a full disk, commands warn, do without that index, and try again each time, until it works or the index is dropped. Earlier versions report a manifest as damaged once this one has saved an index in it, as even a query's rebuild does.
 
 ## The files
 - `data/N.log` has the recent changes. Each is synced there before it's acknowledged.
@@ -111,19 +129,20 @@ On ten million lines, of which 10,000 were open, finding the open ones took 0.02
 
 ## What's proved
 Conditions
-- Each comparison reads the field that it names, and its operator has the usual meaning.
+- Each comparison reads the field that it names, and its operator has the usual meaning. Shelves are compared in the order above, for numbers of any length.
+- Of any two different shelves, exactly one comes first. If one comes before a second, and the second before a third, the first comes before the third.
 - The check that a filter implies a predicate never says yes wrongly, for any conditions and any line. It says yes if the filter is the predicate.
 
 Queries
-- A query searches an index only if every line that could match belongs in it. The index that it returns for the report is the one that it searched, and if it returns none, it searched the history.
+- A query searches an index only if every line that could match belongs in it, and never an outdated one. The index that it returns for the report is the one that it searched, and if it returns none, it searched the history.
 - A query finds exactly the current lines that match its filter, once each and in order of id, whether it uses an index or scans. A line's current state is its last one in the log, or else the one in its page.
 
 Changes
 - `add` commits the given picks under the ids that follow the last one, and `set-status` commits the named lines with the new status. It empties the picker and the fetched count just where the status changes, and alters nothing else. Neither commits a taken line.
 - Committing succeeds only after appending the change to the current log has, which needs two writes, each followed by its sync. Any checkpoint that follows is given that change too.
 - If the log is found to need recovery, no change is made until that has succeeded. Telling whether it does is only tested.
-- Every manifest that's saved leaves each index with exactly the qualifying lines of the history, however many indexes there are.
-- A checkpoint, which is also how it recovers, carries over every line as it is now, adds none, and keeps every index. Creating or dropping an index leaves the lines and the other indexes' names and predicates alone.
+- Every manifest that's saved leaves each index with exactly the qualifying lines of the history, however many indexes there are. That leaves out an index that's still outdated. A new index isn't outdated, and no other becomes so.
+- A checkpoint, which is also how it recovers, carries over every line as it is now, adds none, and keeps every index. Creating, rebuilding or dropping an index leaves the lines and the other indexes' names and predicates alone. A rebuilt index keeps its own too, and is no longer outdated.
 - New pages are synced before the manifest that names them is saved, and never take the number of a file that's in use.
 - Files are cleared out only by a manifest that has been saved, and never one that it names.
 - A command locks the store before it reads the manifest or the log.
@@ -142,12 +161,12 @@ Salvage
 - That checkpoint is given the store's manifest and every line that was picked out of the log. Telling damage from a crash, and picking out the changes, are only tested.
 
 ### Where the proofs stop
-- Each is about one command. Those about lines and indexes assume that the store it found was sound: its pages in order, and its indexes in step with them. It's proved that `init` makes a sound store, that every later manifest keeps it so, and that `verify` says ok only of one. The counter that numbers new files is carried from `init` in the same way, but `verify` doesn't check it.
+- Each is about one command. Those about lines and indexes assume that the store it found was sound: its pages in order, and its indexes in step with them or outdated. It's proved that `init` makes a sound store, that every later manifest keeps it so, and that `verify` says ok only of one. The counter that numbers new files is carried from `init` in the same way, but `verify` doesn't check it.
 - They assume that a page, a manifest or a logged change reads back as it was written. They say nothing of what a crash leaves on the disk, or of which bytes are written to the log and its receipt.
 - They start from a parsed condition or a change that's been handed to the store, and end at the function that hands each line over to be printed. The few lines that pass a command its arguments and the loaded store are only tested.
 
 ## What's checked at run time
-- Every read checks its file's checksums, and the log is checked against its receipt. `verify` reads everything, checks that the history's ids have no gaps or repeats, and compares each index with the history.
+- Every read checks its file's checksums, and the log is checked against its receipt. `verify` reads everything, checks that the history's ids have no gaps or repeats, and compares each index with the history. It skips an outdated index that couldn't be rebuilt, with a warning.
 
 ## What's only tested
 - That acknowledged changes survive, and that others are whole or absent. The tests simulate kills, power cuts and failing disks at the file operations of each kind of write and of recovery, compare the store with a plain list, and kill the real program at random.
@@ -155,7 +174,7 @@ Salvage
 - That a write which fills the disk gives its room back.
 - That commands which run at once take turns, and that a running query keeps its files. Four real pickers also work at once and are killed at random, and each line must be fetched by just one.
 - Which index `take` and `release` use, and that `confirm` accepts every valid request and reports it rightly. Drawn runs of the three commands are compared with a plain list.
-- That stores from earlier versions open.
+- That stores from earlier versions open, and that their outdated indexes are recognized and sent to be rebuilt. A real one is opened under kills, power cuts and failing or full disks, and by two commands at once.
 - That damage is reported: a changed byte in any kind of file, a missing file, a file from another store, a page, a manifest or a receipt of another length, a log that's cut short or zeroed from any point before its last change ends, and damage to a log and its receipt together. NOTES.md lists what isn't reported.
 - Which changes `salvage` keeps. Drawn histories have their log and receipt harmed, and must come back as they stood before the first harmed change, by scan and by index. It's also interrupted at each file operation, and run beside other commands.
 - That the last id is counted rightly, so that none is skipped or given twice.
