@@ -128,28 +128,30 @@ Back up the whole folder while no command is running, and restore the whole fold
 On ten million lines, of which 10,000 were open, finding the open ones took 0.02 s by index and 0.7 s by scan, each in under 15 MB. `add-all` holds its input in memory, at about 250 MB for a million rows. `take` reads every line that matches but keeps only `--count` of them: out of a million open lines, taking one took 0.14 s and 13 MB, and taking all took 1.3 s and 480 MB.
 
 ## What's proved
+To *commit* a change is to append it to the log, which comes before it's acknowledged.
+
 Conditions
 - Each comparison reads the field that it names, and its operator has the usual meaning. Shelves are compared in the order above, for numbers of any length.
 - Of any two different shelves, exactly one comes first. If one comes before a second, and the second before a third, the first comes before the third.
 - The check that a filter implies a predicate never says yes wrongly, for any conditions and any line. It says yes if the filter is the predicate.
 
 Queries
-- A query searches an index only if every line that could match belongs in it, and never an outdated one. The index that it returns for the report is the one that it searched, and if it returns none, it searched the history.
+- A query searches an index only if every line that could match belongs in it, and never an outdated one. It passes on truly, to be printed, which index it searched or that it scanned.
 - A query finds exactly the current lines that match its filter, once each and in order of id, whether it uses an index or scans. A line's current state is its last one in the log, or else the one in its page.
 
 Changes
 - `add` commits the given picks under the ids that follow the last one, and `set-status` commits the named lines with the new status. It empties the picker and the fetched count just where the status changes, and alters nothing else. Neither commits a taken line.
-- Committing succeeds only after appending the change to the current log has, which needs two writes, each followed by its sync. Any checkpoint that follows is given that change too.
-- If the log is found to need recovery, no change is made until that has succeeded. Telling whether it does is only tested.
-- Every manifest that's saved leaves each index with exactly the qualifying lines of the history, however many indexes there are. That leaves out an index that's still outdated. A new index isn't outdated, and no other becomes so.
-- A checkpoint, which is also how it recovers, carries over every line as it is now, adds none, and keeps every index. Creating, rebuilding or dropping an index leaves the lines and the other indexes' names and predicates alone. A rebuilt index keeps its own too, and is no longer outdated.
+- A commit succeeds only after two writes, each followed by its sync. That they hold the change and its receipt is only tested. Any checkpoint that follows includes the change.
+- If the log is found to need recovery, no change is made until recovery has succeeded. Telling whether it's needed is only tested.
+- Every manifest that's saved leaves each index with exactly the qualifying lines of the history, however many indexes there are. The exception is an index that's still outdated. A new index isn't outdated, and no other becomes so.
+- A checkpoint, which is also how it recovers, carries over every line as it is now, adds none, and keeps every index. Creating, rebuilding or dropping an index leaves the lines and the other indexes' names and predicates alone. A rebuilt index keeps its name and predicate, and is no longer outdated.
 - New pages are synced before the manifest that names them is saved, and never take the number of a file that's in use.
-- Files are cleared out only by a manifest that has been saved, and never one that it names.
-- A command locks the store before it reads the manifest or the log.
+- Old files are removed only once the manifest that does without them has been saved. No file that it names is removed.
+- A command locks the store before it reads the manifest or the log. That it keeps the lock until its change is made is only tested.
 
 Pickers
-- `take` commits only lines that were open and match its filter, once each, as taken by that picker. So it never gives out a line that's taken.
-- It returns the lines that it committed, most urgent first, and no more than the count. It leaves out an open line that matches only if it took the full count and that line outranks none of them. That holds by index and by scan.
+- `take` commits only lines that were open and match its filter, once each, as taken by that picker. So it never gives out a line that was taken when it opened the store. That two at once can't get the same line is only tested.
+- It returns the lines that it committed, most urgent first, and no more than the count. If it leaves behind an open line that matches, then it took the full count, and none of those should have come after that line. That holds by index and by scan.
 - `confirm` commits only for a line that this picker has taken, and a count that's at most its quantity. The line becomes picked if that's all of it and otherwise short, gets the count, and keeps everything else.
 - A short pick and its rest are committed as one change, and the count plus the rest equals the quantity. The rest is open, on the given shelf, with the same item and priority and no picker. Otherwise no line is added.
 - `release` commits exactly that picker's taken lines, as open and with no picker, and returns how many there were.
@@ -157,11 +159,13 @@ Pickers
 Salvage
 - No command but `init` and `salvage` saves a manifest or adds to the log unless reading the log has succeeded, and only `salvage` picks changes out of a damaged one.
 - `salvage` runs a checkpoint only if reading the log reported damage, and not if the read just failed. It finds the log sound only if reading it succeeded.
-- It runs that checkpoint only after reading every page of the history has succeeded.
-- That checkpoint is given the store's manifest and every line that was picked out of the log. Telling damage from a crash, and picking out the changes, are only tested.
+- It runs that checkpoint only after it has read, without error, every page of the history that the manifest lists. That doesn't show that the manifest is the right one: see the warning under "Salvaging a damaged log".
+- That checkpoint keeps the pages' lines, with every change that was rescued from the log. Telling damage from a crash, and choosing which changes to rescue, are only tested.
 
 ### Where the proofs stop
 - Each is about one command. Those about lines and indexes assume that the store it found was sound: its pages in order, and its indexes in step with them or outdated. It's proved that `init` makes a sound store, that every later manifest keeps it so, and that `verify` says ok only of one. The counter that numbers new files is carried from `init` in the same way, but `verify` doesn't check it.
+- An index from an earlier version is safe only if it's recognized as outdated when it has a range of shelves. Recognizing that is only tested.
+- They assume that the store's folder stays in place while a command runs. **Stop all commands before you replace the folder or switch a link to it.** Otherwise a running command can overwrite the store that's put there, with no report (see REVIEWS.md).
 - They assume that a page, a manifest or a logged change reads back as it was written. They say nothing of what a crash leaves on the disk, or of which bytes are written to the log and its receipt.
 - They start from a parsed condition or a change that's been handed to the store, and end at the function that hands each line over to be printed. The few lines that pass a command its arguments and the loaded store are only tested.
 
