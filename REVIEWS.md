@@ -19,7 +19,7 @@ The right answer is the 10,000 nuts. They were acknowledged, and rule 1 in NOTES
 
 The query printed `# 0 matched, scanned everything`. The `add-all` exited with 0 and no warning, and `verify` said `ok: 1,000,000 lines` of both `db` and `db.old`. No file in either folder has the nuts. That happened in 5 runs of 5, and in 5 of 5 where `db` was a symbolic link that `ln -sfn other db` switched.
 
-If the link is switched a little later, once `db/data/3.page` exists, the `add-all` still succeeds. Then `query` and `verify` say that `db/data/2.page` is damaged, and `salvage` says that the log is sound (3 runs of 3). In the runs that swapped by `mv` at that later moment, or swapped in the same store's backup, the command failed or warned, and both stores stayed whole.
+If the link is switched a little later, once `db/data/3.page` exists, the `add-all` still succeeds. Then `query` and `verify` say that `db/data/2.page` is damaged, and `salvage` says that the log is sound (3 runs of 3). In the runs that swapped by `mv` at that later moment, or swapped in the same store's backup, the command failed or warned, and the store that was swapped in stayed whole.
 
 **2. A store's path can't end in `/.` (minor).** `picks db/. verify` should answer as `picks db verify` does, since it's the same folder, and `.`, `db/` and `db/data/..` all work. It exits with 3 and prints `"(an invalid path, such as one with a name that's empty, . or .., or contains a slash)": the path or the operation is invalid`. `picks new/. init` does the same, and leaves an empty folder.
 
@@ -32,7 +32,7 @@ README.md or NOTES.md names each of these. I tried each, and it can hurt a user.
 - **One damaged page of the history can stop all changes.** If the log has changed a line in that page and then needs recovery, even `add` exits with 4, and `salvage` says that the log is sound. That leaves only a backup.
 - **A stalled query keeps every old file.** While one waited on its pipe, 20 checkpoints took a store from 1.4 MB to 33 MB. The room came back at the first checkpoint after it ended. A forgotten `picks db query | less` could fill the disk.
 
-`salvage` giving up a `take`, so that a second picker gets the line, and `add-all` accepting a cut between rows, both act as README.md says. The owner has had those questions already.
+`salvage` giving up a `take`, so that a second picker gets the line, and `add-all` accepting a cut between rows, both act as README.md says. The ticket settles the first, and no program could notice the second.
 
 ### Tried, with no bug found
 - 600 random runs of 150 steps, against a model that I wrote from the ticket and README.md. They had leading zeros, numbers over 64 bits, quotes, accents and five sizes of page. Half began on the version before the aisle's order, with its indexes. About 16,000 of the queries used an index.
