@@ -136,7 +136,7 @@ Conditions
 - The check that a filter implies a predicate never says yes wrongly, for any conditions and any line. It says yes if the filter is the predicate.
 
 Queries
-- A query searches an index only if every line that could match belongs in it, and never an outdated one. It passes on truly, to be printed, which index it searched or that it scanned.
+- A query searches an index only if every line that could match belongs in it, and never an outdated one. The index that it hands over for its report is the one that it searched, or none if it scanned.
 - A query finds exactly the current lines that match its filter, once each and in order of id, whether it uses an index or scans. A line's current state is its last one in the log, or else the one in its page.
 
 Changes
@@ -151,7 +151,7 @@ Changes
 
 Pickers
 - `take` commits only lines that were open and match its filter, once each, as taken by that picker. So it never gives out a line that was taken when it opened the store. That two at once can't get the same line is only tested.
-- It returns the lines that it committed, most urgent first, and no more than the count. If it leaves behind an open line that matches, then it took the full count, and none of those should have come after that line. That holds by index and by scan.
+- It returns the lines that it committed, most urgent first, and no more than the count. If it leaves behind an open line that matches, then it took the full count, and none of the lines that it took is less urgent than that one, or as urgent with a higher id. That holds by index and by scan.
 - `confirm` commits only for a line that this picker has taken, and a count that's at most its quantity. The line becomes picked if that's all of it and otherwise short, gets the count, and keeps everything else.
 - A short pick and its rest are committed as one change, and the count plus the rest equals the quantity. The rest is open, on the given shelf, with the same item and priority and no picker. Otherwise no line is added.
 - `release` commits exactly that picker's taken lines, as open and with no picker, and returns how many there were.
@@ -165,7 +165,7 @@ Salvage
 ### Where the proofs stop
 - Each is about one command. Those about lines and indexes assume that the store it found was sound: its pages in order, and its indexes in step with them or outdated. It's proved that `init` makes a sound store, that every later manifest keeps it so, and that `verify` says ok only of one. The counter that numbers new files is carried from `init` in the same way, but `verify` doesn't check it.
 - An index from an earlier version is safe only if it's recognized as outdated when it has a range of shelves. Recognizing that is only tested.
-- They assume that the store's folder stays in place while a command runs. **Stop all commands before you replace the folder or switch a link to it.** Otherwise a running command can overwrite the store that's put there, with no report (see REVIEWS.md).
+- The proofs assume that the store's folder stays in place while a command runs. **Stop all commands before you replace the folder or switch a link to it.** Otherwise a running command can overwrite the store that's put there, with no report (see REVIEWS.md).
 - They assume that a page, a manifest or a logged change reads back as it was written. They say nothing of what a crash leaves on the disk, or of which bytes are written to the log and its receipt.
 - They start from a parsed condition or a change that's been handed to the store, and end at the function that hands each line over to be printed. The few lines that pass a command its arguments and the loaded store are only tested.
 
