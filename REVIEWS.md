@@ -42,3 +42,35 @@ README.md or NOTES.md names each of these. I tried each, and it can hurt a user.
 - Two million lines with 22 indexes, and conditions of 7,000 comparisons or 200 parentheses. The slowest command took about 6 s, as did rebuilding 20 outdated indexes.
 
 I didn't try a real power cut or a really full disk. A limit on the size of files stood in for the second.
+
+## 2027-01-07, a second review, at 8dc1d51
+The code is as it was for the review above, and both of its bugs still happen.
+
+### Bugs
+**3. When exports are joined, `add-all` stores a byte-order mark as part of an item, with no report.** A spreadsheet that saves UTF-8 often begins each file with that invisible mark.
+
+    printf '\357\273\277bolt\tA-1\t5\r\n' > mon.tsv
+    printf '\357\273\277bolt\tA-2\t7\r\n' > tue.tsv
+    picks db init
+    cat mon.tsv tue.tsv | picks db add-all
+    picks db query 'item = bolt'
+
+The right answer is both lines, as it is when the two files are sent one at a time. Refusing row 2 with 2, and adding nothing, would do as well. No document mentions the mark, but `add-all` drops it from row 1, so it isn't meant as part of an item.
+
+`add-all` printed `added lines 1 to 2` and exited with 0. The query printed only line 1 and `# 1 matched`, and `take ann 'item = bolt' --count 5` left line 2 open. Its item is U+FEFF and then `bolt`, which looks like `bolt` when it's printed, and no command can change an item. `verify` said ok.
+
+### More known gaps, for the owner to decide
+I tried each of these, and it can hurt a user.
+- **Nothing says which index a damaged page belongs to, or that it belongs to one.** README.md says to run `verify` to check the indexes. With a byte added to a page of an index on `status = open or status = taken`, `verify`, `indexes`, `take` and `release` all said just `"db/data/5.page" is damaged`, as they do for the history. `drop-index` mended it with no loss, but that needs the index's name, and `indexes` failed before it printed the name or the predicate. An operator could restore a backup, and lose changes, for nothing.
+- **Pages from before the manifest had checksums can stay unchecked for good.** NOTES.md says that lasts until a checkpoint replaces them, but a checkpoint leaves a page alone if none of its lines changed. After one by this version, I copied another old store's page over such a page. `query` printed the other store's lines, and `verify` said ok.
+- **One query by this version can lock out the previous one.** It rebuilt an index on `shelf < B`, and then the previous version's `take` exited with 4, calling the manifest damaged. So all pickers have to be upgraded before anyone uses this version, even to read.
+
+### Tried, with no bug found
+- 6,285 runs of the built program, each with a kill or an error (EIO, ENOSPC, EMFILE or EINTR) injected at a system call by `strace`. They covered ten commands, recovery and `salvage`. Each change was whole or absent, and was there if the command exited with 0. Apart from kills, the only other exit code was 3.
+- 1,500 random stores that were handed up through one to five of the earlier versions, from the first, often with a kill just before the upgrade. Their lines and indexes agreed with a plain list.
+- 60 pickers at once for a minute, on a million lines. No line was given out twice in 12,795 takes, and the slowest command took 1.7 s.
+- 694 odd texts, each as an item, a shelf, a picker and an index's name, and quoted in a saved predicate. They had outer spaces, quotes, backslashes, comment marks and keywords. Also a saved predicate that's 200 parentheses deep.
+- Twenty million lines in one `add-all` (9 s), one change of 2.4 GB and its recovery, and the smallest and largest `--page-lines`. The slowest command took 18 s, to write 200,000 pages of one line and their index.
+- `add-all` with a signal, a terminal that hangs up, and input that's non-blocking, partly read or a folder. Odd names for the store, stray files in `data`, and a log or a manifest that's a link. A query whose store was swapped under it exited with 4.
+
+I didn't try a real power cut, a really full disk, a read-only store, several users or a network file system.
