@@ -3,11 +3,13 @@ import io
 import server/scenarios { CommandResult, read_file_bytes, run_command, write_file }
 
 // Runs a command that has to succeed with no warning, and returns what it prints.
-pub fn picks(arguments: Str, input: Str = "") -> Text {
-  outcome = run_command("db {arguments}", input: input)
+pub fn picks_in(folder: Str, arguments: Str, input: Str = "") -> Text {
+  outcome = run_command("{folder} {arguments}", input: input)
   expect outcome.exit_code == 0 and outcome.stderr == ""
   outcome.stdout
 }
+
+pub fn picks(arguments: Str, input: Str = "") -> Text { picks_in("db", arguments, input) }
 
 pub fn failure(exit_code: Int, message: Str) -> CommandResult {
   CommandResult { exit_code, stderr: "picks: {message}\n" }
