@@ -21,8 +21,12 @@ pub fn write_hex(name: Str, hex: Str) {
   write_file("db/{name}", codec.from_hex(hex) else panic("{name} isn't in hex"))
 }
 
-// Each of the store's files, by its path below db.
-pub fn store_files() -> Map<Text, List<u8>> {
-  names = ["manifest"] + io.list_names("db/data").map(name => "data/{name}")
-  Map.of(names, name => (name, contents_of("db/{name}")))
+// Each of the store's files, by its path below the folder.
+pub fn store_files(folder: Str = "db") -> Map<Text, List<u8>> {
+  names = ["manifest"] + io.list_names("./{folder}/data").map(name => "data/{name}")
+  Map.of(names, name => (name, contents_of("{folder}/{name}")))
+}
+
+pub fn write_files(folder: Str, files: Map<Text, List<u8>>) {
+  for name, contents in files { write_file("{folder}/{name}", contents) }
 }

@@ -90,6 +90,28 @@ claim never uses Layout.write_empty_log except [store.create, Store.checkpoint]
 claim never uses Layout.remove_unused except [Store.switch_to, Store.free_room]
 claim never uses change_log.append except [Store.commit]
 
+// A path can come to lead to another store, so files are only reached through an open folder.
+claim never uses files except [
+  io.Folder.open_to_edit,
+  io.Folder.open_or_create,
+  io.Folder.subfolder,
+  io.Folder.lock,
+  io.Folder.exists,
+  io.Folder.list,
+  io.Folder.list_names,
+  io.Folder.read,
+  io.Folder.make_folders,
+  io.Folder.save,
+  io.Folder.remove,
+  io.Folder.sync,
+  io.Folder.sync_all,
+  io.Folder.open_to_write,
+  io.File.size,
+  io.File.write_at,
+  io.File.resize,
+  io.File.sync,
+]
+
 claim never uses files except [
   files.read,
   io.lock,
