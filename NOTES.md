@@ -18,6 +18,7 @@ None.
 12. `salvage` gives nothing up unless every page of the history is there and undamaged.
 13. Of any two different shelves, exactly one comes first.
 14. If one shelf comes before a second, and the second before a third, the first comes before the third.
+15. No command touches a store that's put in place of the one that it opened.
 
 ## Other rules
 - Ids count from 1 with no gaps. The engine gives them, so an `add` that was never acknowledged should be looked for before it's sent again.
@@ -32,6 +33,9 @@ None.
 - An item, a shelf, a picker or an index's name can't be empty or have control characters. Case matters, there and in conditions.
 - Of the indexes that cover a query, it uses the one that was smallest at the last checkpoint or when it was built, and the oldest if they tie.
 - The search for an implication gives up after 5,000 cases, and that index isn't used. Parentheses nest at most 200 deep.
+- A command opens its store's folder when it begins, before it waits for its input or its turn. If there's no folder then, it finds no store.
+- A command whose folder is moved or replaced finishes there. If it then finds files damaged or gone, as when the folder was removed, it says that the folder was moved or replaced, and exits with 3.
+- The store's path may have links in it, but a link in place of one of the store's own files, or of `data`, is refused with 3.
 - Writers wait for each other. A query waits for its turn too, but then holds nobody up, and answers as of that moment.
 - If a checkpoint fails after a change is logged, the command warns and still succeeds. If recovery fails, as on a full disk, changes are refused, and a query warns and still answers.
 - A write that runs out of room gives back what it took, apart from a change that's whole in the log.

@@ -125,6 +125,8 @@ Damage that a crash could equally have left may go unreported. If the log is cut
 
 Back up the whole folder while no command is running, and restore the whole folder. Restoring only some of its files, even the manifest alone, can drop later changes with no report.
 
+The folder can be moved or replaced, or a link to it switched, while commands run. Each keeps to the store that it opened, even if it's still waiting. It finishes there or exits with 3, so a change that was under way isn't in the store that took its place.
+
 On ten million lines, of which 10,000 were open, finding the open ones took 0.02 s by index and 0.7 s by scan, each in under 15 MB. `add-all` holds its input in memory, at about 250 MB for a million rows. `take` reads every line that matches but keeps only `--count` of them: out of a million open lines, taking one took 0.14 s and 13 MB, and taking all took 1.3 s and 480 MB.
 
 ## What's proved
@@ -147,7 +149,8 @@ Changes
 - A checkpoint, which is also how it recovers, carries over every line as it is now, adds none, and keeps every index. Creating, rebuilding or dropping an index leaves the lines and the other indexes' names and predicates alone. A rebuilt index keeps its name and predicate, and is no longer outdated.
 - New pages are synced before the manifest that names them is saved, and never take the number of a file that's in use.
 - Old files are removed only once the manifest that does without them has been saved. No file that it names is removed.
-- A command locks the store before it reads the manifest or the log. That it keeps the lock until its change is made is only tested.
+- A command opens the store's folder at most once, and reaches files only through it. It only goes back to the path to see whether the folder has moved.
+- A command locks that folder before it reads the manifest or the log. That it keeps the lock until its change is made is only tested.
 
 Pickers
 - `take` commits only lines that were open and match its filter, once each, as taken by that picker. So it never gives out a line that was taken when it opened the store. That two at once can't get the same line is only tested.
@@ -165,7 +168,6 @@ Salvage
 ### Where the proofs stop
 - Each is about one command. Those about lines and indexes assume that the store it found was sound: its pages in order, and its indexes in step with them or outdated. It's proved that `init` makes a sound store, that every later manifest keeps it so, and that `verify` says ok only of one. The counter that numbers new files is carried from `init` in the same way, but `verify` doesn't check it.
 - An index from an earlier version is safe only if it's recognized as outdated when it has a range of shelves. Recognizing that is only tested.
-- The proofs assume that the store's folder stays in place while a command runs. **Stop all commands before you replace the folder or switch a link to it.** Otherwise a running command can overwrite the store that's put there, with no report (see REVIEWS.md).
 - They assume that a page, a manifest or a logged change reads back as it was written. They say nothing of what a crash leaves on the disk, or of which bytes are written to the log and its receipt.
 - They start from a parsed condition or a change that's been handed to the store, and end at the function that hands each line over to be printed. The few lines that pass a command its arguments and the loaded store are only tested.
 
@@ -177,6 +179,7 @@ Salvage
 - That input which is cut inside a row adds nothing. Drawn lists are cut at every byte.
 - That a write which fills the disk gives its room back.
 - That commands which run at once take turns, and that a running query keeps its files. Four real pickers also work at once and are killed at random, and each line must be fetched by just one.
+- That a command finishes in its own store, or exits with 3, if another is swapped in. The tests move, relink or remove the folder before each file operation of each command.
 - Which index `take` and `release` use, and that `confirm` accepts every valid request and reports it rightly. Drawn runs of the three commands are compared with a plain list.
 - That stores from earlier versions open, and that their outdated indexes are recognized and sent to be rebuilt. A real one is opened under kills, power cuts and failing or full disks, and by two commands at once.
 - That damage is reported: a changed byte in any kind of file, a missing file, a file from another store, a page, a manifest or a receipt of another length, a log that's cut short or zeroed from any point before its last change ends, and damage to a log and its receipt together. NOTES.md lists what isn't reported.

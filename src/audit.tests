@@ -1,16 +1,18 @@
 import system { FakeDisk }
 import ./index { Predicate }
 import ./line { Batch, Id, Pick }
+import ./location { Location }
 import ./store { Store, View }
 
 with Fs, Disk, FileInfo, FileControl = FakeDisk.new()
 
 test "an index with a line too many or too few is found" {
-  store.create("db", 1)
+  db = Location.create("db")
+  store.create(db, 1)
   pick = Pick { item: "bolt", shelf: "A-1", quantity: 5, priority: :high, status: :open }
-  _ = Store.open("db").add([pick, pick, pick])
-  Store.open("db").create_index("early", Predicate("id <= 2"))
-  view = View.open("db")
+  _ = Store.open(db).add([pick, pick, pick])
+  Store.open(db).create_index("early", Predicate("id <= 2"))
+  view = View.open(db)
   verify(view.snapshot)
 
   var wrong = copy view.snapshot.manifest
@@ -19,10 +21,11 @@ test "an index with a line too many or too few is found" {
 }
 
 test "a history with an id that's missing, repeated or out of place is found" {
-  store.create("db", 3)
+  db = Location.create("db")
+  store.create(db, 3)
   pick = Pick { item: "bolt", shelf: "A-1", quantity: 5, priority: :high, status: :open }
-  _ = Store.open("db").add(List.filled(5, pick))
-  view = View.open("db")
+  _ = Store.open(db).add(List.filled(5, pick))
+  view = View.open(db)
   verify(view.snapshot)
 
   // The second page should have lines 4 and 5.

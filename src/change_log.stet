@@ -26,7 +26,7 @@ pub data Replay { lines: List<Line>, is_sealed: Bool }
 // Which of the two files is damaged.
 pub type Damage = log | receipt
 
-pub fn append(log_path: Path, receipt_path: Path, key: Size, change: Batch) {
+pub fn append(folder: io.Folder, log_path: Str, receipt_path: Str, key: Size, change: Batch) {
   // It only succeeds once the change and its receipt have been written and then synced.
   claim if succeeds { io.File.sync.calls.size == 2 and io.File.sync never failed }
   claim before io.File.sync(synced) {
@@ -38,8 +38,8 @@ pub fn append(log_path: Path, receipt_path: Path, key: Size, change: Batch) {
     io.File.write_at.calls.size == io.File.sync.calls.size and io.File.sync never failed
   }
 
-  log = io.open_to_write(log_path, create: false)
-  receipt = io.open_to_write(receipt_path, create: false)
+  log = folder.open_to_write(log_path, create: false)
+  receipt = folder.open_to_write(receipt_path, create: false)
   start = log.size()
   record = frame.encode(bytes.encode(change), key, start)
   log.write_at(start, record) catch e {

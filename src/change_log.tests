@@ -20,7 +20,7 @@ fn empty_log() -> Files {
 }
 
 fn append_lines(ids: [Id]) -> Files {
-  append("log", "receipt", 1, Batch { lines: lines_with(ids) })
+  append(io.Folder.open_to_edit("."), "log", "receipt", 1, Batch { lines: lines_with(ids) })
   read_files()
 }
 

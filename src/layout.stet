@@ -5,7 +5,6 @@
 //     data/N.log      the changes that the pages don't have yet
 //     data/N.receipt  where that log's last change ends
 import bytes
-import file_changes
 import file_trees
 import io
 import ./change_log { Replay }
@@ -29,15 +28,16 @@ pub Damaged is Shown {
   }
 }
 
-pub data Layout { folder: Path }
+pub data Layout { folder: io.Folder }
 
-pub fn Layout.manifest_path(self) -> Path { "{@folder}/manifest" }
-pub fn Layout.data_folder(self) -> Path { "{@folder}/data" }
-pub fn Layout.page_path(self, file: PageFile) -> Path { @data_path(page_name(file)) }
+// These paths are all below that folder.
+const manifest_path = "manifest"
+pub const data_folder = "data"
 
-pub fn Layout.log_path(self, number: Size) -> Path { @data_path(log_name(number)) }
-pub fn Layout.receipt_path(self, number: Size) -> Path { @data_path(receipt_name(number)) }
-fn Layout.data_path(self, name: Str) -> Path { "{@data_folder()}/{name}" }
+pub fn page_path(file: PageFile) -> Text { data_path(page_name(file)) }
+pub fn log_path(number: Size) -> Text { data_path(log_name(number)) }
+pub fn receipt_path(number: Size) -> Text { data_path(receipt_name(number)) }
+fn data_path(name: Str) -> Text { "{data_folder}/{name}" }
 fn log_name(number: Size) -> Text { "{number}.log" }
 fn receipt_name(number: Size) -> Text { "{number}.receipt" }
 fn page_name(file: PageFile) -> Text { "{file.number}.page" }
@@ -45,8 +45,8 @@ fn page_name(file: PageFile) -> Text { "{file.number}.page" }
 // Whether there's more than an interrupted `init` leaves. A store that has lost its manifest
 // counts.
 pub fn Layout.has_store(self) -> Bool {
-  if io.exists(@manifest_path()) { return true }
-  entries = io.list(@data_folder()) catch io.Error { reason: :missing | :not_folder, .. } {
+  if @folder.exists(manifest_path) { return true }
+  entries = @folder.list(data_folder) catch io.Error { reason: :missing | :not_folder, .. } {
     return false
   }
 
@@ -58,34 +58,34 @@ pub fn Layout.has_store(self) -> Bool {
 }
 
 pub fn Layout.read_manifest(self) -> Manifest {
-  path = @manifest_path()
-  contents = read_file(path)
-  payload = frame.decode_file(contents, manifest_file) else fail damaged(path)
-  bytes.try_decode<Manifest>(payload) else fail damaged(path)
+  path = manifest_path
+  contents = @read_file(path)
+  payload = frame.decode_file(contents, manifest_file) else fail @damaged(path)
+  bytes.try_decode<Manifest>(payload) else fail @damaged(path)
 }
 
 pub fn Layout.read_page(self, file: PageFile) -> List<Line> {
-  path = @page_path(file)
-  contents = read_file(path)
+  path = page_path(file)
+  contents = @read_file(path)
 
   // A page that's whole may still be another store's, or another copy's.
   if file.checksum is not none and frame.checksum_in(contents) != file.checksum {
-    fail damaged(path)
+    fail @damaged(path)
   }
 
-  payload = frame.decode_file(contents, file.number) else fail damaged(path)
-  batch = bytes.try_decode<Batch>(payload) else fail damaged(path)
+  payload = frame.decode_file(contents, file.number) else fail @damaged(path)
+  batch = bytes.try_decode<Batch>(payload) else fail @damaged(path)
   batch.lines
 }
 
 pub fn Layout.read_log(self, manifest: Manifest) -> Replay {
   number = manifest.log_file
-  contents = read_file(@log_path(number))
+  contents = @read_file(log_path(number))
   receipt = @read_receipt(manifest)
   change_log.replay(contents, receipt, manifest.log_key()) catch damage {
-    fail damaged(match damage {
-      :log => @log_path(number)
-      :receipt => @receipt_path(number)
+    fail @damaged(match damage {
+      :log => log_path(number)
+      :receipt => receipt_path(number)
     })
   }
 }
@@ -97,7 +97,7 @@ pub fn Layout.is_log_damaged(self, manifest: Manifest) -> Bool {
 }
 
 pub fn Layout.salvage_log(self, manifest: Manifest) -> List<Line> {
-  contents = io.read(@log_path(manifest.log_file)) catch io.Error { reason: :missing, .. } {
+  contents = @folder.read(log_path(manifest.log_file)) catch io.Error { reason: :missing, .. } {
     return []
   }
 
@@ -105,82 +105,83 @@ pub fn Layout.salvage_log(self, manifest: Manifest) -> List<Line> {
 }
 
 fn Layout.read_receipt(self, manifest: Manifest) -> List<u8>? {
-  path = @receipt_path(manifest.log_file)
+  path = receipt_path(manifest.log_file)
   if manifest.log_salt is none {
     // Earlier versions began a log with no receipt, or with an empty one.
-    receipt = io.read(path) catch io.Error { reason: :missing, .. } { return none }
+    receipt = @folder.read(path) catch io.Error { reason: :missing, .. } { return none }
     return if receipt.is_empty() { change_log.receipt_for(0, manifest.log_key()) } else { receipt }
   }
 
   // It's saved before a manifest names it, and then written in place. No crash changes its size.
-  receipt = read_file(path)
-  if receipt.size != change_log.receipt_size { fail damaged(path) }
+  receipt = @read_file(path)
+  if receipt.size != change_log.receipt_size { fail @damaged(path) }
   receipt
 }
 
 // Reads a file that the store has to have.
-fn read_file(path: Path) -> List<u8> {
-  io.read(path) catch io.Error { reason: :missing, .. } { fail Damaged.missing(path.display()) }
+fn Layout.read_file(self, path: Str) -> List<u8> {
+  @folder.read(path) catch io.Error { reason: :missing, .. } { fail @missing(path) }
 }
 
-fn damaged(path: Path) -> Damaged { :file(path.display()) }
+pub fn Layout.missing(self, path: Str) -> Damaged { :missing("{@folder.name}/{path}") }
+fn Layout.damaged(self, path: Str) -> Damaged { :file("{@folder.name}/{path}") }
 
 // The page isn't durable until `publish`. It replaces any file that a crash left with its number.
 pub fn Layout.write_page(self, number: Size, page: Batch) -> PageFile {
   contents = frame.encode(bytes.encode(page), number, 0)
   file = PageFile { number, line_count: page.lines.size, checksum: frame.checksum_in(contents) }
-  io.save(@page_path(file), contents, durable: false)
+  @folder.save(page_path(file), contents, durable: false)
   file
 }
 
 pub fn Layout.write_empty_log(self, number: Size, key: Size) {
-  io.save(@log_path(number), [])
-  io.save(@receipt_path(number), change_log.receipt_for(0, key))
+  @folder.save(log_path(number), [])
+  @folder.save(receipt_path(number), change_log.receipt_for(0, key))
 }
 
 // Switches the store to a manifest whose page files from `first_new_file` on were just written.
 pub fn Layout.publish(self, manifest: Manifest, first_new_file: Size) {
   // Its callers acknowledge a change and remove the old files, so it can't hide a failed save.
   claim if succeeds {
-    any io.save(path, _, _) returned _ { path == @manifest_path() }
+    any io.Folder.save(_, path, _, _, _) returned _ { path == manifest_path }
   }
 
   // The manifest is saved durably, and after the syncs of the new pages and of their names.
-  claim before io.save(_, _, is_durable) {
-    is_durable and io.sync_all returned _ and io.sync returned _
+  claim before io.Folder.save(_, _, _, _, is_durable) {
+    is_durable and io.Folder.sync_all returned _ and io.Folder.sync returned _
   }
 
-  claim before io.sync_all(paths) {
+  claim before io.Folder.sync_all(_, paths) {
     every file in manifest.page_files() {
-      if file.number >= first_new_file { paths.has(@page_path(file)) }
+      if file.number >= first_new_file { paths.has(page_path(file)) }
     }
   }
 
   new_files = manifest.page_files().filter(file => file.number >= first_new_file)
-  io.sync_all(new_files.map(file => @page_path(file)))
-  io.sync(@data_folder())
-  io.save(@manifest_path(), frame.encode(bytes.encode(manifest), manifest_file, 0))
+  @folder.sync_all(new_files.map(file => page_path(file)))
+  @folder.sync(data_folder)
+  @folder.save(manifest_path, frame.encode(bytes.encode(manifest), manifest_file, 0))
 }
 
-// Removes the pages, logs and receipts that the published manifest doesn't name.
+// Removes the pages, logs and receipts that the published manifest doesn't name, and what's left of
+// any save that was interrupted.
 pub fn Layout.remove_unused(self, manifest: Manifest) {
-  claim before io.remove(path, _) {
-    last Layout.data_path(_, name) returned named
-      and named == path
-      and not is_in_use(name, manifest)
+  claim before io.Folder.remove(_, path, _) {
+    last data_path(name) returned named and named == path and not is_in_use(name, manifest)
   }
 
   var used = Set.of(manifest.page_files().map(page_name))
   used.add(log_name(manifest.log_file))
   used.add(receipt_name(manifest.log_file))
-  for name in io.list_names(@data_folder()) {
+  for name in @folder.list_names(data_folder) {
     (number, kind) = name.cut('.')
     is_ours = number.to_u64() is not none and (kind == "page" or kind == "log" or kind == "receipt")
-    if is_ours and not used.has(name) { io.remove(@data_path(name), durable: false) }
+    if (is_ours or file_trees.is_unfinished(name)) and not used.has(name) {
+      @folder.remove(data_path(name), durable: false)
+    }
   }
 
-  _ = file_changes.remove_temps(@data_folder())
-  io.sync(@data_folder())
+  @folder.sync(data_folder)
 }
 
 spec fn is_in_use(name: Str, manifest: Manifest) -> Bool {

@@ -3,13 +3,15 @@ import ./line { Pick }
 
 with Fs, Disk, FileInfo, FileControl = FakeDisk.new()
 
+fn open_layout() -> Layout { Layout { folder: io.Folder.open_or_create("db") } }
+
 fn one_line() -> Batch {
   pick = Pick { item: "bolt", shelf: "A-1", quantity: 5, priority: :high, status: :open }
   Batch { lines: [Line { id: 1, pick }] }
 }
 
 fn publish_one_page(layout: Layout) -> Manifest {
-  io.make_folders(layout.data_folder())
+  layout.folder.make_folders(data_folder)
   var manifest = Manifest(10)
   layout.write_empty_log(manifest.log_file, manifest.log_key())
   number = manifest.new_file_number()
@@ -19,16 +21,16 @@ fn publish_one_page(layout: Layout) -> Manifest {
 }
 
 test "what's published survives a power cut" {
-  layout = Layout { folder: "db" }
-  manifest = publish_one_page(layout)
+  manifest = publish_one_page(open_layout())
   Disk.restart(each(0..10))
+  layout = open_layout()
   expect layout.read_manifest() == manifest
   expect layout.read_page(manifest.history[0]) == one_line().lines
   expect layout.read_log(manifest) == Replay { lines: [], is_sealed: true }
 }
 
 test "a page under another page's name is damage" {
-  layout = Layout { folder: "db" }
+  layout = open_layout()
   _ = publish_one_page(layout)
   io.rename("db/data/2.page", "db/data/3.page")
   expect layout.read_page(PageFile { number: 3, line_count: 1 }) fails Damaged.file(
@@ -37,7 +39,7 @@ test "a page under another page's name is damage" {
 }
 
 test "only the store's own unused files are removed" {
-  layout = Layout { folder: "db" }
+  layout = open_layout()
   manifest = publish_one_page(layout)
   for name in ["7.page", "8.log", "8.receipt", "notes.log", "2.page.bak"] {
     io.save("db/data/{name}", "x")

@@ -12,6 +12,7 @@ import ./condition { Condition }
 import ./index { Index, Predicate }
 import ./layout { Damaged, Layout }
 import ./line { Fetched, GivenStatus, Id, Label, Pick, Priority, Quantity }
+import ./location { Location }
 import ./manifest { PageLines }
 import ./pick_list { BadRow }
 import ./picking { Count, Mismatch }
@@ -92,8 +93,9 @@ claim never uses change_log.append except [Store.commit]
 
 // A path can come to lead to another store, so files are only reached through an open folder.
 claim never uses files except [
-  io.Folder.open_to_edit,
-  io.Folder.open_or_create,
+  Location.find,
+  Location.create,
+  Location.has_moved,
   io.Folder.subfolder,
   io.Folder.lock,
   io.Folder.exists,
@@ -114,9 +116,11 @@ claim never uses files except [
 
 claim never uses files except [
   files.read,
-  io.lock,
-  io.sync,
-  io.make_folders,
+  Location.find,
+  Location.create,
+  io.Folder.lock,
+  io.Folder.sync,
+  io.Folder.make_folders,
   change_log.append,
   Layout.write_page,
   Layout.write_empty_log,
@@ -124,7 +128,7 @@ claim never uses files except [
   Layout.remove_unused,
 ]
 
-fn run(folder: Path, command: Command) {
+fn run(location: Location, command: Command) {
   // Nothing is acknowledged until a change has been committed or a manifest published.
   claim before acknowledge(_) { Store.commit returned _ or Layout.publish returned _ }
 
@@ -133,46 +137,47 @@ fn run(folder: Path, command: Command) {
     command is :init(_) | :salvage or Layout.read_log returned _
   }
 
-  claim before change_log.append(_, _, _, _) { Layout.read_log returned _ }
+  claim before change_log.append(_, _, _, _, _) { Layout.read_log returned _ }
   claim before change_log.salvage(_, _) { command is :salvage }
 
   match command {
     :init(options) => {
-      store.create(folder, options.page_lines)
+      store.create(location, options.page_lines)
       acknowledge("created an empty store")
     }
     :add(item, shelf, quantity, AddOptions { priority, status: given }) => {
-      id = Store.open(folder).add([Pick { item, shelf, quantity, priority, status: given.status }])
+      id = Store.open(location)
+        .add([Pick { item, shelf, quantity, priority, status: given.status }])
       acknowledge("added line {id}")
     }
-    :add_all => add_all(folder)
+    :add_all => add_all(location)
     :set_status(status, ids) => {
       distinct_ids = Set.of(ids)
-      Store.open(folder).set_status(distinct_ids, status)
+      Store.open(location).set_status(distinct_ids, status)
       acknowledge("set {distinct_ids.size.with_noun("line", "lines")} to {status.name}")
     }
-    :take_lines(picker, filter, options) => take_lines(folder, picker, filter, options)
+    :take_lines(picker, filter, options) => take_lines(location, picker, filter, options)
     :confirm(picker, id, count, options) => {
-      confirmation = Store.open(folder).confirm(picker, id, count, options.rest)
+      confirmation = Store.open(location).confirm(picker, id, count, options.rest)
       acknowledge("line {id} {describe(confirmation)}")
     }
     :release(picker) => {
-      count = Store.open(folder).release(picker)
+      count = Store.open(location).release(picker)
       acknowledge("released {count.with_noun("line", "lines")}")
     }
-    :query(filter, options) => query(folder, filter, options)
+    :query(filter, options) => query(location, filter, options)
     :create_index(name, source) => {
       predicate = Predicate(source)
-      Store.open(folder).create_index(name, predicate)
+      Store.open(location).create_index(name, predicate)
       acknowledge("created index {name}")
     }
     :drop_index(name) => {
-      Store.open(folder).drop_index(name)
+      Store.open(location).drop_index(name)
       acknowledge("dropped index {name}")
     }
-    :indexes => list_indexes(folder)
-    :verify => verify(folder)
-    :salvage => if store.salvage(folder) is some(kept) {
+    :indexes => list_indexes(location)
+    :verify => verify(location)
+    :salvage => if store.salvage(location) is some(kept) {
       acknowledge("salvaged: {kept.with_noun("line", "lines")} kept")
     } else {
       io.write_stdout("the log is sound\n")
@@ -183,18 +188,18 @@ fn run(folder: Path, command: Command) {
 fn acknowledge(message: Str) { io.write_stdout("{message}\n") }
 
 // Reads all of the input first, so that a slow writer doesn't hold up other commands.
-fn add_all(folder: Path) {
+fn add_all(location: Location) {
   picks = pick_list.read(() => io.read_stdin_chunk())
   count = picks.size
-  first = Store.open(folder).add(picks)
+  first = Store.open(location).add(picks)
   acknowledge(
     if count == 0 { "added no lines" } else { "added lines {first} to {first + count - 1}" }
   )
 }
 
-fn take_lines(folder: Path, picker: Label, filter_text: Text?, options: TakeOptions) {
+fn take_lines(location: Location, picker: Label, filter_text: Text?, options: TakeOptions) {
   filter = parse_filter(filter_text)
-  (lines, used) = Store.open(folder).take_lines(picker, filter, options.count, not options.scan)
+  (lines, used) = Store.open(location).take_lines(picker, filter, options.count, not options.scan)
   var answer = ""
   for line in lines { answer.add("{line.row()}\n") }
   answer.add("# {lines.size} taken, {search_method(used)}")
@@ -215,14 +220,14 @@ fn search_method(used: Index?) -> Text {
   if used is some(index) { "used index {index.name}" } else { "scanned everything" }
 }
 
-fn query(folder: Path, filter_text: Text?, options: QueryOptions) {
+fn query(location: Location, filter_text: Text?, options: QueryOptions) {
   // It asks once, of the store that it opened, with the filter and the option that it was given.
   claim if succeeds { Snapshot.query returned _ }
   claim before Snapshot.query(snapshot, asked, may_use_index, _) {
     not Snapshot.query called
       and may_use_index == not options.scan
       and (any View.open(opened) returned view {
-        opened == folder and identical(view.snapshot, snapshot)
+        identical(opened, location) and identical(view.snapshot, snapshot)
       })
       and if filter_text is some(text) {
         any syntax.parse(source) returned parsed { source == text and identical(parsed, asked) }
@@ -232,7 +237,7 @@ fn query(folder: Path, filter_text: Text?, options: QueryOptions) {
   }
 
   filter = parse_filter(filter_text)
-  view = View.open(folder)
+  view = View.open(location)
   io.with_stdout(print => {
     var matched = 0
     used = view.snapshot.query(filter, not options.scan, line => {
@@ -245,8 +250,8 @@ fn query(folder: Path, filter_text: Text?, options: QueryOptions) {
   })
 }
 
-fn list_indexes(folder: Path) {
-  view = View.open(folder)
+fn list_indexes(location: Location) {
+  view = View.open(location)
   for index in view.snapshot.manifest.indexes {
     var size = 0
     pages = if index.is_outdated() { view.snapshot.manifest.history } else { index.pages }
@@ -256,17 +261,35 @@ fn list_indexes(folder: Path) {
   }
 }
 
-fn verify(folder: Path) {
-  view = View.open(folder)
+fn verify(location: Location) {
+  view = View.open(location)
   audit.verify(view.snapshot)
   lines = view.snapshot.last_id.with_noun("line", "lines")
   indexes = view.snapshot.manifest.indexes.size.with_noun("index", "indexes")
   io.write_stdout("ok: {lines}, {indexes}\n")
 }
 
+data Moved {}
+
+fn run_at(path: Path, command: Command) {
+  location = if command is :init(_) { Location.create(path) } else { Location.find(path) }
+  run(location, command) catch failure {
+    if failure is io.Error(e) and e.reason is :full {
+      store.free_room(location) catch _ {}
+    }
+
+    // A store that was removed looks damaged, and the report would name its replacement's files.
+    if failure is Damaged(_) | Refusal(:no_store) and location.has_moved() { fail Moved {} }
+    fail failure
+  }
+}
+
 fn main() -> u8 {
+  // The path is opened once, so all of a command's work is in one folder.
+  claim Location.find.calls.size + Location.create.calls.size <= 1
+
   options = cli.read<Options>("picks") catch e { return cli.report(e) }
-  run(options.store.path(), options.command) catch failure {
+  run_at(options.store.path(), options.command) catch failure {
     return match failure {
       Refusal(refusal) => io.report(exit_refused, "picks: {refusal}")
       Mismatch(mismatch) => io.report(exit_refused, "picks: {mismatch}")
@@ -275,13 +298,8 @@ fn main() -> u8 {
         "picks: column {e.column} of the condition: {unquoted_line(e.message)}",
       )
       BadRow(row) => io.report(exit_bad_input, "picks: row {row.number}: {row.problem.message}")
-      io.Error(e) => {
-        if e.reason is :full {
-          store.free_room(options.store.path()) catch _ {}
-        }
-
-        io.report(exit_io_failed, "picks: {e}")
-      }
+      io.Error(e) => io.report(exit_io_failed, "picks: {e}")
+      Moved(_) => io.report(exit_io_failed, "picks: the store's folder was moved or replaced")
       Damaged(e) => io.report(exit_damaged, "picks: {e}")
     }
   }

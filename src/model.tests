@@ -5,6 +5,7 @@ import system { FakeDisk }
 import ./audit
 import ./index { Predicate }
 import ./line { GivenStatus, Id, Line, Pick, Priority }
+import ./location { Location }
 import ./store { Refusal, Store, View }
 import ./syntax
 
@@ -42,6 +43,7 @@ type Step =
 data Model { lines: List<Line> = [], indexes: List<Filter> = [] }
 
 fn Model.take_step(edit self, step: Step) {
+  db = Location.find("db")
   match step {
     :add(kinds) => {
       picks = kinds.map(((priority, given)) => Pick {
@@ -52,29 +54,29 @@ fn Model.take_step(edit self, step: Step) {
         status: given.status,
       })
 
-      expect Store.open("db").add(picks) == @lines.size + 1
+      expect Store.open(db).add(picks) == @lines.size + 1
       for pick in picks { @lines.push(Line { id: @lines.size + 1, pick }) }
     }
     :set_status(choices, given) => {
       unknown = @lines.size + 1
       ids: List<Id> = choices.map(choice => Int(choice) % unknown + 1)
       if ids.has(unknown) {
-        expect Store.open("db").set_status(Set.of(ids), given) fails Refusal.no_line(_)
+        expect Store.open(db).set_status(Set.of(ids), given) fails Refusal.no_line(_)
       } else {
-        Store.open("db").set_status(Set.of(ids), given)
+        Store.open(db).set_status(Set.of(ids), given)
         for id in ids { @lines[id - 1].pick.status = given.status }
       }
     }
     :toggle_index(filter) => if @indexes.has(filter) {
-      Store.open("db").drop_index(filter.name)
+      Store.open(db).drop_index(filter.name)
       @indexes.retain(other => other != filter)
     } else {
-      Store.open("db").create_index(filter.name, Predicate(filter.source))
+      Store.open(db).create_index(filter.name, Predicate(filter.source))
       @indexes.push(filter)
     }
     :power_cut(seed) => Disk.restart(seed)
     :torn_write => {
-      log_file = View.open("db").snapshot.manifest.log_file
+      log_file = View.open(db).snapshot.manifest.log_file
       io.open_to_write("db/data/{log_file}.log").add("part of a change")
     }
   }
@@ -85,7 +87,8 @@ fn Model.matching(self, filter: Filter) -> List<Line> {
 }
 
 fn Model.compare(self) {
-  view = View.open("db")
+  db = Location.find("db")
+  view = View.open(db)
   for filter in Filter.all {
     var found = List<Line>()
     used = view.snapshot.query(syntax.parse(filter.source), true, line => found.push(line))
@@ -113,7 +116,7 @@ type SmallPage = Int where 1 <= it <= 12
 
 test "a store agrees with a plain list" (page_lines: SmallPage, steps: List<Step>) {
   set_time_limit(120s)
-  store.create("db", page_lines)
+  store.create(Location.create("db"), page_lines)
   var model = Model {}
   for step in steps {
     model.take_step(step)

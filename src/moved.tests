@@ -150,7 +150,7 @@ test "a command that waits for its turn or its input keeps to its store" with sc
 
     swap.apply()
     writer.close_input()
-    expect writer.wait_for_exit(1s) is none
+    if swap is not :remove { expect writer.wait_for_exit(1s) is none }
     _ = take turn
     exit_code = writer.wait_for_exit(1s)
     expect store_files(swap.placed_in) == second

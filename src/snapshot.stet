@@ -10,7 +10,7 @@ import ./page { Changes, is_in_order }
 import ./picking { Count, Shortlist, has_no_repeats, is_by_urgency, is_in_or_behind }
 
 pub type Snapshot {
-  pub readonly layout: Layout,
+  pub readonly layout: read Layout,
   pub readonly manifest: Manifest,
   pub readonly last_id: Size,       // every id from 1 to this one has a line
   pub readonly logged_lines: Size,  // counts a line each time that it's in the log
@@ -46,6 +46,8 @@ pub spec fn Snapshot.is_current_page(self, number: Int, lines: [Line], disk: Con
 }
 
 pub fn Snapshot.new(layout: Layout, manifest: Manifest) -> Snapshot {
+  from layout
+
   last_id = count_lines(manifest.history)
   Snapshot { layout, manifest, last_id, logged_lines: 0, changes: Map() }
 }
@@ -66,7 +68,8 @@ pub fn Snapshot.apply(edit self, take lines: List<Line>) {
 }
 
 // The same log, over a manifest that has the same history.
-pub fn Snapshot.with_manifest(self, manifest: Manifest) -> Snapshot {
+pub fn Snapshot.with_manifest(take self, manifest: Manifest) -> Snapshot {
+  from self
   proved require manifest.page_lines == @manifest.page_lines
 
   Snapshot { ..self, manifest }

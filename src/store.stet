@@ -4,8 +4,9 @@ import ./change_log
 import ./condition { Condition, satisfies }
 import ./contents { Contents, agrees, is_on_disk, is_sound, stored }
 import ./index { Index, Predicate, entries }
-import ./layout { Damaged, Layout }
+import ./layout { Damaged, Layout, data_folder, log_path, receipt_path }
 import ./line { Batch, Fetched, GivenStatus, Id, Label, Line, Pick, with_status }
+import ./location { Location }
 import ./manifest { Manifest, PageLines }
 import ./picking { Count }
 import ./snapshot { Snapshot }
@@ -32,25 +33,24 @@ pub unique type Store { _turn: io.Lock, snapshot: Snapshot }
 pub unique type View { _pin: io.Lock, pub readonly snapshot: Snapshot }
 
 // The store's folder has been locked, and not as a reader.
-spec fn has_turn(folder: Path) -> Bool {
-  any io.lock(path, _, is_shared) returned _ { path == turn_path(folder) and not is_shared }
+spec fn has_turn(layout: Layout) -> Bool {
+  any io.Folder.lock(folder, _, is_shared) returned _ {
+    identical(folder, layout.folder) and not is_shared
+  }
 }
 
-fn turn_path(folder: Path) -> Path { "{folder}/" }
-
-pub fn create(folder: Path, page_lines: PageLines) {
+pub fn create(location: Location, page_lines: PageLines) {
   claim before Layout.publish(_, first, _) {
     every disk: Contents { is_sound(first, disk) }
   }
 
   claim before Layout.publish(_, first, _) { first.is_numbered() }
-  claim before Layout.write_empty_log(_, _, _) { has_turn(folder) }
+  claim before Layout.write_empty_log(layout, _, _) { has_turn(layout) }
 
-  layout = Layout { folder }
+  layout = location.layout else fail Refusal.no_store
   manifest = Manifest(page_lines)
-  io.make_folders(folder)
-  _turn = io.lock(turn_path(folder))
-  io.make_folders(layout.data_folder())
+  _turn = layout.folder.lock()
+  layout.folder.make_folders(data_folder)
   if layout.has_store() { fail Refusal.store_exists }
 
   layout.write_empty_log(manifest.log_file, manifest.log_key())
@@ -59,33 +59,33 @@ pub fn create(folder: Path, page_lines: PageLines) {
 
 // Waits for this command's turn, and recovers from any crash of an earlier one. Recovery is just a
 // checkpoint, which copies the log's whole changes to new files, so it's safe to interrupt.
-pub fn Store.open(folder: Path) -> Store {
+pub fn Store.open(location: Location) -> Store {
   // No change goes into a log that a crash or a failure left unsealed.
   claim if succeeds {
     (any load(_) returned loaded { loaded.1 }) or Store.checkpoint returned _
   }
 
-  var (store, is_sealed) = load(folder)
+  var (store, is_sealed) = load(location)
   if not is_sealed { store.checkpoint() }
   store.rebuild_outdated()
   store
 }
 
 // Recovers too, so that what it shows can't be lost later. It can still read from a full disk.
-pub fn View.open(folder: Path) -> View {
-  var (store, is_sealed) = load(folder)
+pub fn View.open(location: Location) -> View {
+  var (store, is_sealed) = load(location)
   if is_sealed or store.try_checkpoint() {
     store.rebuild_outdated() catch e { Log.line("picks: warning: rebuilding an index failed: {e}") }
   }
 
-  pin = io.lock("{store.snapshot.layout.data_folder()}/", shared: true)
+  pin = store.snapshot.layout.folder.subfolder(data_folder).lock(shared: true)
   View { _pin: pin, snapshot: take store.snapshot }
 }
 
 // Also returns whether the log is sealed.
-fn load(folder: Path) -> (Store, Bool) {
+fn load(location: Location) -> (Store, Bool) {
   // Nothing is read until it's this command's turn.
-  claim before Layout.read_log(_, _) { has_turn(folder) }
+  claim before Layout.read_log(layout, _) { has_turn(layout) }
 
   // The store is the manifest that was read, with the last state of each line in its log.
   claim if succeeds {
@@ -104,22 +104,22 @@ fn load(folder: Path) -> (Store, Bool) {
     }
   }
 
-  var store = load_without_log(folder)
+  var store = load_without_log(location)
   replay = store.snapshot.layout.read_log(store.snapshot.manifest)
   store.snapshot.apply(take replay.lines)
   (store, replay.is_sealed)
 }
 
 // Waits for this command's turn, and returns the store as its last checkpoint left it.
-fn load_without_log(folder: Path) -> Store {
-  claim before Layout.read_manifest(_) { has_turn(folder) }
+fn load_without_log(location: Location) -> Store {
+  claim before Layout.read_manifest(layout) { has_turn(layout) }
 
-  layout = Layout { folder }
+  layout = location.layout else fail Refusal.no_store
   if not layout.has_store() { fail Refusal.no_store }
-  turn = io.lock(turn_path(folder))
+  turn = layout.folder.lock()
 
   // The last command may have been killed between renaming a new manifest and syncing its name.
-  io.sync(folder)
+  layout.folder.sync()
 
   Store { _turn: turn, snapshot: Snapshot(layout, layout.read_manifest()) }
 }
@@ -127,9 +127,9 @@ fn load_without_log(folder: Path) -> Store {
 // Gives up a damaged log from its first change that isn't whole. Returns how many lines the store
 // then has, or none if the log is sound. Like recovery, it's a checkpoint, so it's safe to
 // interrupt.
-pub fn salvage(folder: Path) -> Size? {
-  claim before Layout.read_log(_, _) { has_turn(folder) }
-  claim before Layout.salvage_log(_, _) { has_turn(folder) }
+pub fn salvage(location: Location) -> Size? {
+  claim before Layout.read_log(layout, _) { has_turn(layout) }
+  claim before Layout.salvage_log(layout, _) { has_turn(layout) }
 
   // Only damage makes it give up a log, and never a read that failed.
   claim before Store.checkpoint(_) { Layout.read_log failed Damaged(_) }
@@ -157,15 +157,14 @@ pub fn salvage(folder: Path) -> Size? {
     }
   }
 
-  var store = load_without_log(folder)
+  var store = load_without_log(location)
   layout = store.snapshot.layout
   if not layout.is_log_damaged(store.snapshot.manifest) { return none }
 
-  data_folder = layout.data_folder()
-  if not io.exists(data_folder) {
+  if not layout.folder.exists(data_folder) {
     // Any pages were lost along with the log, and can't be said to be kept.
-    if store.snapshot.last_id > 0 { fail Damaged.missing(data_folder.display()) }
-    io.make_folders(data_folder)
+    if store.snapshot.last_id > 0 { fail layout.missing(data_folder) }
+    layout.folder.make_folders(data_folder)
   }
 
   // An old manifest's log looks lost too, and the checkpoint would remove every newer page.
@@ -420,7 +419,7 @@ pub fn Store.create_index(take self, name: Label, predicate: Predicate) {
   position = next.indexes.size
   next.indexes.push(Index(name, predicate))
   @write_index(edit next, position)
-  @switch_to(@snapshot.with_manifest(next))
+  @switch_to((copy @snapshot).with_manifest(next))
 }
 
 // An index that can't be rebuilt stays unused, so that a full disk or a damaged page doesn't stop
@@ -472,7 +471,7 @@ fn Store.rebuild_index(edit self, position: Size) {
   outdated = @snapshot.manifest.indexes[position]
   next.indexes[position] = Index(outdated.name, outdated.predicate)
   @write_index(edit next, position)
-  @switch_to(@snapshot.with_manifest(next))
+  @switch_to((copy @snapshot).with_manifest(next))
 }
 
 // Fills the empty index at `position` from the history's pages.
@@ -520,7 +519,7 @@ pub fn Store.drop_index(take self, name: Label) {
   var next = copy @snapshot.manifest
   position = next.find_index(name) else fail Refusal.no_index(name)
   _ = next.indexes.remove(position)
-  @switch_to(@snapshot.with_manifest(next))
+  @switch_to((copy @snapshot).with_manifest(next))
 }
 
 // Uses up the store, since a failure may leave the log unsealed, and only `open` recovers from
@@ -529,14 +528,15 @@ fn Store.commit(take self, take change: Batch) {
   // It only succeeds once this very change is in the log.
   claim if succeeds {
     (old change).lines.is_empty()
-      or any change_log.append(_, _, _, logged) returned _ { logged == old change }
+      or any change_log.append(_, _, _, _, logged) returned _ { logged == old change }
   }
 
   spec was = old @snapshot
-  claim before change_log.append(log, receipt, key, _) {
-    key == was.manifest.log_key()
-      and log == was.layout.log_path(was.manifest.log_file)
-      and receipt == was.layout.receipt_path(was.manifest.log_file)
+  claim before change_log.append(folder, log, receipt, key, _) {
+    identical(folder, was.layout.folder)
+      and key == was.manifest.log_key()
+      and log == log_path(was.manifest.log_file)
+      and receipt == receipt_path(was.manifest.log_file)
   }
 
   // A checkpoint replaces the log, so it has to be given this change as well as the earlier ones.
@@ -551,7 +551,7 @@ fn Store.commit(take self, take change: Batch) {
   layout = @snapshot.layout
   log_file = @snapshot.manifest.log_file
   log_key = @snapshot.manifest.log_key()
-  change_log.append(layout.log_path(log_file), layout.receipt_path(log_file), log_key, change)
+  change_log.append(layout.folder, log_path(log_file), receipt_path(log_file), log_key, change)
   @snapshot.apply(take change.lines)
   if @snapshot.logged_lines >= @snapshot.manifest.page_lines { _ = @try_checkpoint() }
 }
@@ -572,7 +572,7 @@ fn Store.try_checkpoint(edit self) -> Bool {
 
 // For after a command has run out of room. What it wrote would otherwise keep the disk full, and
 // stop the checkpoint that would remove it.
-pub fn free_room(folder: Path) { load_without_log(folder).free_room() }
+pub fn free_room(location: Location) { load_without_log(location).free_room() }
 
 fn Store.free_room(self) {
   // A failed publish may still have replaced the manifest, so this goes by the one on the disk.
@@ -733,6 +733,7 @@ fn Store.switch_to(edit self, take next: Snapshot) {
 // If a view is open, it may need the old files, so they're left for a later command to remove.
 fn Store.remove_unused(self) {
   layout = @snapshot.layout
-  _no_views = io.lock("{layout.data_folder()}/", 0s) catch io.Error { reason: :busy, .. } { return }
+  data = layout.folder.subfolder(data_folder)
+  _no_views = data.lock(0s) catch io.Error { reason: :busy, .. } { return }
   layout.remove_unused(@snapshot.manifest)
 }
