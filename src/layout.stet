@@ -123,8 +123,15 @@ fn Layout.read_file(self, path: Str) -> List<u8> {
   @folder.read(path) catch io.Error { reason: :missing, .. } { fail @missing(path) }
 }
 
-pub fn Layout.missing(self, path: Str) -> Damaged { :missing("{@folder.name}/{path}") }
-fn Layout.damaged(self, path: Str) -> Damaged { :file("{@folder.name}/{path}") }
+pub fn Layout.missing(self, path: Str) -> Damaged { :missing(@full_name(path)) }
+fn Layout.damaged(self, path: Str) -> Damaged { :file(@full_name(path)) }
+
+// A file is reported under the same name whether or not the store's path ends in `/.`.
+fn Layout.full_name(self, path: Str) -> Text {
+  var folder = @folder.name[..]
+  while folder.strip_suffix("/.") is some(shorter) { folder = shorter }
+  "{folder}/{path}"
+}
 
 // The page isn't durable until `publish`. It replaces any file that a crash left with its number.
 pub fn Layout.write_page(self, number: Size, page: Batch) -> PageFile {
