@@ -41,3 +41,16 @@ test "input that's cut inside a row adds nothing, and names the row" (seed: u64)
     }
   })
 }
+
+const mark = "\u{feff}"
+
+test "joined exports that each begin with a mark have the same item" with scenarios {
+  scenarios.run(main.main, autostart: false, () => {
+    _ = picks("init")
+    expect picks("add-all", "{mark}bolt\tA-1\t5\r\n{mark}{mark}bolt\tA-2\t40\r\n")
+      == "added lines 1 to 2\n"
+    expect picks("query 'item = bolt'")
+      == "1\tbolt\tA-1\t5\tnormal\topen\n2\tbolt\tA-2\t40\tnormal\topen\n"
+        + "# 2 matched, scanned everything\n"
+  })
+}
