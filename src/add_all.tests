@@ -1,7 +1,7 @@
 // Cuts drawn pick lists at every byte. A line that's added has to be a row as it was sent.
 import random { Rng }
 import server/scenarios { CommandResult, run_command }
-import ./helpers { picks }
+import ./helpers { picks, picks_in }
 import ./main
 
 // `sent` has the row's line break, and `shown` is what a query prints after the id.
@@ -52,5 +52,30 @@ test "joined exports that each begin with a mark have the same item" with scenar
     expect picks("query 'item = bolt'")
       == "1\tbolt\tA-1\t5\tnormal\topen\n2\tbolt\tA-2\t40\tnormal\topen\n"
         + "# 2 matched, scanned everything\n"
+  })
+}
+
+// A list with marks at the start of some rows, and now and then one anywhere else.
+fn draw_list(edit rng: Rng) -> Text {
+  rows = List.filled_by(rng.below(4), _ => "{mark.repeat(rng.below(3))}{Row.draw(edit rng).sent}")
+  var list = rows.join("")
+  at = rng.below(list.size + 1)
+  if rng.below(4) == 0 { list.insert(list.first_bytes(at).size, mark) }
+  list
+}
+
+test "lists that are accepted one at a time add the same lines when they're joined" (seed: u64)
+    with scenarios {
+  scenarios.run(main.main, autostart: false, () => {
+    var rng = random.new(seed), joined = ""
+    for folder in ["db", "apart"] { _ = picks_in(folder, "init") }
+    for _ in 0..5 {
+      list = draw_list(edit rng)
+      if run_command("apart add-all", input: list).exit_code == 0 { joined.add(list) }
+    }
+
+    _ = picks("add-all", joined)
+    expect picks("query") == picks_in("apart", "query")
+    expect not picks("query").contains(mark)
   })
 }

@@ -20,7 +20,15 @@ pub type Priority = low | normal | high | urgent
 // The name of an item, a shelf or a picker.
 pub type Label = Text where is_label(it), "can't be empty or have control characters"
 
+// A spreadsheet often begins its export with this invisible character.
+pub const byte_order_mark = "\u{feff}"
+
+// A label with a mark looks like one without, but doesn't match it. Stored lines may still have one.
+pub fn has_mark(text: Str) -> Bool { text.contains(byte_order_mark) }
+
 pub data Pick { item: Label, shelf: Label, quantity: Quantity, priority: Priority, status: Status }
+
+pub spec fn is_unmarked(pick: Pick) -> Bool { not has_mark(pick.item) and not has_mark(pick.shelf) }
 
 // A pick that has been given its place in the history.
 pub data Line {

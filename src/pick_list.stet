@@ -2,9 +2,7 @@
 // and a status, with tabs between them. It ends with LF or CRLF.
 import streams
 import system
-import ./line { GivenStatus, Label, Pick, Priority, Quantity }
-
-const byte_order_mark = "\u{feff}"
+import ./line { GivenStatus, Label, Pick, Priority, Quantity, byte_order_mark, is_unmarked }
 
 pub table Problem | message: LogLine {
   cut_short       | "it doesn't end with a line break, so the input may have been cut short"
@@ -21,7 +19,7 @@ pub data BadRow { number: Int, problem: Problem }
 // `next_chunk` returns the list a piece at a time, and then none.
 pub fn read<E>(next_chunk: fn() -> List<u8>? fails E) -> List<Pick> {
   claim if succeeds {
-    every pick in result { pick.status is not :taken }
+    every pick in result { pick.status is not :taken and is_unmarked(pick) }
   }
 
   var rows = streams.LineReader(system.no_limit), picks = List<Pick>()

@@ -5,7 +5,7 @@ import ./condition { Condition, satisfies }
 import ./contents { Contents, agrees, is_on_disk, is_sound, stored }
 import ./index { Index, Predicate, entries }
 import ./layout { Damaged, Layout, data_folder, log_path, receipt_path }
-import ./line { Batch, Fetched, GivenStatus, Id, Label, Line, Pick, with_status }
+import ./line { Batch, Fetched, GivenStatus, Id, Label, Line, Pick, has_mark, is_unmarked, with_status }
 import ./location { Location }
 import ./manifest { Manifest, PageLines }
 import ./picking { Count }
@@ -177,7 +177,7 @@ pub fn salvage(location: Location) -> Size? {
 
 // Adds all of the picks or none, and returns the first one's id. The others' ids follow it.
 pub fn Store.add(take self, take picks: List<Pick>) -> Id {
-  proved require every pick in picks { pick.status is not :taken }
+  proved require every pick in picks { pick.status is not :taken and is_unmarked(pick) }
 
   // What's committed is these picks, under the ids that follow the last one.
   claim if succeeds {
@@ -309,6 +309,8 @@ pub fn Store.confirm(
   fetched: Fetched,
   rest_shelf: Label?,
 ) -> Confirmation {
+  proved require if rest_shelf is some(shelf) { not has_mark(shelf) }
+
   // One change holds the picker's own taken line, as confirmed, and any rest.
   spec was = old @snapshot
   claim if succeeds { Store.commit returned _ }
