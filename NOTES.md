@@ -19,6 +19,7 @@ None.
 13. Of any two different shelves, exactly one comes first.
 14. If one shelf comes before a second, and the second before a third, the first comes before the third.
 15. No command touches a store that's put in place of the one that it opened.
+16. Lists that `add-all` accepts one at a time add the same lines when they're joined.
 
 ## Other rules
 - Ids count from 1 with no gaps. The engine gives them, so an `add` that was never acknowledged should be looked for before it's sent again.
@@ -31,6 +32,7 @@ None.
 - An index is declared or dropped by durably replacing the manifest before it's acknowledged, and not through the log.
 - A quantity is at least 1. A new line is `open` and `normal` unless it says otherwise.
 - An item, a shelf, a picker or an index's name can't be empty or have control characters. Case matters, there and in conditions.
+- Only items and shelves are checked for byte-order marks. A picker, an index's name and a condition may have one. The rest of a short pick keeps any mark in its item.
 - Of the indexes that cover a query, it uses the one that was smallest at the last checkpoint or when it was built, and the oldest if they tie.
 - The search for an implication gives up after 5,000 cases, and that index isn't used. Parentheses nest at most 200 deep.
 - A command opens its store's folder when it begins, before it waits for its input or its turn. If there's no folder then, it finds no store.

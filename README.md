@@ -32,6 +32,8 @@ A query prints id, item, shelf, quantity, priority and status, with tabs between
 
 Every row for `add-all` has to end in LF or CRLF, even the last, so input that's cut inside a row adds nothing. A cut between rows can't be noticed, so check the ids that it prints against the number of rows that you sent.
 
+`add-all` drops any byte-order marks (U+FEFF) at the start of a row, so spreadsheet exports can be joined with `cat`. A mark anywhere else in an item or a shelf is refused with 2, by `add` and `--rest` too. Lines that an earlier version stored with one keep it, and work as before.
+
 A change is acknowledged when its command prints its message.
 
 | Exit code | Meaning |
@@ -143,6 +145,7 @@ Queries
 
 Changes
 - `add` commits the given picks under the ids that follow the last one, and `set-status` commits the named lines with the new status. It empties the picker and the fetched count just where the status changes, and alters nothing else. Neither commits a taken line.
+- No item or shelf from `add` or `add-all`, and no shelf from `--rest`, reaches the store with a byte-order mark in it.
 - A commit succeeds only after two writes, each followed by its sync. That they hold the change and its receipt is only tested. Any checkpoint that follows includes the change.
 - If the log is found to need recovery, no change is made until recovery has succeeded. Telling whether it's needed is only tested.
 - Every manifest that's saved leaves each index with exactly the qualifying lines of the history, however many indexes there are. The exception is an index that's still outdated. A new index isn't outdated, and no other becomes so.
@@ -177,6 +180,7 @@ Salvage
 ## What's only tested
 - That acknowledged changes survive, and that others are whole or absent. The tests simulate kills, power cuts and failing disks at the file operations of each kind of write and of recovery, compare the store with a plain list, and kill the real program at random.
 - That input which is cut inside a row adds nothing. Drawn lists are cut at every byte.
+- That marks at the start of a row are dropped, and that joined lists add the same lines as they do one at a time.
 - That a write which fills the disk gives its room back.
 - That commands which run at once take turns, and that a running query keeps its files. Four real pickers also work at once and are killed at random, and each line must be fetched by just one.
 - That a command finishes in its own store, or exits with 3, if another is swapped in. The tests move, relink or remove the folder before each file operation of each command.

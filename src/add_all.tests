@@ -1,7 +1,7 @@
 // Cuts drawn pick lists at every byte. A line that's added has to be a row as it was sent.
 import random { Rng }
 import server/scenarios { CommandResult, run_command }
-import ./helpers { picks, picks_in }
+import ./helpers { failure, picks, picks_in, store_files }
 import ./main
 
 // `sent` has the row's line break, and `shown` is what a query prints after the id.
@@ -52,6 +52,32 @@ test "joined exports that each begin with a mark have the same item" with scenar
     expect picks("query 'item = bolt'")
       == "1\tbolt\tA-1\t5\tnormal\topen\n2\tbolt\tA-2\t40\tnormal\topen\n"
         + "# 2 matched, scanned everything\n"
+  })
+}
+
+test "a mark anywhere else in a new item or shelf is refused" with scenarios {
+  scenarios.run(main.main, autostart: false, () => {
+    for command in ["init", "add bolt A-1 5", "take ann"] { _ = picks(command) }
+    before = store_files()
+    expect run_command("db add-all", input: "bolt\tA-3\t1\nbolt\t{mark}A-4\t1\n")
+      == failure(2, "row 2: an item or a shelf can't have a byte-order mark (U+FEFF)")
+    for label in ["{mark}A", "A{mark}1", "A{mark}", "{mark}"] {
+      for command in ["add {label} A-1 5", "add bolt {label} 5", "confirm ann 1 2 --rest {label}"] {
+        outcome = run_command("db {command}")
+        expect outcome.exit_code == 2 and outcome.stderr.contains("byte-order mark")
+      }
+    }
+
+    expect store_files() == before
+  })
+}
+
+test "marks with no line break after them are a cut row" with scenarios {
+  scenarios.run(main.main, autostart: false, () => {
+    _ = picks("init")
+    expect run_command("db add-all", input: "bolt\tA-1\t5\n{mark.repeat(each(1, 2))}")
+      == failure(2, "row 2: it doesn't end with a line break, so the input may have been cut short")
+    expect run_command("db add-all", input: mark).exit_code == 2
   })
 }
 

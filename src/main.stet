@@ -11,7 +11,7 @@ import ./change_log
 import ./condition { Condition }
 import ./index { Index, Predicate }
 import ./layout { Damaged, Layout }
-import ./line { Fetched, GivenStatus, Id, Label, Pick, Priority, Quantity }
+import ./line { Fetched, GivenLabel, GivenStatus, Id, Label, Pick, Priority, Quantity }
 import ./location { Location }
 import ./manifest { PageLines }
 import ./pick_list { BadRow }
@@ -30,7 +30,7 @@ data Options { store: cli.File, command: Command }
 
 type Command =
   | init(InitOptions)  // create an empty store
-  | add(item: Label, shelf: Label, quantity: Quantity, AddOptions)  // add a line
+  | add(item: GivenLabel, shelf: GivenLabel, quantity: Quantity, AddOptions)  // add a line
   | add_all  // add a line for each row of standard input
   | set_status(status: GivenStatus, ids: Ids)  // change the status of some lines
   // give a picker the most urgent open lines
@@ -56,7 +56,7 @@ data TakeOptions {
 }
 
 data ConfirmOptions {
-  rest: Label?,  // if it's short, add a line for the rest on this shelf
+  rest: GivenLabel?,  // if it's short, add a line for the rest on this shelf
 }
 
 data QueryOptions {

@@ -120,3 +120,39 @@ test "a store from before pickers keeps its indexes, and hands out its lines" wi
     expect picks("verify") == "ok: 4 lines, 2 indexes\n"
   })
 }
+
+// From before marks were refused. Line 1 has one in its item and its shelf, and is in the page.
+// Line 3 has one in its item, and is in the log.
+const files_with_marks: List<(Text, Text)> = [
+  (
+    "manifest",
+    "2d00000000000000188e506a288b3c0c865c16d124033319a07ea5aecb601eebbdbab42e946c0403"
+      + "02620083766b06a887ab02021f8400d84d194a2c46",
+  ),
+  (
+    "data/2.page",
+    "4a000000000000008400d84d194a2c4681d8c7a203b9174733d85d85ed77deacaac4a4cda2ebc0d9"
+      + "7a47efbbbf626f6c7405c0971746412defbbbf31e00185ed77deacaac4a4cda2ebc0d97a436e7574"
+      + "05c0971743422d32e002",
+  ),
+  (
+    "data/3.log",
+    "2a0000000000000053077e0cca65ee6981d8c7a103b9174733d85d85ed77deacaac4a4cda2ebc0d9"
+      + "7a4670696eefbbbf05c0971743432d33e00300000000000000004316fe187fb06397",
+  ),
+  ("data/3.receipt", "080000000000000099a704e22fec08633a00000000000000"),
+]
+
+test "stored lines keep their marks, and are queried, taken and confirmed" with scenarios {
+  scenarios.run(main.main, autostart: false, () => {
+    for (name, hex) in files_with_marks { write_hex(name, hex) }
+    (bolt, pin) = ("\u{feff}bolt", "pin\u{feff}")
+    line = "1\t{bolt}\tA-\u{feff}1\t5\tnormal"
+    expect picks("take ann \"item = '{bolt}'\"") == "{line}\ttaken\n# 1 taken, scanned everything\n"
+    expect picks("confirm ann 1 2 --rest D-9") == "line 1 short by 3, added line 4\n"
+    expect picks("query 'item != nut'")
+      == "{line}\tshort\n3\t{pin}\tC-3\t5\tnormal\topen\n4\t{bolt}\tD-9\t3\tnormal\topen\n"
+        + "# 3 matched, scanned everything\n"
+    expect picks("verify") == "ok: 4 lines, 0 indexes\n"
+  })
+}

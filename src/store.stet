@@ -5,7 +5,9 @@ import ./condition { Condition, satisfies }
 import ./contents { Contents, agrees, is_on_disk, is_sound, stored }
 import ./index { Index, Predicate, entries }
 import ./layout { Damaged, Layout, data_folder, log_path, receipt_path }
-import ./line { Batch, Fetched, GivenStatus, Id, Label, Line, Pick, has_mark, is_unmarked, with_status }
+import ./line {
+  Batch, Fetched, GivenStatus, Id, Label, Line, Pick, has_mark, is_unmarked, with_status,
+}
 import ./location { Location }
 import ./manifest { Manifest, PageLines }
 import ./picking { Count }
