@@ -50,4 +50,4 @@ None.
 - `salvage` checks the history's pages even if only the receipt is bad. It doesn't check the indexes' pages.
 - If the whole data folder is gone, `salvage` reports that as missing, unless the store had no pages.
 - Rule 7 doesn't cover earlier copies that are restored, even a manifest alone, since a backup that's copied over the folder has to work.
-- Files that an earlier version wrote are checked as that version did, until a checkpoint replaces them. It didn't notice another store's files, or a log that was lost along with its receipt.
+- Files that an earlier version wrote are checked as that version did, until they're rewritten. It didn't notice another store's files, or a log that was lost along with its receipt.

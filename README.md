@@ -41,7 +41,7 @@ A change is acknowledged when its command prints its message.
 | 1 | Refused, as for an unknown line. Nothing was changed. |
 | 2 | A mistake in the arguments, a condition or a row. Nothing was changed. |
 | 3 | Reading or writing failed. As after a kill, the change is there in full or not at all, and a query tells which. |
-| 4 | A file is damaged or missing. If it's the log or its receipt, see `salvage` below. |
+| 4 | A file is damaged or missing. If it's the log, its receipt or a page of an index, see below. |
 
 ## Handing lines to pickers
     $ picks db take ann 'item = nut or shelf < B' --count 2
@@ -84,6 +84,20 @@ If neither file is damaged, as after a mere crash, it prints `the log is sound` 
 
 **A wrong manifest can still go unnoticed.** If an old one, or another store's, names no pages or only pages that are still there, `salvage` trusts it, and removes the pages that it doesn't name.
 
+## Repairing a damaged index
+If a damaged or missing page is an index's, the report says so. The history still has every line, so drop the index and create it again.
+
+    $ picks db verify
+    picks: "db/data/4.page" is damaged. It belongs to the index bolts, and drop-index loses no lines
+    $ picks db drop-index bolts
+    dropped index bolts
+    $ picks db create-index bolts 'item = bolt'
+    created index bolts
+    $ picks db verify
+    ok: 2 lines, 2 indexes
+
+A page that's reported with no such advice is the history's. **A damaged page of the history can stop all changes until a backup is restored,** since recovery has to read each page that the log changes.
+
 ## Conditions
 A comparison is a field, one of `=`, `!=`, `<`, `<=`, `>` and `>=`, and a value. Join comparisons with `and`, `or` and parentheses. `and` binds more tightly.
 
@@ -124,6 +138,8 @@ Earlier versions compared shelves byte by byte. An index of theirs with a range 
 When the log holds a page's worth of lines, a checkpoint writes the changed pages to new files and replaces the manifest in one rename. Recovery is the same checkpoint, run by the next command, so interrupting it does no harm.
 
 Damage that a crash could equally have left may go unreported. If the log is cut exactly where a change ends, before the empty frame that seals it, and the receipt is garbled but keeps its length, the later changes are lost with no report.
+
+The earliest stores' pages have no checksum in the manifest, so they aren't told from another store's until they're rewritten. A checkpoint only rewrites a page if one of its lines has changed.
 
 Back up the whole folder while no command is running, and restore the whole folder. Restoring only some of its files, even the manifest alone, can drop later changes with no report.
 
@@ -187,6 +203,7 @@ Salvage
 - Which index `take` and `release` use, and that `confirm` accepts every valid request and reports it rightly. Drawn runs of the three commands are compared with a plain list.
 - That stores from earlier versions open, and that their outdated indexes are recognized and sent to be rebuilt. A real one is opened under kills, power cuts and failing or full disks, and by two commands at once.
 - That damage is reported: a changed byte in any kind of file, a missing file, a file from another store, a page, a manifest or a receipt of another length, a log that's cut short or zeroed from any point before its last change ends, and damage to a log and its receipt together. NOTES.md lists what isn't reported.
+- That a report names the index that has a damaged page, and names none for a page of the history.
 - Which changes `salvage` keeps. Drawn histories have their log and receipt harmed, and must come back as they stood before the first harmed change, by scan and by index. It's also interrupted at each file operation, and run beside other commands.
 - That the last id is counted rightly, so that none is skipped or given twice.
 - That true implications are found. On small conditions, that's compared with trying every kind of line.

@@ -3,7 +3,9 @@ import io
 import random { Rng }
 import server/scenarios { CommandResult, read_file_bytes, remove_file, run_command, write_file }
 import ./frame
-import ./helpers { contents_of, picks, store_files }
+import ./helpers { advice, contents_of, picks, store_files }
+import ./layout { page_path }
+import ./location { Location }
 import ./main
 
 const reads: List<Text> = ["query", "query 'status = open'", "indexes", "verify"]
@@ -75,6 +77,12 @@ fn seals_in(log: [u8]) -> List<Int> {
   seals
 }
 
+fn index_pages() -> List<Text> {
+  db = Location.find("db")
+  layout = db.layout else panic("there's no store")
+  layout.read_manifest().indexes[0].pages.values().map(page_path)
+}
+
 fn check_reads(answers: [Text], reports: [Text]) {
   for at, command in reads {
     outcome = run_command("db {command}")
@@ -105,6 +113,7 @@ test "a command gives the right answer or reports damage" (seed: u64) with scena
     build_store("db", "bolt", seed)
     build_store("other", "nail", seed)
     answers = reads.map(command => picks(command))
+    in_index = index_pages()
     files = store_files()
     log = log_name()
     receipt = log.replace(".log", ".receipt")
@@ -127,7 +136,9 @@ test "a command gives the right answer or reports damage" (seed: u64) with scena
           // A log that's cut at a seal, beside a bad receipt of the right length, is what a crash
           // leaves.
           harm.apply(edit rng, name, may_cut_at_seal: not to_receipt.garbles())
-          reports.push("\"db/{name}\" is {if harm is :remove { "missing" } else { "damaged" }}")
+          problem: Str = if harm is :remove { "missing" } else { "damaged" }
+          ending = if in_index.has(name) { advice("open") } else { "" }
+          reports.push("\"db/{name}\" is {problem}{ending}")
         }
 
         if read_file_bytes("db/{receipt}")?.size != files[receipt].size {

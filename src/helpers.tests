@@ -15,6 +15,11 @@ pub fn failure(exit_code: Int, message: Str) -> CommandResult {
   CommandResult { exit_code, stderr: "picks: {message}\n" }
 }
 
+// What follows the report of a page that's an index's.
+pub fn advice(index: Str) -> Text {
+  ". It belongs to the index {index}, and drop-index loses no lines"
+}
+
 pub fn contents_of(path: Str) -> List<u8> { read_file_bytes(path) else panic("there's no {path}") }
 
 pub fn write_hex(name: Str, hex: Str) {

@@ -15,13 +15,20 @@ import ./manifest { Manifest, PageFile, first_log }
 // Stands for the manifest in its checksum. The other files are numbered from 1.
 const manifest_file = 0
 
-pub type Damaged = file(path: Text) | missing(path: Text) | history | index(name: Text)
+pub type Damaged =
+  | file(path: Text)
+  | missing(path: Text)
+  | index_page(name: Text, cause: Damaged)
+  | history
+  | index(name: Text)
 
 pub Damaged is Shown {
   fn text(self) -> LogLine {
     match self {
       :file(path) => "{path} is damaged"
       :missing(path) => "{path} is missing"
+      :index_page(name, cause) =>
+        "{cause}. It belongs to the index {name}, and drop-index loses no lines"
       :history => "the history has ids that are missing, repeated or out of place"
       :index(name) => "the index {name} doesn't agree with the history"
     }

@@ -5,7 +5,7 @@ import server/scenarios {
   remove_file, run_command, write_file,
 }
 import ./frame
-import ./helpers { failure, picks }
+import ./helpers { advice, failure, picks }
 
 const bolts = "1\tbolt\tA-1\t5\thigh\topen\n"
 const nuts = "2\tnut\tB-2\t40\tnormal\tpicked\n"
@@ -149,6 +149,7 @@ test "a changed or missing file is reported, and never gives a wrong answer" wit
     path = "db/{name}"
     query = "db query 'status = open' {if name == "data/2.page" { "--scan" } else { "" }}"
     contents = read_file_bytes(path) else panic("the store has no {name}")
+    ending = if name == "data/4.page" { advice("open") } else { "" }
 
     // A log's last seal holds no data. The log's own tests cover it.
     end = contents.size - if name.ends_with(".log") { frame.header_size } else { 0 }
@@ -156,12 +157,12 @@ test "a changed or missing file is reported, and never gives a wrong answer" wit
       var changed = copy contents
       changed[at] ^= 1
       write_file(path, changed)
-      expect run_command(query) == failure(4, "\"{path}\" is damaged")
+      expect run_command(query) == failure(4, "\"{path}\" is damaged{ending}")
     }
 
-    expect run_command("db verify") == failure(4, "\"{path}\" is damaged")
+    expect run_command("db verify") == failure(4, "\"{path}\" is damaged{ending}")
     remove_file(path)
-    expect run_command(query) == failure(4, "\"{path}\" is missing")
+    expect run_command(query) == failure(4, "\"{path}\" is missing{ending}")
   })
 }
 

@@ -1,7 +1,7 @@
 import io
 import server/scenarios { check_concurrent, power_loss, remove_file, run_command, write_file }
 import ./frame
-import ./helpers { contents_of, failure, picks, store_files }
+import ./helpers { advice, contents_of, failure, picks, store_files }
 import ./main
 
 const bolts = "1\tbolt\tA-1\t5\tnormal\topen\n"
@@ -115,7 +115,7 @@ test "an index's bad page doesn't stop it, and is still reported afterward" with
     remove_file(receipt)
     flip_byte("db/data/3.page", 20)
     expect picks("salvage") == "salvaged: 5 lines kept\n"
-    expect run_command("db verify") == failure(4, "\"db/data/3.page\" is damaged")
+    expect run_command("db verify") == failure(4, "\"db/data/3.page\" is damaged{advice("open")}")
   })
 }
 

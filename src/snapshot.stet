@@ -3,7 +3,7 @@
 import ./condition { Condition, satisfies }
 import ./contents { Contents, indexes_are_paged, is_on_disk, is_paged, is_sound, stored }
 import ./index { Index, choose, covers }
-import ./layout { Layout }
+import ./layout { Damaged, Layout }
 import ./line { Id, Line }
 import ./manifest { Manifest, Pages, count_lines, pages_are_in_order }
 import ./page { Changes, is_in_order }
@@ -365,5 +365,9 @@ pub fn Snapshot.stored_page(self, pages: Pages, number: Int) -> List<Line> {
     if succeeds and is_on_disk(disk) { result == stored(disk, pages, number) }
   }
 
-  if pages.get(number) is some(file) { @layout.read_page(file) } else { [] }
+  file = pages.get(number) else return []
+  @layout.read_page(file) catch Damaged(damage) {
+    owner = @manifest.indexes.first_where(index => index.pages.get(number) == file) else fail damage
+    fail Damaged.index_page(owner.name, damage)
+  }
 }

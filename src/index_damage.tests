@@ -1,0 +1,59 @@
+// A damaged page of an index is told from one of the history, since only the second loses lines.
+import server/scenarios { remove_file, run_command, write_file }
+import ./helpers { advice, failure, picks }
+import ./main
+
+// The history is 2.page. The indexes `bolts`, `big` and `all` are 4.page, 5.page and 6.page. The
+// last has the same lines as the history.
+fn with_store(scene: fn()) {
+  scenarios.run(main.main, autostart: false, () => {
+    _ = picks("init --page-lines 2")
+    _ = picks("add-all", "bolt\tA-1\t5\nbolt\tA-2\t40\n")
+    for index in ["bolts 'item = bolt'", "big 'quantity > 20'", "all 'id > 0'"] {
+      _ = picks("create-index {index}")
+    }
+
+    scene()
+  })
+}
+
+// Returns the report of that file.
+fn harm(name: Str) -> Text {
+  problem: Str = each("damaged", "missing")
+  path = "db/data/{name}"
+  if problem == "missing" { remove_file(path) } else { write_file(path, "x") }
+  "\"{path}\" is {problem}"
+}
+
+test "a report names the index that has the page, and dropping that loses nothing" with scenarios {
+  (page, index, command) = each(
+    ("4.page", "bolts", "take ann 'item = bolt'"),
+    ("5.page", "big", "query 'quantity > 30'"),
+    ("6.page", "all", "release ann"),
+  )
+
+  with_store(() => {
+    lines = picks("query --long --scan")
+    report = failure(4, "{harm(page)}{advice(index)}")
+    expect run_command("db {command}") == report and run_command("db verify") == report
+
+    _ = picks("drop-index {index}")
+    expect picks("verify") == "ok: 2 lines, 2 indexes\n" and picks("query --long --scan") == lines
+    _ = picks(command)
+  })
+}
+
+test "a page of the history never gets that advice" with scenarios {
+  with_store(() => {
+    report = failure(4, harm("2.page"))
+    for command in [
+      "verify",
+      "query --scan",
+      "take ann --scan",
+      "set-status short 1",
+      "create-index one 'id = 1'",
+    ] {
+      expect run_command("db {command}") == report
+    }
+  })
+}
