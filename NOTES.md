@@ -30,6 +30,7 @@ None.
 - An index is outdated if an earlier version built it, and its predicate has `<`, `<=`, `>` or `>=` on `shelf`. For rules 3 to 5, its pages are never read, and any command but `init` and `salvage` first rebuilds it from the history. It keeps its name, its predicate and its place among the indexes.
 - If a rebuild fails, as on a full disk, the command warns and goes on without that index: `indexes` counts its lines from the history, and `verify` skips it. A change is refused only if the failed rebuild may have replaced the manifest.
 - An index is declared or dropped by durably replacing the manifest before it's acknowledged, and not through the log.
+- `indexes` reports the first bad page of each damaged index. It stops at a damaged page of the history, which it only reads to rebuild or count an outdated index.
 - A quantity is at least 1. A new line is `open` and `normal` unless it says otherwise.
 - An item, a shelf, a picker or an index's name can't be empty or have control characters. Case matters, there and in conditions.
 - Only items and shelves are checked for byte-order marks. A picker, an index's name and a condition may have one. The rest of a short pick keeps any mark in its item.

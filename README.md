@@ -85,9 +85,13 @@ If neither file is damaged, as after a mere crash, it prints `the log is sound` 
 **A wrong manifest can still go unnoticed.** If an old one, or another store's, names no pages or only pages that are still there, `salvage` trusts it, and removes the pages that it doesn't name.
 
 ## Repairing a damaged index
-If a damaged or missing page is an index's, the report says so. The history still has every line, so drop the index and create it again.
+If a damaged or missing page is an index's, the report says so. `indexes` still lists every index, with `damaged` in place of that one's size, and then exits with 4. Note its predicate, drop it and create it again from the history.
 
     $ picks db verify
+    picks: "db/data/4.page" is damaged. It belongs to the index bolts, and drop-index loses no lines
+    $ picks db indexes
+    bolts	damaged	item = bolt
+    big	1	quantity > 20
     picks: "db/data/4.page" is damaged. It belongs to the index bolts, and drop-index loses no lines
     $ picks db drop-index bolts
     dropped index bolts

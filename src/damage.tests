@@ -91,7 +91,11 @@ fn check_reads(answers: [Text], reports: [Text]) {
     } else {
       expect outcome.exit_code == 4
       expect reports.any(report => outcome.stderr.ends_with("picks: {report}\n"))
-      expect answers[at].starts_with(outcome.stdout)
+      if command == "indexes" and outcome.stderr.contains(advice("open")) {
+        expect outcome.stdout == "open\tdamaged\tstatus = open\n"
+      } else {
+        expect answers[at].starts_with(outcome.stdout)
+      }
     }
   }
 }

@@ -1,5 +1,5 @@
 // A damaged page of an index is told from one of the history, since only the second loses lines.
-import server/scenarios { remove_file, run_command, write_file }
+import server/scenarios { CommandResult, remove_file, run_command, write_file }
 import ./helpers { advice, failure, picks }
 import ./main
 
@@ -55,5 +55,23 @@ test "a page of the history never gets that advice" with scenarios {
     ] {
       expect run_command("db {command}") == report
     }
+  })
+}
+
+test "indexes lists every index, and reports each that's damaged" with scenarios {
+  with_store(() => {
+    var stdout = "", stderr = ""
+    for (page, index, size, predicate) in [
+      ("4.page", "bolts", "2", "item = bolt"),
+      ("5.page", "big", "1", "quantity > 20"),
+      ("6.page", "all", "2", "id > 0"),
+    ] {
+      is_harmed = each(false, true)
+      stdout.add("{index}\t{if is_harmed { "damaged" } else { size }}\t{predicate}\n")
+      if is_harmed { stderr.add("picks: {harm(page)}{advice(index)}\n") }
+    }
+
+    exit_code = if stderr.is_empty() { 0 } else { 4 }
+    expect run_command("db indexes") == CommandResult { exit_code, stdout, stderr }
   })
 }

@@ -252,13 +252,29 @@ fn query(location: Location, filter_text: Text?, options: QueryOptions) {
 
 fn list_indexes(location: Location) {
   view = View.open(location)
+  var reports = List<Damaged>()
   for index in view.snapshot.manifest.indexes {
-    var size = 0
-    pages = if index.is_outdated() { view.snapshot.manifest.history } else { index.pages }
-    view.snapshot.each_match(pages, index.predicate.condition, _ => size += 1)
+    size = "{count_entries(view.snapshot, index)}" catch Damaged(damage) {
+      if damage is not :index_page(_, _) { fail damage }
+      reports.push(damage)
+      "damaged"
+    }
+
     predicate = printf.replace_control_chars(index.predicate.text())
     io.write_stdout("{index.name}\t{size}\t{predicate}\n")
   }
+
+  // Each damaged index is reported, and the last one's report is the command's failure.
+  last = reports.pop() else return
+  for damage in reports { Log.line("picks: {damage}") }
+  fail last
+}
+
+fn count_entries(snapshot: Snapshot, index: Index) -> Int {
+  var count = 0
+  pages = if index.is_outdated() { snapshot.manifest.history } else { index.pages }
+  snapshot.each_match(pages, index.predicate.condition, _ => count += 1)
+  count
 }
 
 fn verify(location: Location) {
