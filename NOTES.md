@@ -20,6 +20,7 @@ None.
 14. If one shelf comes before a second, and the second before a third, the first comes before the third.
 15. No command touches a store that's put in place of the one that it opened.
 16. Lists that `add-all` accepts one at a time add the same lines when they're joined.
+17. However long a query waits, it gives its whole answer as of its turn.
 
 ## Other rules
 - Ids count from 1 with no gaps. The engine gives them, so an `add` that was never acknowledged should be looked for before it's sent again.
@@ -42,7 +43,9 @@ None.
 - Writers wait for each other. A query waits for its turn too, but then holds nobody up, and answers as of that moment.
 - If a checkpoint fails after a change is logged, the command warns and still succeeds. If recovery fails, as on a full disk, changes are refused, and a query warns and still answers.
 - A write that runs out of room gives back what it took, apart from a change that's whole in the log.
-- Files that a crash left behind are removed at a later checkpoint, or when a command runs out of room. No file is removed while a query is running.
+- Files that a crash left behind are removed at a later checkpoint, or when a command runs out of room.
+- A running `query`, `indexes` or `verify` keeps just the pages that were in use at its turn. If those alternate with older files more than 1,000 times, it keeps the older files between them too, and never a later one.
+- No file is removed while an earlier version's query is running. But an earlier version's checkpoint doesn't see this version's queries, and can make one exit with 4.
 - A folder with no manifest is "no store" if `init` would accept it, as after an interrupted `init`. Otherwise its manifest is reported as missing.
 - A log that has lost any part of an acknowledged change is damaged. So is a receipt that's missing or of the wrong length, wherever the log ends. Commands name the file, and leave all of the files as they are.
 - Damage that looks just like a crash is repaired without a report. That's damage to the log's bytes after its last change, which loses nothing, or a bad receipt of the right length beside a log that's cut exactly where a change ends.

@@ -141,6 +141,8 @@ Earlier versions compared shelves byte by byte. An index of theirs with a range 
 
 When the log holds a page's worth of lines, a checkpoint writes the changed pages to new files and replaces the manifest in one rename. Recovery is the same checkpoint, run by the next command, so interrupting it does no harm.
 
+A running query keeps the pages that were in use when it began, however long it waits, so a forgotten one costs at most that much room. Later files are removed as usual. Once it ends or is killed, its pages go at the next checkpoint.
+
 Damage that a crash could equally have left may go unreported. If the log is cut exactly where a change ends, before the empty frame that seals it, and the receipt is garbled but keeps its length, the later changes are lost with no report.
 
 The earliest stores' pages have no checksum in the manifest, so they aren't told from another store's until they're rewritten. A checkpoint only rewrites a page if one of its lines has changed.
@@ -171,7 +173,7 @@ Changes
 - Every manifest that's saved leaves each index with exactly the qualifying lines of the history, however many indexes there are. The exception is an index that's still outdated. A new index isn't outdated, and no other becomes so.
 - A checkpoint, which is also how it recovers, carries over every line as it is now, adds none, and keeps every index. Creating, rebuilding or dropping an index leaves the lines and the other indexes' names and predicates alone. A rebuilt index keeps its name and predicate, and is no longer outdated.
 - New pages are synced before the manifest that names them is saved, and never take the number of a file that's in use.
-- Old files are removed only once the manifest that does without them has been saved. No file that it names is removed.
+- Old files are removed only once the manifest that does without them has been saved. No file that it names is removed, and no page unless a check found that no query was keeping it. That the check is right is only tested.
 - A command opens the store's folder at most once, and reaches files only through it. It only goes back to the path to see whether the folder has moved.
 - A command locks that folder before it reads the manifest or the log. That it keeps the lock until its change is made is only tested.
 
@@ -202,7 +204,8 @@ Salvage
 - That input which is cut inside a row adds nothing. Drawn lists are cut at every byte.
 - That marks at the start of a row are dropped, and that joined lists add the same lines as they do one at a time.
 - That a write which fills the disk gives its room back.
-- That commands which run at once take turns, and that a running query keeps its files. Four real pickers also work at once and are killed at random, and each line must be fetched by just one.
+- That a running query keeps its pages and no other file. Drawn runs open and close queries among changes, and a real one waits on its pipe and is killed.
+- That commands which run at once take turns. Four real pickers also work at once and are killed at random, and each line must be fetched by just one.
 - That a command finishes in its own store, or exits with 3, if another is swapped in. The tests move, relink or remove the folder before each file operation of each command.
 - Which index `take` and `release` use, and that `confirm` accepts every valid request and reports it rightly. Drawn runs of the three commands are compared with a plain list.
 - That stores from earlier versions open, and that their outdated indexes are recognized and sent to be rebuilt. A real one is opened under kills, power cuts and failing or full disks, and by two commands at once.

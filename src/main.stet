@@ -5,7 +5,7 @@ import cli
 import io
 import printf
 import scan
-import system { unquoted_line }
+import system { Disk, unquoted_line }
 import ./audit
 import ./change_log
 import ./condition { Condition }
@@ -112,12 +112,15 @@ claim never uses files except [
   io.File.write_at,
   io.File.resize,
   io.File.sync,
+  Disk.lock,
+  Disk.is_locked,
 ]
 
 claim never uses files except [
   files.read,
   Location.find,
   Location.create,
+  Disk.lock,
   io.Folder.lock,
   io.Folder.sync,
   io.Folder.make_folders,

@@ -11,6 +11,7 @@ import ./line {
 import ./location { Location }
 import ./manifest { Manifest, PageLines }
 import ./picking { Count }
+import ./pins { Pin }
 import ./snapshot { Snapshot }
 import ./transition { declares_the_same, differs_only_at, keeps_lines, stays_sound, wrote_between }
 
@@ -31,8 +32,8 @@ pub Refusal is Shown {
 
 pub unique type Store { _turn: io.Lock, snapshot: Snapshot }
 
-// A snapshot that no longer holds up other commands. Its files aren't removed until it's dropped.
-pub unique type View { _pin: io.Lock, pub readonly snapshot: Snapshot }
+// A snapshot that no longer holds up other commands. Its pages aren't removed until it's dropped.
+pub unique type View { _pin: Pin, pub readonly snapshot: Snapshot }
 
 // The store's folder has been locked, and not as a reader.
 spec fn has_turn(layout: Layout) -> Bool {
@@ -75,12 +76,16 @@ pub fn Store.open(location: Location) -> Store {
 
 // Recovers too, so that what it shows can't be lost later. It can still read from a full disk.
 pub fn View.open(location: Location) -> View {
+  claim if succeeds {
+    any Layout.pin(_, pinned) returned _ { identical(pinned, result.snapshot.manifest) }
+  }
+
   var (store, is_sealed) = load(location)
   if is_sealed or store.try_checkpoint() {
     store.rebuild_outdated() catch e { Log.line("picks: warning: rebuilding an index failed: {e}") }
   }
 
-  pin = store.snapshot.layout.folder.subfolder(data_folder).lock(shared: true)
+  pin = store.snapshot.layout.pin(store.snapshot.manifest)
   View { _pin: pin, snapshot: take store.snapshot }
 }
 
@@ -734,10 +739,10 @@ fn Store.switch_to(edit self, take next: Snapshot) {
   @remove_unused() catch e { Log.line("picks: warning: old files weren't removed: {e}") }
 }
 
-// If a view is open, it may need the old files, so they're left for a later command to remove.
+// An earlier version's query locks the whole data folder, and doesn't say which files it needs.
 fn Store.remove_unused(self) {
   layout = @snapshot.layout
   data = layout.folder.subfolder(data_folder)
-  _no_views = data.lock(0s) catch io.Error { reason: :busy, .. } { return }
+  _no_old_queries = data.lock(0s) catch io.Error { reason: :busy, .. } { return }
   layout.remove_unused(@snapshot.manifest)
 }

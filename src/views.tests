@@ -5,10 +5,13 @@ import ./index { Predicate }
 import ./layout { page_path }
 import ./line { GivenStatus, Line, Pick }
 import ./location { Location }
+import ./pins { Pin }
 import ./store { Store, View }
 import ./syntax { parse }
 
 with Fs, Disk, FileInfo, FileControl = FakeDisk.new()
+
+const pick = Pick { item: "bolt", shelf: "A-1", quantity: 5, priority: :high, status: :open }
 
 type Step = open_view | close_view(u8) | add | set_status(u8, GivenStatus) | toggle_index
 
@@ -29,7 +32,6 @@ test "after a checkpoint, the only old files are the open views' pages" (steps: 
   set_time_limit(120s)
   db = Location.create("db")
   store.create(db, 1)
-  pick = Pick { item: "bolt", shelf: "A-1", quantity: 5, priority: :high, status: :open }
   _ = Store.open(db).add(List.filled(4, pick))
 
   var views = List<(View, List<Line>)>(), has_index = false
@@ -68,4 +70,32 @@ test "after a checkpoint, the only old files are the open views' pages" (steps: 
 
     expect Set.of(io.list_names("db/data").map(name => "data/{name}")) == needed
   }
+}
+
+test "a view whose pages alternate with older ones keeps no later page, however many there are" {
+  set_time_limit(120s)
+  data = io.Folder.open_or_create("data")
+  count = each(10, 1000, 1001)
+  pin = Pin(
+    io.Folder.open_to_edit("data"),
+    Set.of(List.filled_by(count, at => 2 * at + 1)),
+    List.filled_by(2 * count + 1, at => at),
+  )
+  for at in 0..count { expect pins.is_pinned(data, 2 * at + 1) }
+  expect pins.is_pinned(data, 2) == (count > 1000) and not pins.is_pinned(data, 2 * count)
+
+  _ = take pin
+  expect not pins.is_pinned(data, 1)
+}
+
+test "nothing is removed while an earlier version's query is running" {
+  db = Location.create("db")
+  store.create(db, 1)
+  query = io.lock("db/data/", shared: true)
+  _ = Store.open(db).add([pick])
+  expect io.list_names("db/data") == ["1.log", "1.receipt", "2.page", "3.log", "3.receipt"]
+
+  _ = take query
+  Store.open(db).set_status(Set.of([1]), :picked)
+  expect io.list_names("db/data") == ["4.page", "5.log", "5.receipt"]
 }
