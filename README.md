@@ -174,7 +174,7 @@ Changes
 - A checkpoint, which is also how it recovers, carries over every line as it is now, adds none, and keeps every index. Creating, rebuilding or dropping an index leaves the lines and the other indexes' names and predicates alone. A rebuilt index keeps its name and predicate, and is no longer outdated.
 - New pages are synced before the manifest that names them is saved, and never take the number of a file that's in use.
 - Old files are removed only once the manifest that does without them has been saved. No file that it names is removed, and no page unless a check found that no query was keeping it. That the check is right is only tested.
-- A command opens the store's folder at most once, and reaches files only through it. It only goes back to the path to see whether the folder has moved.
+- A command opens the store's folder at most once, and reaches the store's files only through that open folder. The few lines that open it, and that look at the path again to see whether it has moved, are only tested.
 - A command locks that folder before it reads the manifest or the log. That it keeps the lock until its change is made is only tested.
 
 Pickers
