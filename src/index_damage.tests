@@ -1,4 +1,6 @@
 // A damaged page of an index is told from one of the history, since only the second loses lines.
+import io
+import sim
 import server/scenarios { CommandResult, remove_file, run_command, write_file }
 import ./helpers { advice, failure, picks }
 import ./main
@@ -73,5 +75,21 @@ test "indexes lists every index, and reports each that's damaged" with scenarios
 
     exit_code = if stderr.is_empty() { 0 } else { 4 }
     expect run_command("db indexes") == CommandResult { exit_code, stdout, stderr }
+  })
+}
+
+test "if the folder has moved, indexes says so in place of its last report" with scenarios {
+  with_store(() => {
+    (first, _) = (harm("4.page"), harm("6.page"))
+    (outcome, _) = sim.pause_at_file_operation(
+      2,
+      1m,
+      () => run_command("db indexes"),
+      _ => io.rename("db", "moved"),
+    )
+
+    expect outcome.exit_code == 3 and outcome.stdout.lines().size == 3
+    expect outcome.stderr
+      == "picks: {first}{advice("bolts")}\npicks: the store's folder was moved or replaced\n"
   })
 }

@@ -115,6 +115,21 @@ test "an index's name is free once it's dropped" with scenarios {
   })
 }
 
+test "a reopened line joins an index, and a refused change leaves it there" with scenarios {
+  scenarios.run(main, autostart: false, () => {
+    row = "1\twood screw\tC-4\t12\turgent\topen\n"
+    expect picks("init --page-lines 2") == "created an empty store\n"
+    expect picks("create-index rush 'status = open and priority >= high'") == "created index rush\n"
+    expect picks("add 'wood screw' C-4 12 --priority urgent --status short") == "added line 1\n"
+    expect picks("set-status open 1 1") == "set 1 line to open\n"
+    expect run_command("db set-status canceled 1 2") == failure(1, "there's no line 2")
+    expect picks(`query "priority > normal and item = 'wood screw' and status = open"`)
+      == "{row}# 1 matched, used index rush\n"
+    expect picks("query 'status = open'") == "{row}# 1 matched, scanned everything\n"
+    expect picks("verify") == "ok: 1 line, 1 index\n"
+  })
+}
+
 test "a predicate that spans lines is listed on one" with scenarios {
   with_store(() => {
     _ = picks("create-index two 'id = 1\nor id = 2'")
