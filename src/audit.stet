@@ -1,7 +1,7 @@
 // Reads every page of a store, and compares each index with the history.
 import ./contents { Contents, agrees, is_on_disk, is_page, is_sound, stored }
+import ./damage { Damaged }
 import ./index { entries }
-import ./layout { Damaged }
 import ./line { Line }
 import ./manifest { Manifest, count_lines }
 import ./snapshot { Snapshot }
@@ -51,7 +51,7 @@ fn verify_page(snapshot: Snapshot, number: Int, last_id: Size) {
 
   manifest = snapshot.manifest
   lines = snapshot.stored_page(manifest.history, number)
-  if not has_its_ids(manifest, number, lines, last_id) { fail Damaged.history }
+  if not has_its_ids(manifest, number, lines, last_id) { fail Damaged.wrong_ids }
   for done, index in manifest.indexes {
     invariant every disk: Contents {
       if is_on_disk(disk) {
@@ -61,7 +61,7 @@ fn verify_page(snapshot: Snapshot, number: Int, last_id: Size) {
 
     if index.is_outdated() { continue }  // No command reads its pages.
     if snapshot.stored_page(index.pages, number) != entries(lines, index.predicate.condition) {
-      fail Damaged.index(index.name)
+      fail Damaged.wrong_entries(index.name)
     }
   }
 }

@@ -17,7 +17,7 @@ test "an index with a line too many or too few is found" {
 
   var wrong = copy view.snapshot.manifest
   wrong.indexes[0].predicate = Predicate(each("id <= 1", "id <= 3"))
-  expect verify(view.snapshot.with_manifest(wrong)) fails Damaged.index("early")
+  expect verify(view.snapshot.with_manifest(wrong)) fails Damaged.wrong_entries("early")
 }
 
 test "a history with an id that's missing, repeated or out of place is found" {
@@ -34,5 +34,5 @@ test "a history with an id that's missing, repeated or out of place is found" {
   var wrong = copy view.snapshot.manifest
   edit file = wrong.history[1]
   file.checksum = view.snapshot.layout.write_page(file.number, page).checksum
-  expect verify(view.snapshot.with_manifest(wrong)) fails Damaged.history
+  expect verify(view.snapshot.with_manifest(wrong)) fails Damaged.wrong_ids
 }

@@ -8,6 +8,7 @@ import bytes
 import file_trees
 import io
 import ./change_log { Replay }
+import ./damage { Damaged }
 import ./frame
 import ./line { Batch, Line }
 import ./manifest { Manifest, PageFile, first_log }
@@ -15,26 +16,6 @@ import ./pins { Pin, is_pinned }
 
 // Stands for the manifest in its checksum. The other files are numbered from 1.
 const manifest_file = 0
-
-pub type Damaged =
-  | file(path: Text)
-  | missing(path: Text)
-  | index_page(name: Text, cause: Damaged)
-  | history
-  | index(name: Text)
-
-pub Damaged is Shown {
-  fn text(self) -> LogLine {
-    match self {
-      :file(path) => "{path} is damaged"
-      :missing(path) => "{path} is missing"
-      :index_page(name, cause) =>
-        "{cause}. It belongs to the index {name}, and drop-index loses no lines"
-      :history => "the history has ids that are missing, repeated or out of place"
-      :index(name) => "the index {name} doesn't agree with the history"
-    }
-  }
-}
 
 pub data Layout { folder: io.Folder }
 

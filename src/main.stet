@@ -9,8 +9,9 @@ import system { Disk, unquoted_line }
 import ./audit
 import ./change_log
 import ./condition { Condition }
+import ./damage { Damaged }
 import ./index { Index, Predicate }
-import ./layout { Damaged, Layout }
+import ./layout { Layout }
 import ./line { Fetched, GivenLabel, GivenStatus, Id, Label, Pick, Priority, Quantity }
 import ./location { Location }
 import ./manifest { PageLines }
@@ -258,7 +259,7 @@ fn list_indexes(location: Location) {
   var reports = List<Damaged>()
   for index in view.snapshot.manifest.indexes {
     size = "{count_entries(view.snapshot, index)}" catch Damaged(damage) {
-      if damage is not :index_page(_, _) { fail damage }
+      if damage is not :in_index(_, _) { fail damage }
       reports.push(damage)
       "damaged"
     }

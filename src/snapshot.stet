@@ -2,8 +2,9 @@
 // read one at a time.
 import ./condition { Condition, satisfies }
 import ./contents { Contents, indexes_are_paged, is_on_disk, is_paged, is_sound, stored }
+import ./damage { Damaged }
 import ./index { Index, choose, covers }
-import ./layout { Damaged, Layout }
+import ./layout { Layout }
 import ./line { Id, Line }
 import ./manifest { Manifest, Pages, count_lines, pages_are_in_order }
 import ./page { Changes, is_in_order }
@@ -368,6 +369,6 @@ pub fn Snapshot.stored_page(self, pages: Pages, number: Int) -> List<Line> {
   file = pages.get(number) else return []
   @layout.read_page(file) catch Damaged(damage) {
     owner = @manifest.indexes.first_where(index => index.pages.get(number) == file) else fail damage
-    fail Damaged.index_page(owner.name, damage)
+    fail Damaged.in_index(owner.name, damage)
   }
 }

@@ -3,8 +3,9 @@ import io
 import ./change_log
 import ./condition { Condition, satisfies }
 import ./contents { Contents, agrees, is_on_disk, is_sound, stored }
+import ./damage { Damaged }
 import ./index { Index, Predicate, entries }
-import ./layout { Damaged, Layout, data_folder, log_path, receipt_path }
+import ./layout { Layout, data_folder, log_path, receipt_path }
 import ./line {
   Batch, Fetched, GivenStatus, Id, Label, Line, Pick, has_mark, is_unmarked, with_status,
 }

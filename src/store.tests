@@ -111,7 +111,7 @@ test "a store that has lost its receipt takes no changes" {
   create(db, 10)
   _ = add_open(2)
   io.remove("db/data/1.receipt")
-  expect add_open(1) fails layout.Damaged.missing("db/data/1.receipt")
+  expect add_open(1) fails Damaged.missing("db/data/1.receipt")
   expect io.list_names("db/data") == ["1.log"]
 }
 
