@@ -12,7 +12,6 @@ import ./damage { Damaged }
 import ./frame
 import ./line { Batch, Line }
 import ./manifest { Manifest, PageFile, first_log }
-import ./pins { Pin, is_pinned }
 
 // Stands for the manifest in its checksum. The other files are numbered from 1.
 const manifest_file = 0
@@ -26,11 +25,25 @@ pub const data_folder = "data"
 pub fn page_path(file: PageFile) -> Text { data_path(page_name(file)) }
 pub fn log_path(number: Size) -> Text { data_path(log_name(number)) }
 pub fn receipt_path(number: Size) -> Text { data_path(receipt_name(number)) }
-fn data_path(name: Str) -> Text { "{data_folder}/{name}" }
-fn log_name(number: Size) -> Text { "{number}.log" }
-fn receipt_name(number: Size) -> Text { "{number}.receipt" }
-fn page_name(file: PageFile) -> Text { "{file.number}.page" }
-fn page_number(name: Str) -> Size? { Size.of(try (try name.strip_suffix(".page")).to_u64()) }
+pub fn data_path(name: Str) -> Text { "{data_folder}/{name}" }
+
+// These names are all in the data folder.
+pub fn page_name(file: PageFile) -> Text { "{file.number}.page" }
+pub fn log_name(number: Size) -> Text { "{number}.log" }
+pub fn receipt_name(number: Size) -> Text { "{number}.receipt" }
+
+pub type Kind = page | log | receipt
+pub data DataFile { number: u64, kind: Kind }
+
+// Takes one of those names apart. Returns none for any other name.
+pub fn DataFile.parse(name: Str) -> DataFile? {
+  (number, kind) = name.cut('.')
+  DataFile { number: try number.to_u64(), kind: try Kind.from_name(try kind) }
+}
+
+pub fn DataFile.page_number(self) -> Size? {
+  if @kind is :page { Size.of(@number) } else { none }
+}
 
 // Whether there's more than an interrupted `init` leaves. A store that has lost its manifest
 // counts.
@@ -158,47 +171,4 @@ pub fn Layout.publish(self, manifest: Manifest, first_new_file: Size) {
   @folder.sync_all(new_files.map(file => page_path(file)))
   @folder.sync(data_folder)
   @folder.save(manifest_path, frame.encode(bytes.encode(manifest), manifest_file, 0))
-}
-
-// Keeps a manifest's pages from being removed. Its log isn't kept, since that's read just once.
-pub fn Layout.pin(self, manifest: Manifest) -> Pin {
-  data = @folder.subfolder(data_folder)
-  present = data.list_names().filter_map(name => page_number(name))
-  Pin(data, Set.of(manifest.page_files().map(file => file.number)), present)
-}
-
-// Removes the pages, logs and receipts that the published manifest doesn't name, and what's left of
-// any save that was interrupted. A page that's pinned is left for a later command to remove.
-pub fn Layout.remove_unused(self, manifest: Manifest) {
-  claim before io.Folder.remove(_, path, _) {
-    last data_path(name) returned named and named == path and not is_in_use(name, manifest)
-  }
-
-  claim before io.Folder.remove(_, path, _) {
-    last data_path(name) returned named
-      and named == path
-      and if page_number(name) is some(number) {
-        any is_pinned(_, asked) returned false { asked == number }
-      }
-  }
-
-  data = @folder.subfolder(data_folder)
-  var used = Set.of(manifest.page_files().map(page_name))
-  used.add(log_name(manifest.log_file))
-  used.add(receipt_name(manifest.log_file))
-  for name in data.list_names() {
-    (number, kind) = name.cut('.')
-    is_ours = number.to_u64() is not none and (kind == "page" or kind == "log" or kind == "receipt")
-    if used.has(name) or not (is_ours or file_trees.is_unfinished(name)) { continue }
-    if page_number(name) is some(page) and is_pinned(data, page) { continue }
-    @folder.remove(data_path(name), durable: false)
-  }
-
-  @folder.sync(data_folder)
-}
-
-spec fn is_in_use(name: Str, manifest: Manifest) -> Bool {
-  name == log_name(manifest.log_file)
-    or name == receipt_name(manifest.log_file)
-    or any file in manifest.page_files() { name == page_name(file) }
 }

@@ -37,14 +37,3 @@ test "a page under another page's name is damage" {
     "db/data/3.page"
   )
 }
-
-test "only the store's own unused files are removed" {
-  layout = open_layout()
-  manifest = publish_one_page(layout)
-  for name in ["7.page", "8.log", "8.receipt", "notes.log", "2.page.bak"] {
-    io.save("db/data/{name}", "x")
-  }
-
-  layout.remove_unused(manifest)
-  expect io.list_names("db/data") == ["1.log", "1.receipt", "2.page", "2.page.bak", "notes.log"]
-}

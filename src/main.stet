@@ -15,6 +15,7 @@ import ./layout { Layout }
 import ./line { Fetched, GivenLabel, GivenStatus, Id, Label, Pick, Priority, Quantity }
 import ./location { Location }
 import ./manifest { PageLines }
+import ./old_files
 import ./pick_list { BadRow }
 import ./picking { Count, Mismatch }
 import ./snapshot { Snapshot }
@@ -89,7 +90,14 @@ claim never uses Layout.write_page except [
 ]
 
 claim never uses Layout.write_empty_log except [store.create, Store.checkpoint]
-claim never uses Layout.remove_unused except [Store.switch_to, Store.free_room]
+claim never uses old_files.remove_unused except [Store.switch_to, old_files.free_room]
+
+claim never uses old_files.free_room except [
+  Store.rebuild_outdated,
+  Store.try_checkpoint,
+  store.clean_up,
+]
+
 claim never uses change_log.append except [Store.commit]
 
 // A path can come to lead to another store, so files are only reached through an open folder.
@@ -129,7 +137,7 @@ claim never uses files except [
   Layout.write_page,
   Layout.write_empty_log,
   Layout.publish,
-  Layout.remove_unused,
+  old_files.remove_unused,
 ]
 
 fn run(location: Location, command: Command) {
@@ -295,7 +303,7 @@ fn run_at(path: Path, command: Command) {
   location = if command is :init(_) { Location.create(path) } else { Location.find(path) }
   run(location, command) catch failure {
     if failure is io.Error(e) and e.reason is :full {
-      store.free_room(location) catch _ {}
+      store.clean_up(location) catch _ {}
     }
 
     // A store that was removed looks damaged, and the report would name its replacement's files.

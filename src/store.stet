@@ -11,8 +11,8 @@ import ./line {
 }
 import ./location { Location }
 import ./manifest { Manifest, PageLines }
+import ./old_files { Pin }
 import ./picking { Count }
-import ./pins { Pin }
 import ./snapshot { Snapshot }
 import ./transition { declares_the_same, differs_only_at, keeps_lines, stays_sound, wrote_between }
 
@@ -78,7 +78,7 @@ pub fn Store.open(location: Location) -> Store {
 // Recovers too, so that what it shows can't be lost later. It can still read from a full disk.
 pub fn View.open(location: Location) -> View {
   claim if succeeds {
-    any Layout.pin(_, pinned) returned _ { identical(pinned, result.snapshot.manifest) }
+    any old_files.pin(_, pinned) returned _ { identical(pinned, result.snapshot.manifest) }
   }
 
   var (store, is_sealed) = load(location)
@@ -86,7 +86,7 @@ pub fn View.open(location: Location) -> View {
     store.rebuild_outdated() catch e { Log.line("picks: warning: rebuilding an index failed: {e}") }
   }
 
-  pin = store.snapshot.layout.pin(store.snapshot.manifest)
+  pin = old_files.pin(store.snapshot.layout, store.snapshot.manifest)
   View { _pin: pin, snapshot: take store.snapshot }
 }
 
@@ -443,7 +443,7 @@ fn Store.rebuild_outdated(edit self) {
       // overwrite the new one's pages.
       if @snapshot.layout.read_manifest() != @snapshot.manifest { fail e }
       Log.line("picks: warning: index {index.name} isn't used or checked until it's rebuilt: {e}")
-      @free_room() catch _ {}
+      old_files.free_room(@snapshot.layout, @snapshot.manifest) catch _ {}
     }
   }
 }
@@ -571,7 +571,7 @@ fn Store.try_checkpoint(edit self) -> Bool {
   @checkpoint() catch e {
     Log.line("picks: warning: a checkpoint failed: {e}")
     if e is io.Error(failure) and failure.reason is :full {
-      @free_room() catch _ {}
+      old_files.free_room(@snapshot.layout, @snapshot.manifest) catch _ {}
     }
 
     return false
@@ -580,17 +580,10 @@ fn Store.try_checkpoint(edit self) -> Bool {
   true
 }
 
-// For after a command has run out of room. What it wrote would otherwise keep the disk full, and
-// stop the checkpoint that would remove it.
-pub fn free_room(location: Location) { load_without_log(location).free_room() }
-
-fn Store.free_room(self) {
-  // A failed publish may still have replaced the manifest, so this goes by the one on the disk.
-  claim before Layout.remove_unused(_, kept) {
-    any Layout.read_manifest(_) returned saved { saved == kept }
-  }
-
-  if @snapshot.layout.read_manifest() == @snapshot.manifest { @remove_unused() }
+// For after a command has run out of room, and has given up its turn.
+pub fn clean_up(location: Location) {
+  store = load_without_log(location)
+  old_files.free_room(store.snapshot.layout, store.snapshot.manifest)
 }
 
 // Writes the changed pages of the history and of every index to new files, and switches to them and
@@ -731,19 +724,13 @@ fn Store.write_index_page(self, edit next: Manifest, position: Size, number: Int
 
 fn Store.switch_to(edit self, take next: Snapshot) {
   // Files are only removed once the manifest that does without them has been published.
-  claim before Layout.remove_unused(_, kept) {
+  claim before old_files.remove_unused(_, kept) {
     last Layout.publish(_, published, _) returned _ and identical(published, kept)
   }
 
   next.layout.publish(next.manifest, @snapshot.manifest.next_file)
   @snapshot = next
-  @remove_unused() catch e { Log.line("picks: warning: old files weren't removed: {e}") }
-}
-
-// An earlier version's query locks the whole data folder, and doesn't say which files it needs.
-fn Store.remove_unused(self) {
-  layout = @snapshot.layout
-  data = layout.folder.subfolder(data_folder)
-  _no_old_queries = data.lock(0s) catch io.Error { reason: :busy, .. } { return }
-  layout.remove_unused(@snapshot.manifest)
+  old_files.remove_unused(@snapshot.layout, @snapshot.manifest) catch e {
+    Log.line("picks: warning: old files weren't removed: {e}")
+  }
 }

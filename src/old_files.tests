@@ -1,11 +1,8 @@
-// Opens and closes views among drawn changes. Each keeps its answer, and keeps no other file.
-import io
 import system { FakeDisk }
 import ./index { Predicate }
 import ./layout { page_path }
 import ./line { GivenStatus, Line, Pick }
 import ./location { Location }
-import ./pins { Pin }
 import ./store { Store, View }
 import ./syntax { parse }
 
@@ -27,6 +24,7 @@ fn answers(view: View) -> List<Line> {
 
 fn pages_of(view: View) -> List<Text> { view.snapshot.manifest.page_files().map(page_path) }
 
+// Opens and closes views among drawn changes. Each keeps its answer, and keeps no other file.
 // With one line to a page, every change is followed by a checkpoint.
 test "after a checkpoint, the only old files are the open views' pages" (steps: List<Step>) {
   set_time_limit(120s)
@@ -76,16 +74,16 @@ test "a view whose pages alternate with older ones keeps no later page, however 
   set_time_limit(120s)
   data = io.Folder.open_or_create("data")
   count = each(10, 1000, 1001)
-  pin = Pin(
+  held = Pin(
     io.Folder.open_to_edit("data"),
     Set.of(List.filled_by(count, at => 2 * at + 1)),
     List.filled_by(2 * count + 1, at => at),
   )
-  for at in 0..count { expect pins.is_pinned(data, 2 * at + 1) }
-  expect pins.is_pinned(data, 2) == (count > 1000) and not pins.is_pinned(data, 2 * count)
+  for at in 0..count { expect is_pinned(data, 2 * at + 1) }
+  expect is_pinned(data, 2) == (count > 1000) and not is_pinned(data, 2 * count)
 
-  _ = take pin
-  expect not pins.is_pinned(data, 1)
+  _ = take held
+  expect not is_pinned(data, 1)
 }
 
 test "nothing is removed while an earlier version's query is running" {
@@ -98,4 +96,17 @@ test "nothing is removed while an earlier version's query is running" {
   _ = take query
   Store.open(db).set_status(Set.of([1]), :picked)
   expect io.list_names("db/data") == ["4.page", "5.log", "5.receipt"]
+}
+
+test "only the store's own unused files are removed" {
+  db = Location.create("db")
+  store.create(db, 1)
+  _ = Store.open(db).add([pick])
+  for name in ["7.page", "8.log", "8.receipt", "notes.log", "2.page.bak"] {
+    io.save("db/data/{name}", "x")
+  }
+
+  files = db.layout else panic("there's no store")
+  remove_unused(files, files.read_manifest())
+  expect io.list_names("db/data") == ["2.page", "2.page.bak", "3.log", "3.receipt", "notes.log"]
 }
