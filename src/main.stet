@@ -76,18 +76,13 @@ ConfirmOptions is cli.Cli { rest as "--rest SHELF" }
 // A manifest is only published by these, and each claims that it leaves the indexes in step.
 claim never uses Layout.publish except [
   store.create,
-  Store.create_index,
-  Store.rebuild_index,
+  Store.build_index,
   Store.drop_index,
   Store.checkpoint,
 ]
 
 // No command changes a file in a way that the claims on these don't cover.
-claim never uses Layout.write_page except [
-  Store.create_index,
-  Store.rebuild_index,
-  Store.checkpoint,
-]
+claim never uses Layout.write_page except [Store.build_index, Store.checkpoint]
 
 claim never uses Layout.write_empty_log except [store.create, Store.checkpoint]
 claim never uses old_files.remove_unused except [Store.switch_to, old_files.free_room]
@@ -98,6 +93,7 @@ claim never uses old_files.free_room except [
   store.clean_up,
 ]
 
+claim never uses Store.build_index except [Store.create_index, Store.rebuild_index]
 claim never uses change_log.append except [Store.commit]
 
 // A path can come to lead to another store, so files are only reached through an open folder.

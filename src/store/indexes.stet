@@ -1,27 +1,15 @@
 // Creates, rebuilds and drops indexes. Each of those replaces the manifest, and keeps the log.
 part of store
 
-// Builds an index from the history's pages. The log applies to it as it does to them.
 pub fn Store.create_index(take self, name: Label, predicate: Predicate) {
+  // It adds that index after the others.
   spec was = old @snapshot.manifest
-  claim before Layout.publish(_, next, _) { stays_sound(was, next) and keeps_lines(was, next) }
-
   claim before Layout.publish(_, next, _) {
     declares_the_same(was.indexes + [Index(name, predicate)], next.indexes)
   }
 
-  // It writes no file twice, and none that the store is using.
-  claim before Layout.write_page(_, file, _) { wrote_between(was.next_file, file) }
-  claim before Layout.publish(_, next, first_new_file) {
-    wrote_between(first_new_file, next.next_file) and if was.is_numbered() { next.is_numbered() }
-  }
-
-  var next = copy @snapshot.manifest
-  if next.find_index(name) is not none { fail Refusal.index_exists(name) }
-  position = next.indexes.size
-  next.indexes.push(Index(name, predicate))
-  @write_index(edit next, position)
-  @switch_to((copy @snapshot).with_manifest(next))
+  if @snapshot.manifest.find_index(name) is not none { fail Refusal.index_exists(name) }
+  @build_index(@snapshot.manifest.indexes.size, name, predicate)
 }
 
 // An index that can't be rebuilt stays unused, so that a full disk or a damaged page doesn't stop
@@ -45,7 +33,6 @@ fn Store.rebuild_index(edit self, position: Size) {
 
   // It's replaced by a new index of the same name and predicate, and the rest stays as it was.
   spec was = old @snapshot.manifest
-  claim before Layout.publish(_, next, _) { stays_sound(was, next) and keeps_lines(was, next) }
   claim before Layout.publish(_, next, _) {
     declares_the_same(
       was.indexes.with_item_at(
@@ -55,6 +42,18 @@ fn Store.rebuild_index(edit self, position: Size) {
       next.indexes,
     )
   }
+
+  outdated = @snapshot.manifest.indexes[position]
+  @build_index(position, outdated.name, outdated.predicate)
+}
+
+// Builds an index from the history's pages, in place of the one at `position` or after the last.
+// The log applies to it as it does to those pages.
+fn Store.build_index(edit self, position: Size, name: Label, predicate: Predicate) {
+  proved require position <= @snapshot.manifest.indexes.size
+
+  spec was = old @snapshot.manifest
+  claim before Layout.publish(_, next, _) { stays_sound(was, next) and keeps_lines(was, next) }
 
   // The command goes on with the same log, and with the manifest that was published or its own.
   claim every id: Id { @snapshot.logged(id) == (old @snapshot).logged(id) }
@@ -70,8 +69,13 @@ fn Store.rebuild_index(edit self, position: Size) {
   }
 
   var next = copy @snapshot.manifest
-  outdated = @snapshot.manifest.indexes[position]
-  next.indexes[position] = Index(outdated.name, outdated.predicate)
+  index = Index(name, predicate)
+  if position < next.indexes.size {
+    next.indexes[position] = index
+  } else {
+    next.indexes.push(index)
+  }
+
   @write_index(edit next, position)
   @switch_to((copy @snapshot).with_manifest(next))
 }
