@@ -17,7 +17,9 @@ import ./manifest { Manifest, PageLines }
 import ./old_files { Pin }
 import ./picking { Count }
 import ./snapshot { Snapshot }
-import ./transition { declares_the_same, differs_only_at, keeps_lines, stays_sound, wrote_between }
+import ./transition {
+  declares_the_same, differs_only_at, keeps_lines, numbers_its_files, stays_sound, wrote_between,
+}
 
 part store/changes, store/checkpoint, store/indexes, store/salvage
 
@@ -37,6 +39,24 @@ pub Refusal is Shown {
 }
 
 pub unique type Store { _turn: io.Lock, snapshot: Snapshot }
+  // A checkpoint or the building of an index writes no file twice, and none that the store is
+  // using. `rebuild_outdated` runs several of those, and `switch_to` is just the end of one.
+  claim every method except [rebuild_outdated, switch_to] {
+    before Layout.write_page(_, file, _) { wrote_between(old @snapshot.manifest.next_file, file) }
+  }
+
+  claim every method except [rebuild_outdated, switch_to] {
+    before Layout.write_empty_log(_, file, _) {
+      wrote_between(old @snapshot.manifest.next_file, file)
+    }
+  }
+
+  claim every method except [rebuild_outdated, switch_to] {
+    before Layout.publish(_, next, first_new_file) {
+      wrote_between(first_new_file, next.next_file)
+        and if (old @snapshot.manifest).is_numbered() { next.is_numbered() }
+    }
+  }
 
 // A snapshot that no longer holds up other commands. Its pages aren't removed until it's dropped.
 pub unique type View { _pin: Pin, pub readonly snapshot: Snapshot }

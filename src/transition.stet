@@ -16,6 +16,11 @@ pub spec fn wrote_between(low: Size, high: Size) -> Bool {
   low <= high and every Layout.write_page(_, file, _) returned _ { low <= file < high }
 }
 
+// The pages that were written in turning `was` into `next` have the numbers that it gave out.
+pub spec fn numbers_its_files(was: Manifest, next: Manifest) -> Bool {
+  wrote_between(was.next_file, next.next_file) and if was.is_numbered() { next.is_numbered() }
+}
+
 // `next` has the same history and the same log.
 pub spec fn keeps_lines(was: Manifest, next: Manifest) -> Bool {
   next.page_lines == was.page_lines

@@ -32,22 +32,11 @@ fn Store.checkpoint(edit self) {
       and every id: Id { @snapshot.logged(id) is none }
   }
 
-  // It writes no file twice, and none that the store is using.
-  claim before Layout.write_page(_, file, _) { wrote_between(was.manifest.next_file, file) }
-
-  claim before Layout.publish(_, next, first_new_file) {
-    wrote_between(first_new_file, next.next_file)
-      and if was.manifest.is_numbered() { next.is_numbered() }
-  }
-
-  claim before Layout.write_empty_log(_, file, _) { wrote_between(was.manifest.next_file, file) }
-
   layout = @snapshot.layout
   var next = copy @snapshot.manifest
   numbers = @snapshot.changed_pages()
   for done, number in numbers {
-    invariant wrote_between(was.manifest.next_file, next.next_file)
-    invariant if was.manifest.is_numbered() { next.is_numbered() }
+    invariant numbers_its_files(was.manifest, next)
     invariant next.page_lines == was.manifest.page_lines and stays_sound(was.manifest, next)
     invariant declares_the_same(was.manifest.indexes, next.indexes)
     invariant every other: Int {
@@ -82,9 +71,7 @@ fn Store.rewrite_page(self, edit next: Manifest, number: Int) {
     }
   }
 
-  claim before Layout.write_page(_, file, _) { wrote_between(old next.next_file, file) }
-  claim if succeeds { wrote_between(old next.next_file, next.next_file) }
-  claim if succeeds and (old next).is_numbered() { next.is_numbered() }
+  claim if succeeds { numbers_its_files(old next, next) }
 
   // It changes no other page.
   claim next.page_lines == was.page_lines and next.indexes.size == was.indexes.size

@@ -62,12 +62,6 @@ fn Store.build_index(edit self, position: Size, name: Label, predicate: Predicat
     last Layout.publish(_, next, _) returned _ and identical(@snapshot.manifest, next)
   }
 
-  // It writes no file twice, and none that the store is using.
-  claim before Layout.write_page(_, file, _) { wrote_between(was.next_file, file) }
-  claim before Layout.publish(_, next, first_new_file) {
-    wrote_between(first_new_file, next.next_file) and if was.is_numbered() { next.is_numbered() }
-  }
-
   var next = copy @snapshot.manifest
   index = Index(name, predicate)
   if position < next.indexes.size {
@@ -135,9 +129,7 @@ fn Store.write_index_page(self, edit next: Manifest, position: Size, number: Int
     if succeeds and is_on_disk(disk) { agrees(next.indexes[position], number, lines, disk) }
   }
 
-  claim before Layout.write_page(_, file, _) { wrote_between(old next.next_file, file) }
-  claim if succeeds { wrote_between(old next.next_file, next.next_file) }
-  claim if succeeds and (old next).is_numbered() { next.is_numbered() }
+  claim if succeeds { numbers_its_files(old next, next) }
 
   // It changes no other page.
   claim identical(next, Manifest { ..old next, next_file: next.next_file, indexes: next.indexes })
