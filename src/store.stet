@@ -91,11 +91,12 @@ pub fn create(location: Location, page_lines: PageLines) {
 pub fn Store.open(location: Location) -> Store {
   // No change goes into a log that a crash or a failure left unsealed.
   claim if succeeds {
-    (any load(_) returned loaded { loaded.1 }) or Store.checkpoint returned _
+    (any load(_) returned loaded { not loaded.needs_recovery }) or Store.checkpoint returned _
   }
 
-  var (store, is_sealed) = load(location)
-  if not is_sealed { store.checkpoint() }
+  loaded = load(location)
+  var store = take loaded.store
+  if loaded.needs_recovery { store.checkpoint() }
   store.rebuild_outdated()
   store
 }
@@ -106,8 +107,9 @@ pub fn View.open(location: Location) -> View {
     any old_files.pin(_, pinned) returned _ { identical(pinned, result.snapshot.manifest) }
   }
 
-  var (store, is_sealed) = load(location)
-  if is_sealed or store.try_checkpoint() {
+  loaded = load(location)
+  var store = take loaded.store
+  if not loaded.needs_recovery or store.try_checkpoint() {
     store.rebuild_outdated() catch e { Log.line("picks: warning: rebuilding an index failed: {e}") }
   }
 
@@ -115,24 +117,25 @@ pub fn View.open(location: Location) -> View {
   View { _pin: pin, snapshot: take store.snapshot }
 }
 
-// Also returns whether the log is sealed.
-fn load(location: Location) -> (Store, Bool) {
+unique type Loaded { store: Store, needs_recovery: Bool }
+
+fn load(location: Location) -> Loaded {
   // Nothing is read until it's this command's turn.
   claim before Layout.read_log(layout, _) { has_turn(layout) }
 
   // The store is the manifest that was read, with the last state of each line in its log.
   claim if succeeds {
     any Layout.read_manifest(_) returned manifest {
-      identical(result.0.snapshot.manifest, manifest)
+      identical(result.store.snapshot.manifest, manifest)
     }
   }
 
   claim if succeeds {
     any Layout.read_log(_, manifest) returned replay {
-      identical(manifest, result.0.snapshot.manifest)
-        and result.1 == replay.is_sealed
+      identical(manifest, result.store.snapshot.manifest)
+        and result.needs_recovery == not replay.is_sealed
         and every id: Id {
-          result.0.snapshot.logged(id) == replay.lines.filter(line => line.id == id).last()
+          result.store.snapshot.logged(id) == replay.lines.filter(line => line.id == id).last()
         }
     }
   }
@@ -140,7 +143,7 @@ fn load(location: Location) -> (Store, Bool) {
   var store = load_without_log(location)
   replay = store.snapshot.layout.read_log(store.snapshot.manifest)
   store.snapshot.apply(take replay.lines)
-  (store, replay.is_sealed)
+  Loaded { store, needs_recovery: not replay.is_sealed }
 }
 
 // Waits for this command's turn, and returns the store as its last checkpoint left it.
