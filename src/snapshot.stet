@@ -124,6 +124,28 @@ pub fn Snapshot.current_lines(self, ids: Set<Id>) -> List<Line> {
   lines
 }
 
+// Returns the index that a search uses, or none if it has to scan the history.
+fn Snapshot.index_for(self, filter: Condition, may_use_index: Bool) -> Index? {
+  claim if result is some(index) {
+    may_use_index and covers(index, filter) and not index.is_outdated()
+  }
+
+  // Either way, the pages to search are well formed, and have just the store's matching lines.
+  claim every disk: Contents {
+    if is_sound(@manifest, disk) {
+      is_paged(@manifest, @pages_of(result), disk) and every line: Line {
+        if satisfies(line, filter) { @finds(line, @pages_of(result), disk) == @has(line, disk) }
+      }
+    }
+  } by {
+    if is_sound(@manifest, disk) { indexes_are_paged(@manifest, disk) }
+  }
+
+  if may_use_index { choose(@manifest.indexes, filter) } else { none }
+}
+
+fn Snapshot.pages_of(self, chosen: Index?) -> read Pages { chosen?.pages else @manifest.history }
+
 // Visits the lines that match a filter, in order of id. Returns the index that it used, or none if
 // it scanned everything.
 pub fn Snapshot.query<E>(
@@ -169,16 +191,8 @@ pub fn Snapshot.query<E>(
     }
   } except [visit]
 
-  chosen = if may_use_index { choose(@manifest.indexes, filter) } else { none }
-  prove every disk: Contents {
-    if is_sound(@manifest, disk) {
-      is_paged(@manifest, chosen?.pages else @manifest.history, disk)
-    }
-  } by {
-    if is_sound(@manifest, disk) { indexes_are_paged(@manifest, disk) }
-  }
-
-  @each_match(chosen?.pages else @manifest.history, filter, visit)
+  chosen = @index_for(filter, may_use_index)
+  @each_match(@pages_of(chosen), filter, visit)
   chosen
 }
 
@@ -267,16 +281,8 @@ pub fn Snapshot.most_urgent(
     }
   }
 
-  chosen = if may_use_index { choose(@manifest.indexes, filter) } else { none }
-  prove every disk: Contents {
-    if is_sound(@manifest, disk) {
-      is_paged(@manifest, chosen?.pages else @manifest.history, disk)
-    }
-  } by {
-    if is_sound(@manifest, disk) { indexes_are_paged(@manifest, disk) }
-  }
-
-  (@most_urgent_in(chosen?.pages else @manifest.history, filter, count), chosen)
+  chosen = @index_for(filter, may_use_index)
+  (@most_urgent_in(@pages_of(chosen), filter, count), chosen)
 }
 
 fn Snapshot.most_urgent_in(self, pages: Pages, filter: Condition, count: Count) -> List<Line> {
