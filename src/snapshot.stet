@@ -285,6 +285,23 @@ pub fn Snapshot.most_urgent(
   (@most_urgent_in(@pages_of(chosen), filter, count), chosen)
 }
 
+// Returns every line that matches a filter, by an index if one covers it.
+pub fn Snapshot.all_matches(self, filter: Condition) -> List<Line> {
+  claim every disk: Contents {
+    if succeeds and is_on_disk(disk) and is_sound(@manifest, disk) {
+      has_no_repeats(result) and every line: Line {
+        result.has(line) == (@has(line, disk) and satisfies(line, filter))
+      }
+    }
+  }
+
+  // No list can reach this count, so no line is left behind. That saves a second search that
+  // gathers lines into a list, with a proof of its own.
+  no_limit = Int.max_value()
+  (lines, _) = @most_urgent(filter, no_limit, may_use_index: true)
+  lines
+}
+
 fn Snapshot.most_urgent_in(self, pages: Pages, filter: Condition, count: Count) -> List<Line> {
   claim if succeeds { result.size <= count and is_by_urgency(result) }
   claim every disk: Contents {

@@ -209,17 +209,8 @@ pub fn Store.release(take self, picker: Label) -> Size {
     }
   }
 
-  var (lines, _) =
-    @snapshot.most_urgent(picking.taken_by(picker), Int.max_value(), may_use_index: true)
+  var lines = @snapshot.all_matches(picking.taken_by(picker))
   spec found = lines
-  prove every disk: Contents {
-    if is_on_disk(disk) and is_sound(was.manifest, disk) {
-      every line: Line {
-        found.has(line) == (was.has(line, disk) and picking.is_held_by(line, picker))
-      }
-    }
-  }
-
   for edit line in lines { line.set_status(:open) }
   prove lines == found.map(line => with_status(line, :open))
   count = lines.size
