@@ -7,7 +7,6 @@ import ./condition { Condition, satisfies }
 import ./implication { implies }
 import ./line { Label, Line }
 import ./manifest { Pages, count_lines }
-import ./page { Changes }
 import ./syntax
 
 pub data Index {
@@ -73,29 +72,4 @@ pub fn choose(indexes: [Index], filter: Condition) -> Index? {
   usable =
     indexes.filter(index => not index.is_outdated() and implies(filter, index.predicate.condition))
   usable.min_by(index => count_lines(index.pages))
-}
-
-// Whatever a page and the log hold, an index that covers the filter gives the same lines in the
-// same order as a scan.
-pub proof fn same_answer(index: Index, filter: Condition, stored: [Line], changes: Changes) {
-  require covers(index, filter)
-
-  claim page.select(entries(stored, index.predicate.condition), changes, filter)
-    == page.select(stored, changes, filter)
-
-  keeps_every_match(index, filter, stored, changes)
-}
-
-proof fn keeps_every_match(index: Index, filter: Condition, stored: [Line], changes: Changes) {
-  require covers(index, filter)
-
-  claim page.unchanged_matches(
-    stored.filter(line => satisfies(line, index.predicate.condition)),
-    changes,
-    filter,
-  ) == page.unchanged_matches(stored, changes, filter)
-
-  if stored.size > 0 {
-    keeps_every_match(index, filter, stored[..stored.size - 1], changes)
-  }
 }

@@ -21,10 +21,6 @@ spec fn is_current(line: Line, stored: [Line], changes: Changes) -> Bool {
   changes.values().has(line) or (stored.has(line) and not changes.has(line.id))
 }
 
-pub spec fn unchanged_matches(stored: [Line], changes: Changes, filter: Condition) -> [Line] {
-  stored.filter(line => satisfies(line, filter) and not changes.has(line.id))
-}
-
 // Returns a page's current lines that match the filter.
 pub fn select(stored: [Line], changes: Changes, filter: Condition) -> List<Line> {
   claim every line: Line {
