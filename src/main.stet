@@ -22,6 +22,8 @@ import ./snapshot { Snapshot }
 import ./store { Confirmation, Refusal, Store, View }
 import ./syntax
 
+part file_rules
+
 const exit_refused: u8 = 1
 const exit_bad_input: u8 = 2
 const exit_io_failed: u8 = 3
@@ -72,69 +74,6 @@ Options is cli.Cli { store as "STORE", command as "COMMAND" }
 Command is cli.Cli { take_lines as "take" }
 AddOptions is cli.Cli { priority as "--priority", status as "--status" }
 ConfirmOptions is cli.Cli { rest as "--rest SHELF" }
-
-// A manifest is only published by these, and each claims that it leaves the indexes in step.
-claim never uses Layout.publish except [
-  store.create,
-  Store.build_index,
-  Store.drop_index,
-  Store.checkpoint,
-]
-
-// No command changes a file in a way that the claims on these don't cover.
-claim never uses Layout.write_page except [Store.build_index, Store.checkpoint]
-
-claim never uses Layout.write_empty_log except [store.create, Store.checkpoint]
-claim never uses old_files.remove_unused except [Store.switch_to, old_files.free_room]
-
-claim never uses old_files.free_room except [
-  Store.rebuild_outdated,
-  Store.try_checkpoint,
-  store.clean_up,
-]
-
-claim never uses Store.build_index except [Store.create_index, Store.rebuild_index]
-claim never uses change_log.append except [Store.commit]
-
-// A path can come to lead to another store, so files are only reached through an open folder.
-claim never uses files except [
-  Location.find,
-  Location.create,
-  Location.has_moved,
-  io.Folder.subfolder,
-  io.Folder.lock,
-  io.Folder.exists,
-  io.Folder.list,
-  io.Folder.list_names,
-  io.Folder.read,
-  io.Folder.make_folders,
-  io.Folder.save,
-  io.Folder.remove,
-  io.Folder.sync,
-  io.Folder.sync_all,
-  io.Folder.open_to_write,
-  io.File.size,
-  io.File.write_at,
-  io.File.resize,
-  io.File.sync,
-  Disk.lock,
-  Disk.is_locked,
-]
-
-claim never uses files except [
-  files.read,
-  Location.find,
-  Location.create,
-  Disk.lock,
-  io.Folder.lock,
-  io.Folder.sync,
-  io.Folder.make_folders,
-  change_log.append,
-  Layout.write_page,
-  Layout.write_empty_log,
-  Layout.publish,
-  old_files.remove_unused,
-]
 
 fn run(location: Location, command: Command) {
   // Nothing is acknowledged until a change has been committed or a manifest published.
