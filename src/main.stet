@@ -197,11 +197,14 @@ fn query(location: Location, filter_text: Text?, options: QueryOptions) {
   })
 }
 
+data DamagedIndexes { reports: List<Damaged> }
+
+// Lists every index, even if some are damaged.
 fn list_indexes(location: Location) {
   view = View.open(location)
   var reports = List<Damaged>()
   for index in view.snapshot.manifest.indexes {
-    size = "{count_entries(view.snapshot, index)}" catch Damaged(damage) {
+    size = "{view.snapshot.count_entries(index)}" catch Damaged(damage) {
       if damage is not :in_index(_, _) { fail damage }
       reports.push(damage)
       "damaged"
@@ -211,17 +214,7 @@ fn list_indexes(location: Location) {
     io.write_stdout("{index.name}\t{size}\t{predicate}\n")
   }
 
-  // Each damaged index is reported, and the last one's report is the command's failure.
-  last = reports.pop() else return
-  for damage in reports { Log.line("picks: {damage}") }
-  fail last
-}
-
-fn count_entries(snapshot: Snapshot, index: Index) -> Int {
-  var count = 0
-  pages = if index.is_outdated() { snapshot.manifest.history } else { index.pages }
-  snapshot.each_match(pages, index.predicate.condition, _ => count += 1)
-  count
+  if not reports.is_empty() { fail DamagedIndexes { reports } }
 }
 
 fn verify(location: Location) {
@@ -234,17 +227,50 @@ fn verify(location: Location) {
 
 data Moved {}
 
-fn run_at(path: Path, command: Command) {
+// A store that was removed looks damaged or absent, and a report would name its replacement's
+// files.
+fn fail_if_moved(location: Location) {
+  if location.has_moved() { fail Moved {} }
+}
+
+// A command that found damage ends with its last report, or else by saying that the folder moved.
+fn report_damage(location: Location, reports: [Damaged]) -> u8 {
+  for at, damage in reports {
+    if at == reports.size - 1 { fail_if_moved(location) }
+    Log.line("picks: {damage}")
+  }
+
+  exit_damaged
+}
+
+// Runs a command, and returns its exit code.
+fn run_at(path: Path, command: Command) -> u8 {
   location = if command is :init(_) { Location.create(path) } else { Location.find(path) }
   run(location, command) catch failure {
-    if failure is io.Error(e) and e.reason is :full {
-      store.clean_up(location) catch _ {}
-    }
+    return match failure {
+      Refusal(refusal) => {
+        if refusal is :no_store { fail_if_moved(location) }
+        io.report(exit_refused, "picks: {refusal}")
+      }
+      Mismatch(mismatch) => io.report(exit_refused, "picks: {mismatch}")
+      scan.ParseError(e) => io.report(
+        exit_bad_input,
+        "picks: column {e.column} of the condition: {unquoted_line(e.message)}",
+      )
+      BadRow(row) => io.report(exit_bad_input, "picks: row {row.number}: {row.problem.message}")
+      Damaged(damage) => report_damage(location, [damage])
+      DamagedIndexes(found) => report_damage(location, found.reports)
+      io.Error(e) => {
+        if e.reason is :full {
+          store.clean_up(location) catch _ {}
+        }
 
-    // A store that was removed looks damaged, and the report would name its replacement's files.
-    if failure is Damaged(_) | Refusal(:no_store) and location.has_moved() { fail Moved {} }
-    fail failure
+        fail e
+      }
+    }
   }
+
+  0
 }
 
 fn main() -> u8 {
@@ -253,19 +279,9 @@ fn main() -> u8 {
 
   options = cli.read<Options>("picks") catch e { return cli.report(e) }
   run_at(options.store.path(), options.command) catch failure {
-    return match failure {
-      Refusal(refusal) => io.report(exit_refused, "picks: {refusal}")
-      Mismatch(mismatch) => io.report(exit_refused, "picks: {mismatch}")
-      scan.ParseError(e) => io.report(
-        exit_bad_input,
-        "picks: column {e.column} of the condition: {unquoted_line(e.message)}",
-      )
-      BadRow(row) => io.report(exit_bad_input, "picks: row {row.number}: {row.problem.message}")
+    match failure {
       io.Error(e) => io.report(exit_io_failed, "picks: {e}")
       Moved(_) => io.report(exit_io_failed, "picks: the store's folder was moved or replaced")
-      Damaged(e) => io.report(exit_damaged, "picks: {e}")
     }
   }
-
-  0
 }

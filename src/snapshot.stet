@@ -262,6 +262,15 @@ pub fn Snapshot.each_match<E>(self, pages: Pages, filter: Condition, visit: fn(L
   }
 }
 
+// Returns how many lines belong in an index now. An outdated one's pages can't be trusted, so its
+// lines are counted from the history.
+pub fn Snapshot.count_entries(self, index: Index) -> Int {
+  var count = 0
+  pages = if index.is_outdated() { @manifest.history } else { index.pages }
+  @each_match(pages, index.predicate.condition, _ => count += 1)
+  count
+}
+
 // Returns the most urgent lines that match a filter, up to a count. It searches where `query`
 // would, and also returns the index that it used.
 pub fn Snapshot.most_urgent(
