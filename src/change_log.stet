@@ -61,8 +61,8 @@ pub fn append(folder: io.Folder, log_path: Str, receipt_path: Str, key: Size, ch
   log.write_at(end, frame.encode([], key, end)) catch _ {}
 }
 
-// Only an earlier version's log has no receipt. It counts as unsealed, so that recovery replaces
-// it.
+// `receipt` is none for a log from before receipts, or one from before salts that has lost it. Such
+// a log counts as unsealed, so that recovery replaces it.
 pub fn replay(contents: [u8], receipt: [u8]?, key: Size) -> Replay {
   var lines = List<Line>(), offset: Size = 0, changes_end: Size = 0, is_sealed = true
   while frame.decode(contents, key, offset) is some(payload) {

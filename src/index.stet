@@ -13,7 +13,7 @@ pub data Index {
   name: Label,
   predicate: Predicate,
   pages: Pages,
-  // false if an earlier version built it, with shelves in byte order
+  // false if it's from before aisle order, and so was built with shelves in byte order
   has_aisle_order: Bool = false,
 }
 

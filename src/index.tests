@@ -23,7 +23,7 @@ test "the smallest index that covers the filter is chosen, and the oldest wins a
   expect chosen_for("status = open or quantity > 100") is none
 }
 
-test "an earlier version's index is outdated only if it has a range of shelves" {
+test "an index from before aisle order is outdated only if it has a range of shelves" {
   field: Str = each("item", "shelf", "picker")
   operator: Str = each("=", "!=", "<", "<=", ">", ">=")
   comparison = "{field} {operator} A-2"

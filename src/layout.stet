@@ -4,6 +4,17 @@
 //     data/N.page     one page of lines, which never changes once a manifest names it
 //     data/N.log      the changes that the pages don't have yet
 //     data/N.receipt  where that log's last change ends
+//
+// Every earlier version's stores still open. The code names a version by the first thing below that
+// it lacked, and it lacked all of the later ones too. README.md has the advice for users.
+//
+//     before receipts       A log had no receipt (`read_receipt`, `change_log.replay`).
+//     before salts          The manifest had no `log_salt`, and no `checksum` of each page. A
+//                           receipt began empty (`read_receipt`, `read_page`, `Manifest.log_key`).
+//     before pickers        No line was taken, or had an `assignment`.
+//     before aisle order    Shelves were compared byte by byte (`Index.is_outdated`).
+//     before pins           A query locked the whole data folder (`old_files.remove_unused`), and
+//                           an item or a shelf could have a byte-order mark (`GivenLabel`).
 import bytes
 import file_trees
 import io
@@ -13,8 +24,8 @@ import ./frame
 import ./line { Batch, Line }
 import ./manifest { Manifest, PageFile, first_log }
 
-// Stands for the manifest in its checksum. The other files are numbered from 1.
-const manifest_file = 0
+// The key of the manifest's frame. No page has it, since files are numbered from 1.
+const manifest_key = 0
 
 pub data Layout { folder: io.Folder }
 
@@ -63,7 +74,7 @@ pub fn Layout.has_store(self) -> Bool {
 pub fn Layout.read_manifest(self) -> Manifest {
   path = manifest_path
   contents = @read_file(path)
-  payload = frame.decode_file(contents, manifest_file) else fail @damaged(path)
+  payload = frame.decode_file(contents, manifest_key) else fail @damaged(path)
   bytes.try_decode<Manifest>(payload) else fail @damaged(path)
 }
 
@@ -110,7 +121,7 @@ pub fn Layout.salvage_log(self, manifest: Manifest) -> List<Line> {
 fn Layout.read_receipt(self, manifest: Manifest) -> List<u8>? {
   path = receipt_path(manifest.log_file)
   if manifest.log_salt is none {
-    // Earlier versions began a log with no receipt, or with an empty one.
+    // A log from before salts began with an empty receipt, and one from before receipts has none.
     receipt = @folder.read(path) catch io.Error { reason: :missing, .. } { return none }
     return if receipt.is_empty() { change_log.receipt_for(0, manifest.log_key()) } else { receipt }
   }
@@ -170,5 +181,5 @@ pub fn Layout.publish(self, manifest: Manifest, first_new_file: Size) {
   new_files = manifest.page_files().filter(file => file.number >= first_new_file)
   @folder.sync_all(new_files.map(file => page_path(file)))
   @folder.sync(data_folder)
-  @folder.save(manifest_path, frame.encode(bytes.encode(manifest), manifest_file, 0))
+  @folder.save(manifest_path, frame.encode(bytes.encode(manifest), manifest_key, 0))
 }

@@ -23,8 +23,8 @@ pub type Label = Text where is_label(it), "can't be empty or have control charac
 // A spreadsheet often begins its export with this invisible character.
 pub const byte_order_mark = "\u{feff}"
 
-// A label with a mark looks like one without, but doesn't match it. Stored lines may still have
-// one.
+// A label with a mark looks like one without, but doesn't match it. Lines from before pins may
+// still have one.
 pub fn has_mark(text: Str) -> Bool { text.contains(byte_order_mark) }
 
 // An item or a shelf for a new line.

@@ -11,7 +11,7 @@ pub type PageLines = Int where it >= 1, "has to be at least 1"
 pub data PageFile {
   number: Size,
   line_count: Size,
-  checksum: u64? = none,  // none if an earlier version wrote the page
+  checksum: u64? = none,  // none if the page is from before salts
 }
 
 // The file for each page, by the page's number. A page with no lines has no file.
@@ -23,7 +23,7 @@ pub data Manifest {
   log_file: Size,
   history: Pages,
   indexes: List<Index>,
-  log_salt: Size? = none,  // random for each log, or none if an earlier version began it
+  log_salt: Size? = none,  // random for each log, or none if it's from before salts
 }
 
 pub Manifest is Bytes { is_saved = true }

@@ -86,7 +86,7 @@ test "a view whose pages alternate with older ones keeps no later page, however 
   expect not is_pinned(data, 1)
 }
 
-test "nothing is removed while an earlier version's query is running" {
+test "nothing is removed while a query from before pins is running" {
   db = Location.create("db")
   store.create(db, 1)
   query = io.lock("db/data/", shared: true)

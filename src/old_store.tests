@@ -1,9 +1,12 @@
-// The files below are real stores', in the first two layouts that saved/ records.
+// Opens real stores that earlier versions wrote: from before salts, with and without a receipt,
+// from before pickers, and from before pins. layout.stet lists the versions. The store from before
+// aisle order is in outdated_indexes.tests.
 import server/scenarios { remove_file }
 import ./frame
 import ./helpers { picks, write_hex }
 import ./main
 
+// A store from before salts. Without its receipt, it's as one from before receipts.
 const manifest = "3b000000000000003a350b0c62614fe9855c16033319a07ea5aecba103df302f3ef09b446f70656e"
   + "620082766b06a803014d737461747573203d206f70656e050402620082766b06a80202"
 
@@ -30,12 +33,12 @@ fn with_old_pages(scene: fn()) {
   })
 }
 
-test "a store that an earlier version wrote keeps its lines, and takes more" with scenarios {
+test "a store from before salts or receipts keeps its lines, and takes more" with scenarios {
   with_old_pages(() => {
     is_logged = each(false, true)
     write_hex("data/4.log", if is_logged { log } else { "" })
     write_hex("data/4.receipt", if is_logged { receipt } else { "" })
-    if each(false, true) { remove_file("db/data/4.receipt") }  // The earliest had none.
+    if each(false, true) { remove_file("db/data/4.receipt") }
     if not is_logged { expect picks("add washer A-3 8") == "added line 3\n" }
 
     open = "1\tbolt\tA-1\t5\thigh\topen\n3\twasher\tA-3\t8\tnormal\topen\n"
@@ -50,7 +53,7 @@ test "a store that an earlier version wrote keeps its lines, and takes more" wit
 }
 
 // Its receipt began empty, so a crash could leave one of any length.
-test "an earlier version's log is recovered beside a short receipt" with scenarios {
+test "a log from before salts is recovered beside a short receipt" with scenarios {
   with_old_pages(() => {
     write_hex("data/4.log", log[..log.size - 2 * frame.header_size])
     write_hex("data/4.receipt", receipt[..each(0, 20)])
@@ -58,7 +61,7 @@ test "an earlier version's log is recovered beside a short receipt" with scenari
   })
 }
 
-test "an earlier version's log is sound with no receipt, and salvaged if it's cut" with scenarios {
+test "a log from before salts is sound with no receipt, and salvaged if it's cut" with scenarios {
   with_old_pages(() => {
     write_hex("data/4.log", log)
     expect picks("salvage") == "the log is sound\n"
@@ -70,7 +73,7 @@ test "an earlier version's log is sound with no receipt, and salvaged if it's cu
   })
 }
 
-// The last layout before pickers. It has an index `open`, and one called `live` that only rules out
+// A store from before pickers. It has an index `open`, and one called `live` that only rules out
 // picked, short and canceled. Lines 1 and 4 are open, and line 4 is in the log.
 const files_before_pickers: List<(Text, Text)> = [
   (
@@ -121,8 +124,8 @@ test "a store from before pickers keeps its indexes, and hands out its lines" wi
   })
 }
 
-// From before marks were refused. Line 1 has one in its item and its shelf, and is in the page.
-// Line 3 has one in its item, and is in the log.
+// A store from before pins, when marks weren't refused. Line 1 has one in its item and its shelf,
+// and is in the page. Line 3 has one in its item, and is in the log.
 const files_with_marks: List<(Text, Text)> = [
   (
     "manifest",

@@ -1,5 +1,5 @@
-// A real store from the last version that compared shelves byte by byte. Its pages have two lines
-// each, and line 5 is in the log. The index `far` wrongly has lines 1 and 2, and `near` is empty.
+// Opens a real store from before aisle order. Its pages have two lines each, and line 5 is in the
+// log. The index `far` wrongly has lines 1 and 2, and `near` is empty.
 import server/scenarios {
   check_concurrent, main_host, power_loss, remove_file, run_command, write_file,
 }
