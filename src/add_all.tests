@@ -1,8 +1,7 @@
 // Cuts drawn pick lists at every byte. A line that's added has to be a row as it was sent.
 import random { Rng }
-import server/scenarios { CommandResult, run_command }
-import ./helpers { failure, picks, picks_in, store_files }
-import ./main
+import server/scenarios { run_command }
+import ./helpers { failure, on_machine, picks, picks_in, store_files }
 
 // `sent` has the row's line break, and `shown` is what a query prints after the id.
 data Row { sent: Text, shown: Text }
@@ -21,7 +20,7 @@ fn Row.draw(edit rng: Rng) -> Row {
 
 test "input that's cut inside a row adds nothing, and names the row" (seed: u64) with scenarios {
   set_time_limit(120s)
-  scenarios.run(main.main, autostart: false, () => {
+  on_machine(() => {
     var rng = random.new(seed), added = List<Text>()
     rows = List.filled_by(1 + rng.below(3), _ => Row.draw(edit rng))
     _ = picks("init")
@@ -45,7 +44,7 @@ test "input that's cut inside a row adds nothing, and names the row" (seed: u64)
 const mark = "\u{feff}"
 
 test "joined exports that each begin with a mark have the same item" with scenarios {
-  scenarios.run(main.main, autostart: false, () => {
+  on_machine(() => {
     _ = picks("init")
     expect picks("add-all", "{mark}bolt\tA-1\t5\r\n{mark}{mark}bolt\tA-2\t40\r\n")
       == "added lines 1 to 2\n"
@@ -56,7 +55,7 @@ test "joined exports that each begin with a mark have the same item" with scenar
 }
 
 test "a mark anywhere else in a new item or shelf is refused" with scenarios {
-  scenarios.run(main.main, autostart: false, () => {
+  on_machine(() => {
     for command in ["init", "add bolt A-1 5", "take ann"] { _ = picks(command) }
     before = store_files()
     expect run_command("db add-all", input: "bolt\tA-3\t1\nbolt\t{mark}A-4\t1\n")
@@ -73,7 +72,7 @@ test "a mark anywhere else in a new item or shelf is refused" with scenarios {
 }
 
 test "marks with no line break after them are a cut row" with scenarios {
-  scenarios.run(main.main, autostart: false, () => {
+  on_machine(() => {
     _ = picks("init")
     expect run_command("db add-all", input: "bolt\tA-1\t5\n{mark.repeat(each(1, 2))}")
       == failure(2, "row 2: it doesn't end with a line break, so the input may have been cut short")
@@ -92,7 +91,7 @@ fn draw_list(edit rng: Rng) -> Text {
 
 test "lists that are accepted one at a time add the same lines when they're joined" (seed: u64)
     with scenarios {
-  scenarios.run(main.main, autostart: false, () => {
+  on_machine(() => {
     var rng = random.new(seed), joined = ""
     for folder in ["db", "apart"] { _ = picks_in(folder, "init") }
     for _ in 0..5 {

@@ -5,8 +5,7 @@
 import random { Rng }
 import server/scenarios { power_loss, run_command }
 import ./aisle
-import ./helpers { picks }
-import ./main
+import ./helpers { on_machine, picks }
 
 // Each field's values, in rising order. A row or a comparison holds a position in one of these,
 // except for a quantity, since the rest of a short pick can have any.
@@ -266,7 +265,7 @@ fn Model.compare(self, edit rng: Rng) {
 test "the commands agree with a plain list, for any lines and conditions" (seed: u64)
     with scenarios {
   set_time_limit(120s)
-  scenarios.run(main.main, autostart: false, () => {
+  on_machine(() => {
     var rng = random.new(seed), model = Model {}
     _ = picks("init --page-lines {1 + rng.below(8)}")
     for _ in 0..rng.below(12) { model.create_index(edit rng) }

@@ -3,10 +3,9 @@ import io
 import random { Rng }
 import server/scenarios { CommandResult, read_file_bytes, remove_file, run_command, write_file }
 import ./frame
-import ./helpers { advice, contents_of, picks, store_files }
+import ./helpers { advice, contents_of, log_name, on_machine, picks, store_files }
 import ./layout { page_path }
 import ./location { Location }
-import ./main
 
 const reads: List<Text> = ["query", "query 'status = open'", "indexes", "verify"]
 
@@ -113,7 +112,7 @@ fn check_refused(path: Str) {
 // The log and its receipt vouch for each other, so each store has every pair of harms to them.
 test "a command gives the right answer or reports damage" (seed: u64) with scenarios {
   set_time_limit(300s)
-  scenarios.run(main.main, autostart: false, () => {
+  on_machine(() => {
     build_store("db", "bolt", seed)
     build_store("other", "nail", seed)
     answers = reads.map(command => picks(command))
@@ -157,10 +156,6 @@ test "a command gives the right answer or reports damage" (seed: u64) with scena
 
 // The rows that a query printed when the log had this size.
 data Stage { log_size: Size, rows: List<Text> }
-
-fn log_name() -> Text {
-  store_files().keys().first_where(name => name.ends_with(".log")) else panic("there's no log")
-}
 
 fn Stage.now() -> Stage {
   rows = picks("query --long").lines().filter(row => not row.starts_with("#")).map(row => "{row}\n")
@@ -222,7 +217,7 @@ fn check_rows(rows: [Text]) {
 
 test "salvage keeps just the changes before the first that's harmed" (seed: u64) with scenarios {
   set_time_limit(300s)
-  scenarios.run(main.main, autostart: false, () => {
+  on_machine(() => {
     var rng = random.new(seed)
     stages = make_history(edit rng)
     files = store_files()
@@ -259,7 +254,7 @@ test "salvage keeps just the changes before the first that's harmed" (seed: u64)
 // Whatever files a folder has lost, the advice to run init is given just when init would work.
 test "with no manifest, a folder is damaged unless init accepts it" (seed: u64) with scenarios {
   set_time_limit(120s)
-  scenarios.run(main.main, autostart: false, () => {
+  on_machine(() => {
     var rng = random.new(seed)
     if rng.below(3) == 0 { _ = picks("init") } else { build_store("db", "bolt", seed) }
     remove_file("db/manifest")

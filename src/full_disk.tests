@@ -1,14 +1,12 @@
 // A write that runs out of room mustn't keep the room that it took.
 import io
-import server/scenarios { main_host, remove_file, run_command, write_file }
-import ./helpers { picks }
-import ./main
+import server/scenarios { remove_file, run_command, write_file }
+import ./helpers { Sample, leave_room, on_machine, picks, with_store }
 
 fn rows(count: Size) -> Text { "bolt\tA-1\t5\n".repeat(count) }
-fn leave_room(size: Int) { main_host().edit_disk(disk => disk.free_bytes = size) }
 
 test "after a write that's too large for the disk, one that fits still works" with scenarios {
-  scenarios.run(main.main, autostart: false, () => {
+  on_machine(() => {
     _ = picks("init --page-lines 10")
     _ = picks("add-all", rows(200))
     leave_room(2000)
@@ -29,14 +27,16 @@ table Write  | arguments: Str                      | row_count: Size {
   release    | "release ann"                       | 0
 }
 
-fn with_store(scene: fn()) {
-  scenarios.run(main.main, autostart: false, () => {
-    _ = picks("init --page-lines 4")
-    _ = picks("create-index open 'status = open'")
-    for count in [12, 1] { _ = picks("add-all", rows(count)) }
-    _ = picks("take ann")
-    scene()
-  })
+// Twelve lines are in three pages. The thirteenth is in the log, and so is Ann's take of line 1.
+const sample = Sample {
+  commands: [
+    "init --page-lines 4",
+    "create-index open 'status = open'",
+    "add-all",
+    "add bolt A-1 5",
+    "take ann",
+  ],
+  rows: rows(12),
 }
 
 fn file_sizes() -> Map<Text, Int> {
@@ -48,7 +48,7 @@ type Room = Int where 0 <= it <= 2500
 test "wherever the room runs out, only a logged change keeps any" (room: Room) with scenarios {
   set_time_limit(120s)
   write = each(Write.all)
-  with_store(() => {
+  with_store(sample, () => {
     (lines, indexes, sizes) = (picks("query"), picks("indexes"), file_sizes())
     leave_room(room)
     outcome = run_command("db {write.arguments}", input: rows(write.row_count))
@@ -67,7 +67,7 @@ test "wherever the room runs out, only a logged change keeps any" (room: Room) w
 
 test "a salvage that runs out of room keeps none, and gives up nothing" (room: Room)
     with scenarios {
-  with_store(() => {
+  with_store(sample, () => {
     receipt = file_sizes().keys().first_where(name => name.ends_with(".receipt"))
     remove_file("db/data/{receipt else panic("there's no receipt")}")
     sizes = file_sizes()
@@ -85,7 +85,7 @@ test "a salvage that runs out of room keeps none, and gives up nothing" (room: R
 
 test "a write that's refused frees the room that an earlier crash kept" with scenarios {
   write = each(Write.all)
-  with_store(() => {
+  with_store(sample, () => {
     write_file("db/data/99.page", List.filled(5000, u8(0)))
     leave_room(0)
     expect run_command("db {write.arguments}", input: rows(write.row_count)).exit_code == 3

@@ -2,21 +2,19 @@
 import io
 import sim
 import server/scenarios { CommandResult, remove_file, run_command, write_file }
-import ./helpers { advice, failure, picks }
-import ./main
+import ./helpers { Sample, advice, failure, picks, with_store }
 
 // The history is 2.page. The indexes `bolts`, `big` and `all` are 4.page, 5.page and 6.page. The
 // last has the same lines as the history.
-fn with_store(scene: fn()) {
-  scenarios.run(main.main, autostart: false, () => {
-    _ = picks("init --page-lines 2")
-    _ = picks("add-all", "bolt\tA-1\t5\nbolt\tA-2\t40\n")
-    for index in ["bolts 'item = bolt'", "big 'quantity > 20'", "all 'id > 0'"] {
-      _ = picks("create-index {index}")
-    }
-
-    scene()
-  })
+const sample = Sample {
+  commands: [
+    "init --page-lines 2",
+    "add-all",
+    "create-index bolts 'item = bolt'",
+    "create-index big 'quantity > 20'",
+    "create-index all 'id > 0'",
+  ],
+  rows: "bolt\tA-1\t5\nbolt\tA-2\t40\n",
 }
 
 // Returns the report of that file.
@@ -34,7 +32,7 @@ test "a report names the index that has the page, and dropping that loses nothin
     ("6.page", "all", "release ann"),
   )
 
-  with_store(() => {
+  with_store(sample, () => {
     lines = picks("query --long --scan")
     report = failure(4, "{harm(page)}{advice(index)}")
     expect run_command("db {command}") == report and run_command("db verify") == report
@@ -46,7 +44,7 @@ test "a report names the index that has the page, and dropping that loses nothin
 }
 
 test "a page of the history never gets that advice" with scenarios {
-  with_store(() => {
+  with_store(sample, () => {
     report = failure(4, harm("2.page"))
     for command in [
       "verify",
@@ -61,7 +59,7 @@ test "a page of the history never gets that advice" with scenarios {
 }
 
 test "indexes lists every index, and reports each that's damaged" with scenarios {
-  with_store(() => {
+  with_store(sample, () => {
     var stdout = "", stderr = ""
     for (page, index, size, predicate) in [
       ("4.page", "bolts", "2", "item = bolt"),
@@ -79,7 +77,7 @@ test "indexes lists every index, and reports each that's damaged" with scenarios
 }
 
 test "if the folder has moved, indexes says so in place of its last report" with scenarios {
-  with_store(() => {
+  with_store(sample, () => {
     (first, _) = (harm("4.page"), harm("6.page"))
     (outcome, _) = sim.pause_at_file_operation(
       2,

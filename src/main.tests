@@ -5,27 +5,42 @@ import server/scenarios {
   remove_file, run_command, write_file,
 }
 import ./frame
-import ./helpers { advice, failure, picks }
+import ./helpers { Sample, advice, cut_last_seal, failure, on_machine, picks, with_store }
 
 const bolts = "1\tbolt\tA-1\t5\thigh\topen\n"
 const nuts = "2\tnut\tB-2\t40\tnormal\tpicked\n"
 const washers = "3\twasher\tA-3\t8\tnormal\topen\n"
 const screws = "4\twood screw\tC-4\t1\turgent\topen\n"
 
-// The store has its first three lines in a page, and the fourth in the log.
-fn with_store(scene: fn()) {
-  scenarios.run(main, autostart: false, () => {
-    expect picks("init --page-lines 3") == "created an empty store\n"
-    expect picks("add bolt A-1 5 --priority high") == "added line 1\n"
-    expect picks("add nut B-2 40 --status picked") == "added line 2\n"
-    expect picks("add washer A-3 8") == "added line 3\n"
-    expect picks("add 'wood screw' C-4 1 --priority urgent") == "added line 4\n"
-    scene()
+// Its first three lines are in 2.page, and the fourth is in 3.log.
+const four_lines = Sample {
+  commands: [
+    "init --page-lines 3",
+    "add bolt A-1 5 --priority high",
+    "add nut B-2 40 --status picked",
+    "add washer A-3 8",
+    "add 'wood screw' C-4 1 --priority urgent",
+  ],
+}
+
+// The same, with the indexes `open` in 4.page and `rush` in 5.page.
+const four_indexed_lines = Sample {
+  commands: four_lines.commands + [
+    "create-index open 'status = open'",
+    "create-index rush 'status = open and priority >= high'",
+  ],
+}
+
+test "init, add and create-index each say what they did" with scenarios {
+  on_machine(() => {
+    expect four_indexed_lines.commands.map(command => picks(command)).join("")
+      == "created an empty store\nadded line 1\nadded line 2\nadded line 3\nadded line 4\n"
+        + "created index open\ncreated index rush\n"
   })
 }
 
 test "lines are added, changed and queried" with scenarios {
-  with_store(() => {
+  with_store(four_lines, () => {
     expect picks("query") == "{bolts}{nuts}{washers}{screws}# 4 matched, scanned everything\n"
     expect picks("set-status short 4 1 4") == "set 2 lines to short\n"
     expect picks("query 'status = open'") == "{washers}# 1 matched, scanned everything\n"
@@ -34,7 +49,7 @@ test "lines are added, changed and queried" with scenarios {
 }
 
 test "a bad request changes nothing" with scenarios {
-  with_store(() => {
+  with_store(four_lines, () => {
     before = picks("query")
     expect run_command("db set-status picked 1 5") == failure(1, "there's no line 5")
     expect run_command("db init") == failure(1, "that folder already has a store's files")
@@ -53,7 +68,7 @@ test "a bad request changes nothing" with scenarios {
 }
 
 test "no line is added as taken, or set to it" with scenarios {
-  with_store(() => {
+  with_store(four_lines, () => {
     before = picks("query --long")
     command: Str = each("add a b 1 --status taken", "add-all", "set-status taken 1")
     expect run_command("db {command}", input: "a\tb\t1\na\tb\t1\tlow\ttaken\n").exit_code == 2
@@ -62,23 +77,15 @@ test "no line is added as taken, or set to it" with scenarios {
 }
 
 test "a new line has no picker and no fetched count" with scenarios {
-  with_store(() => {
+  with_store(four_lines, () => {
     expect picks("query \"picker = '' and id = 2\" --long")
       == "2\tnut\tB-2\t40\tnormal\tpicked\t\t\n# 1 matched, scanned everything\n"
     expect picks("query 'picker = ann or status = taken'") == "# 0 matched, scanned everything\n"
   })
 }
 
-fn with_indexed_store(scene: fn()) {
-  with_store(() => {
-    expect picks("create-index open 'status = open'") == "created index open\n"
-    expect picks("create-index rush 'status = open and priority >= high'") == "created index rush\n"
-    scene()
-  })
-}
-
 test "a query uses an index only when its filter implies the predicate" with scenarios {
-  with_indexed_store(() => {
+  with_store(four_indexed_lines, () => {
     expect picks("query 'status = open'")
       == "{bolts}{washers}{screws}# 3 matched, used index open\n"
     expect picks("query 'priority > normal and status = open'")
@@ -92,7 +99,7 @@ test "a query uses an index only when its filter implies the predicate" with sce
 }
 
 test "lines leave and join an index as their status changes" with scenarios {
-  with_indexed_store(() => {
+  with_store(four_indexed_lines, () => {
     _ = picks("set-status picked 1")
     expect picks("indexes")
       == "open\t2\tstatus = open\nrush\t1\tstatus = open and priority >= high\n"
@@ -104,7 +111,7 @@ test "lines leave and join an index as their status changes" with scenarios {
 }
 
 test "an index's name is free once it's dropped" with scenarios {
-  with_indexed_store(() => {
+  with_store(four_indexed_lines, () => {
     expect run_command("db create-index open 'id = 1'")
       == failure(1, "there's already an index named open")
     expect picks("drop-index open") == "dropped index open\n"
@@ -116,7 +123,7 @@ test "an index's name is free once it's dropped" with scenarios {
 }
 
 test "a reopened line joins an index, and a refused change leaves it there" with scenarios {
-  scenarios.run(main, autostart: false, () => {
+  on_machine(() => {
     row = "1\twood screw\tC-4\t12\turgent\topen\n"
     expect picks("init --page-lines 2") == "created an empty store\n"
     expect picks("create-index rush 'status = open and priority >= high'") == "created index rush\n"
@@ -131,14 +138,14 @@ test "a reopened line joins an index, and a refused change leaves it there" with
 }
 
 test "a predicate that spans lines is listed on one" with scenarios {
-  with_store(() => {
+  with_store(four_lines, () => {
     _ = picks("create-index two 'id = 1\nor id = 2'")
     expect picks("indexes").lines().size == 1
   })
 }
 
 test "add-all adds every row or none" with scenarios {
-  with_store(() => {
+  with_store(four_lines, () => {
     expect run_command("db add-all", input: "pin\tD-1\t2\nclip D-2 3\n")
       == failure(2, "row 2: expected 3 to 5 columns, with tabs between them")
     expect picks("add-all") == "added no lines\n"
@@ -149,7 +156,7 @@ test "add-all adds every row or none" with scenarios {
 }
 
 test "add-all refuses input whose last row has no line break" with scenarios {
-  scenarios.run(main, autostart: false, () => {
+  on_machine(() => {
     _ = picks("init")
     expect run_command("db add-all", input: "bolt\tA-1\t5\nnut\tB-2\t4")
       == failure(2, "row 2: it doesn't end with a line break, so the input may have been cut short")
@@ -159,7 +166,7 @@ test "add-all refuses input whose last row has no line break" with scenarios {
 
 test "a changed or missing file is reported, and never gives a wrong answer" with scenarios {
   name: Str = each("manifest", "data/2.page", "data/3.log", "data/3.receipt", "data/4.page")
-  with_indexed_store(() => {
+  with_store(four_indexed_lines, () => {
     expect picks("verify") == "ok: 4 lines, 2 indexes\n"
     path = "db/{name}"
     query = "db query 'status = open' {if name == "data/2.page" { "--scan" } else { "" }}"
@@ -183,7 +190,7 @@ test "a changed or missing file is reported, and never gives a wrong answer" wit
 
 test "a missing page, log or manifest is named as damage" with scenarios {
   path = "db/{each("data/2.page", "data/3.log", "manifest")}"
-  with_store(() => {
+  with_store(four_lines, () => {
     remove_file(path)
     for command in ["query", "verify", "set-status picked 1"] {
       expect run_command("db {command}") == failure(4, "\"{path}\" is missing")
@@ -192,14 +199,14 @@ test "a missing page, log or manifest is named as damage" with scenarios {
 }
 
 test "a folder with only a page has lost its manifest" with scenarios {
-  scenarios.run(main, autostart: false, () => {
+  on_machine(() => {
     write_file("db/data/2.page", "x")
     expect run_command("db query") == failure(4, "\"db/manifest\" is missing")
   })
 }
 
 test "a log whose end is zeroed or cut off is reported, and left as it is" with scenarios {
-  scenarios.run(main, autostart: false, () => {
+  on_machine(() => {
     path = "db/data/1.log"
     _ = picks("init")
     _ = picks("add bolt A-1 5")
@@ -222,7 +229,7 @@ test "a log whose end is zeroed or cut off is reported, and left as it is" with 
 }
 
 test "a log that's emptied along with its receipt is reported" with scenarios {
-  with_store(() => {
+  with_store(four_lines, () => {
     for name in ["3.log", "3.receipt"] { write_file("db/data/{name}", []) }
     for command in ["verify", "query", "add pin D-1 2"] {
       expect run_command("db {command}") == failure(4, "\"db/data/3.receipt\" is damaged")
@@ -231,7 +238,7 @@ test "a log that's emptied along with its receipt is reported" with scenarios {
 }
 
 test "a log that's cut back is reported if its receipt is gone or empty" with scenarios {
-  scenarios.run(main, autostart: false, () => {
+  on_machine(() => {
     _ = picks("init")
     _ = picks("add bolt A-1 5")
     log = read_file_bytes("db/data/1.log") else panic("the log has another number")
@@ -254,7 +261,7 @@ test "a log that's cut back is reported if its receipt is gone or empty" with sc
 
 test "a page or a manifest of another length is reported" with scenarios {
   path = "db/{each("manifest", "data/2.page")}"
-  with_store(() => {
+  with_store(four_lines, () => {
     contents = read_file_bytes(path) else panic("the store has no {path}")
     longer = contents + [0]
     for size in 0..=longer.size {
@@ -266,7 +273,7 @@ test "a page or a manifest of another length is reported" with scenarios {
 }
 
 test "a page from another store is reported" with scenarios {
-  scenarios.run(main, autostart: false, () => {
+  on_machine(() => {
     for (folder, item) in [("db", "bolt"), ("other", "nut")] {
       for arguments in ["init --page-lines 1", "add {item} A-1 5"] {
         expect run_command("{folder} {arguments}").exit_code == 0
@@ -281,7 +288,7 @@ test "a page from another store is reported" with scenarios {
   })
 }
 
-// Each kind of write, on the store that `with_indexed_store` makes.
+// Each kind of write, on the store `four_indexed_lines`.
 table Write  | arguments: Str                         | input: Str {
   log_only   | "db add pin D-1 2 --priority high"     | ""
   new_pages  | "db add-all"                           | "pin\tD-1\t2\nclip\tD-2\t3\thigh\ntack\tD-3\t4\n"
@@ -301,30 +308,25 @@ test "each write happens in full or not at all, whatever fails" with scenarios {
   data_files = ["page", "log", "receipt"].flat_map(
     kind => List.filled_by(40, number => "db/data/{number}.{kind}")
   )
-  with_indexed_store(
-    () => check_all_or_nothing(write.arguments, write.input, reads, ignored_files: data_files)
+  with_store(
+    four_indexed_lines,
+    () => check_all_or_nothing(write.arguments, write.input, reads, ignored_files: data_files),
   )
 }
 
 test "the next checkpoint removes any old pages and logs that a fault left" with scenarios {
-  with_store(() => {
+  with_store(four_lines, () => {
     _ = simulate(() => run_command("db set-status picked 1 4"))
     _ = picks("set-status short 1 2 4")
     expect count_files_containing("bolt") == 1 and count_files_containing("wood screw") == 1
   })
 }
 
-// Leaves the log as a crash does, with its last change whole and half of that change's seal.
-fn tear_log() {
-  contents = read_file_bytes("db/data/3.log") else panic("the log has another number")
-  write_file("db/data/3.log", contents[..contents.size - frame.header_size / 2])
-}
-
 test "nothing is lost when recovery itself is interrupted" with scenarios {
   set_time_limit(120s)
-  with_indexed_store(() => {
+  with_store(four_indexed_lines, () => {
     before = reads.map(command => run_command(command))
-    tear_log()
+    cut_last_seal()
     simulate(() => for _ in 0..2 { _ = run_command("db query") })
     power_loss()
     expect reads.map(command => run_command(command)) == before
@@ -332,7 +334,7 @@ test "nothing is lost when recovery itself is interrupted" with scenarios {
 }
 
 test "an interrupted init can be run again" with scenarios {
-  scenarios.run(main, autostart: false, () => {
+  on_machine(() => {
     first = simulate(() => run_command("db init"))
     if first.exit_code != 0 { _ = run_command("db init") }
     expect picks("add bolt A-1 5 --priority high") == "added line 1\n"
@@ -349,7 +351,7 @@ fn try_add(item: Str) -> Text? {
 
 test "among several writers and any fault, what was acknowledged or shown survives" with scenarios {
   set_time_limit(120s)
-  with_indexed_store(() => {
+  with_store(four_indexed_lines, () => {
     var acknowledged = simulate(() => tasks.map_index(3, writer => try_add("part-{writer}")))
     if each(false, true) {
       acknowledged.push(try_add("last") else panic("the store doesn't work after the fault"))
@@ -366,14 +368,15 @@ test "among several writers and any fault, what was acknowledged or shown surviv
 test "two writes at once act as if one ran after the other" with scenarios {
   set_time_limit(300s)
   (first, second) = (each(Write.all), each(Write.all))
-  with_indexed_store(
+  with_store(
+    four_indexed_lines,
     () => check_concurrent(
       first.arguments,
       second.arguments,
       reads,
       first_input: first.input,
       second_input: second.input,
-    )
+    ),
   )
 }
 
@@ -381,7 +384,7 @@ test "a query beside a write sees all of it or none" with scenarios {
   set_time_limit(120s)
   write = each(Write.all)
   query: Str = each("db query", "db query 'status = open'")
-  with_indexed_store(() => if each(true, false) {
+  with_store(four_indexed_lines, () => if each(true, false) {
     check_concurrent(query, write.arguments, reads, second_input: write.input)
   } else {
     check_concurrent(write.arguments, query, reads, first_input: write.input)

@@ -2,14 +2,11 @@
 import file_details
 import io
 import sim
-import server/scenarios {
-  CommandResult, main_host, remove_file, run_command, start_command, write_file,
-}
-import ./helpers { picks, picks_in, store_files, write_files }
-import ./main
+import server/scenarios { CommandResult, run_command, start_command, write_file }
+import ./helpers { Sample, leave_room, on_machine, picks, picks_in, store_files, write_files }
 
 test "a store that's moved into place during add-all keeps its lines" with scenarios {
-  scenarios.run(main.main, autostart: false, () => {
+  on_machine(() => {
     _ = picks_in("other", "init --page-lines 2")
     _ = picks_in("other", "add-all", "nut\tB-2\t7\n".repeat(3))
     nuts = picks_in("other", "query")
@@ -61,10 +58,12 @@ fn Swap.apply(self) {
 // Both stores' files have the same names. Each has a page that a crash left, for a checkpoint or a
 // full disk to remove, and the next change is followed by a checkpoint.
 fn build_store(item: Str) -> Map<Text, List<u8>> {
-  _ = picks_in(item, "init --page-lines 2")
-  _ = picks_in(item, "create-index open 'status = open'")
-  _ = picks_in(item, "add-all", "{item}\tA-1\t5\n".repeat(2))
-  _ = picks_in(item, "take ann")
+  sample = Sample {
+    commands: ["init --page-lines 2", "create-index open 'status = open'", "add-all", "take ann"],
+    rows: "{item}\tA-1\t5\n".repeat(2),
+  }
+
+  sample.build(item)
   write_file("{item}/data/99.page", "x")
   store_files(item)
 }
@@ -89,9 +88,9 @@ table Case     | arguments: Str                | trouble: Trouble {
 }
 
 fn Case.run(self) -> CommandResult {
-  if @trouble is :full_disk { main_host().edit_disk(disk => disk.free_bytes = 0) }
+  if @trouble is :full_disk { leave_room(0) }
   outcome = run_command("db {@arguments}", input: "pin\tD-1\t2\n")
-  main_host().edit_disk(disk => disk.free_bytes = 1_000_000)
+  leave_room(1_000_000)
   outcome
 }
 
@@ -103,7 +102,7 @@ test "whenever its store is swapped, a command does all of its work in the one t
     with scenarios {
   set_time_limit(300s)
   (case, swap) = (each(Case.all), each(Swap.all))
-  scenarios.run(main.main, autostart: false, () => {
+  on_machine(() => {
     var first = build_store("bolt")
     second = build_store("nut")
     if case.trouble is :torn_log { first["data/4.log"].push(1) }
@@ -139,7 +138,7 @@ test "whenever its store is swapped, a command does all of its work in the one t
 test "a command that waits for its turn or its input keeps to its store" with scenarios {
   swap = each(Swap.all)
   waits_for_turn = each(true, false)
-  scenarios.run(main.main, autostart: false, () => {
+  on_machine(() => {
     second = build_store("nut")
     swap.prepare(build_store("bolt"), second)
     turn = io.lock("db/")
@@ -164,7 +163,7 @@ test "a command that waits for its turn or its input keeps to its store" with sc
 
 test "init leaves alone a store that's put in place of its folder" with scenarios {
   swap = each(Swap.all)
-  scenarios.run(main.main, autostart: false, () => {
+  on_machine(() => {
     second = build_store("nut")
     var operation = 1
     loop {

@@ -3,8 +3,7 @@
 // aisle order is in outdated_indexes.tests.
 import server/scenarios { remove_file }
 import ./frame
-import ./helpers { picks, write_hex }
-import ./main
+import ./helpers { picks, with_files, write_hex }
 
 // A store from before salts. Without its receipt, it's as one from before receipts.
 const manifest = "3b000000000000003a350b0c62614fe9855c16033319a07ea5aecba103df302f3ef09b446f70656e"
@@ -24,17 +23,15 @@ const log = "2700000000000000b5dfd6b12a4cba4e81d8c7a102b917d85d85ed77deacaac4a4c
 
 const receipt = "080000000000000015f5ca42f4af66d03700000000000000"
 
-fn with_old_pages(scene: fn()) {
-  scenarios.run(main.main, autostart: false, () => {
-    write_hex("manifest", manifest)
-    write_hex("data/2.page", history_page)
-    write_hex("data/3.page", index_page)
-    scene()
-  })
-}
+// Each test adds the log and its receipt.
+const files_before_salts: List<(Text, Text)> = [
+  ("manifest", manifest),
+  ("data/2.page", history_page),
+  ("data/3.page", index_page),
+]
 
 test "a store from before salts or receipts keeps its lines, and takes more" with scenarios {
-  with_old_pages(() => {
+  with_files(files_before_salts, () => {
     is_logged = each(false, true)
     write_hex("data/4.log", if is_logged { log } else { "" })
     write_hex("data/4.receipt", if is_logged { receipt } else { "" })
@@ -54,7 +51,7 @@ test "a store from before salts or receipts keeps its lines, and takes more" wit
 
 // Its receipt began empty, so a crash could leave one of any length.
 test "a log from before salts is recovered beside a short receipt" with scenarios {
-  with_old_pages(() => {
+  with_files(files_before_salts, () => {
     write_hex("data/4.log", log[..log.size - 2 * frame.header_size])
     write_hex("data/4.receipt", receipt[..each(0, 20)])
     expect picks("verify") == "ok: 3 lines, 1 index\n"
@@ -62,7 +59,7 @@ test "a log from before salts is recovered beside a short receipt" with scenario
 }
 
 test "a log from before salts is sound with no receipt, and salvaged if it's cut" with scenarios {
-  with_old_pages(() => {
+  with_files(files_before_salts, () => {
     write_hex("data/4.log", log)
     expect picks("salvage") == "the log is sound\n"
 
@@ -109,8 +106,7 @@ const files_before_pickers: List<(Text, Text)> = [
 ]
 
 test "a store from before pickers keeps its indexes, and hands out its lines" with scenarios {
-  scenarios.run(main.main, autostart: false, () => {
-    for (name, hex) in files_before_pickers { write_hex(name, hex) }
+  with_files(files_before_pickers, () => {
     (bolts, clips) = ("1\tbolt\tA-1\t5\tnormal", "4\tclip\tA-5\t3\tnormal")
     expect picks("query --long")
       == "{bolts}\topen\t\t\n2\tnut\tB-2\t40\thigh\tshort\t\t\n3\tpin\tC-1\t2\tlow\tcanceled\t\t\n"
@@ -147,8 +143,7 @@ const files_with_marks: List<(Text, Text)> = [
 ]
 
 test "stored lines keep their marks, and are queried, taken and confirmed" with scenarios {
-  scenarios.run(main.main, autostart: false, () => {
-    for (name, hex) in files_with_marks { write_hex(name, hex) }
+  with_files(files_with_marks, () => {
     (bolt, pin) = ("\u{feff}bolt", "pin\u{feff}")
     line = "1\t{bolt}\tA-\u{feff}1\t5\tnormal"
     expect picks("take ann \"item = '{bolt}'\"") == "{line}\ttaken\n# 1 taken, scanned everything\n"

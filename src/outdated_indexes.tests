@@ -3,8 +3,7 @@
 import server/scenarios {
   check_concurrent, main_host, power_loss, remove_file, run_command, write_file,
 }
-import ./helpers { contents_of, picks, store_files, write_hex }
-import ./main
+import ./helpers { leave_partial_change, leave_room, picks, store_files, with_files }
 
 const files: List<(Text, Text)> = [
   (
@@ -66,13 +65,6 @@ const exact = "shelf = A-100 and item > a"
 const indexes = "far\t2\tstatus = open and (shelf >= A-10 and shelf <= A-20)\n"
   + "near\t3\t{near}\nexact\t1\t{exact}\n"
 
-fn with_old_store(scene: fn()) {
-  scenarios.run(main.main, autostart: false, () => {
-    for (name, hex) in files { write_hex(name, hex) }
-    scene()
-  })
-}
-
 fn expect_rebuilt() {
   expect picks("query '{near}'") == "{nuts}{pins}{clips}# 3 matched, used index near\n"
   expect picks("query 'status = open and {far}'") == "{clips}{tacks}# 2 matched, used index far\n"
@@ -81,7 +73,7 @@ fn expect_rebuilt() {
 }
 
 test "the first command rebuilds the outdated indexes, and writes no other page" with scenarios {
-  with_old_store(() => {
+  with_files(files, () => {
     expect picks("salvage") == "the log is sound\n"
     before = store_files()
     expect before.size == files.size and before.has("data/5.page")
@@ -99,16 +91,16 @@ test "the first command rebuilds the outdated indexes, and writes no other page"
 }
 
 test "the first take is given the lines that the outdated index lacked" with scenarios {
-  with_old_store(() => {
+  with_files(files, () => {
     expect picks("take ann '{near}' --count 5")
       == "{nuts}{pins}{clips}# 3 taken, used index near\n".replace("open", "taken")
   })
 }
 
 test "the indexes are rebuilt after recovery or salvage" with scenarios {
-  with_old_store(() => {
+  with_files(files, () => {
     if each(false, true) {
-      tear_log()
+      leave_partial_change()
     } else {
       remove_file("db/data/4.receipt")
       expect picks("salvage") == "salvaged: 5 lines kept\n"
@@ -117,12 +109,6 @@ test "the indexes are rebuilt after recovery or salvage" with scenarios {
     expect_rebuilt()
   })
 }
-
-fn tear_log() {
-  write_file("db/data/4.log", contents_of("db/data/4.log") + [1])
-}
-
-fn leave_room(size: Int) { main_host().edit_disk(disk => disk.free_bytes = size) }
 
 // Runs a command that has to succeed with a warning about `near`, and returns what it prints.
 fn warned(arguments: Str) -> Text {
@@ -133,7 +119,7 @@ fn warned(arguments: Str) -> Text {
 }
 
 test "on a full disk, an outdated index gives no wrong answer" with scenarios {
-  with_old_store(() => {
+  with_files(files, () => {
     before = store_files()
     leave_room(each(0, 100, 200))
     expect warned("query '{near}'") == "{nuts}{pins}{clips}# 3 matched, scanned everything\n"
@@ -148,7 +134,7 @@ test "on a full disk, an outdated index gives no wrong answer" with scenarios {
 }
 
 test "a page that stops the rebuild only stops the commands that need it" with scenarios {
-  with_old_store(() => {
+  with_files(files, () => {
     write_file("db/data/2.page", "x")
     for command in ["query '{near}'", "take ann '{near}'", "indexes", "verify"] {
       outcome = run_command("db {command}")
@@ -168,8 +154,8 @@ const first_commands: List<Text> = ["db set-status open 1 3", "db query '{near}'
 test "a rebuild that's interrupted loses nothing, and is finished later" with scenarios {
   set_time_limit(120s)
   command = each(first_commands)
-  with_old_store(() => {
-    if each(false, true) { tear_log() }
+  with_files(files, () => {
+    if each(false, true) { leave_partial_change() }
     outcome = simulate(() => run_command(command))
     if outcome.exit_code == 0 and command.contains("query") {
       expect outcome.stdout.starts_with("{nuts}{pins}{clips}# 3 matched")
@@ -182,7 +168,7 @@ test "a rebuild that's interrupted loses nothing, and is finished later" with sc
 
 // One of these syncs follows the manifest's rename, so the save fails and yet replaces it.
 test "a rebuild does no harm if every sync fails from some point on" with scenarios {
-  with_old_store(() => {
+  with_files(files, () => {
     good_syncs = each(0..15)
     main_host().edit_disk(disk => disk.syncs_before_failure = good_syncs)
     _ = run_command(each(first_commands))
@@ -193,7 +179,7 @@ test "a rebuild does no harm if every sync fails from some point on" with scenar
 
 test "two first commands at once act as if one ran after the other" with scenarios {
   set_time_limit(120s)
-  with_old_store(() => check_concurrent(each(first_commands), "db take ann '{near}' --count 2", [
+  with_files(files, () => check_concurrent(each(first_commands), "db take ann '{near}' --count 2", [
     "db query '{near}'",
     "db indexes",
     "db verify",

@@ -1,10 +1,9 @@
 // A store is the same however its path is spelled.
 import server/scenarios { CommandResult, run_command, write_file }
-import ./helpers { picks_in }
-import ./main
+import ./helpers { on_machine, picks_in }
 
 test "a store's path can end in /." with scenarios {
-  scenarios.run(main.main, autostart: false, () => {
+  on_machine(() => {
     expect picks_in("new/.", "init --page-lines 2") == "created an empty store\n"
     expect picks_in("new", "add bolt A-1 5") == "added line 1\n"
     expect picks_in("new/.", "verify") == "ok: 1 line, 0 indexes\n"
@@ -33,7 +32,7 @@ const commands: List<Text> = [
 test "every command answers and fails in the same words with /. as without" with scenarios {
   ending: Str = each("/.", "/./.")
   harmed: Str = each("nothing", "manifest", "data/2.page", "data/3.receipt")
-  scenarios.run(main.main, autostart: false, () => {
+  on_machine(() => {
     for at, command in commands {
       outcomes = [("plain", ""), ("dotted", ending)].map(((folder, end)) => {
         if at == 3 and harmed != "nothing" { write_file("{folder}/{harmed}", "x") }

@@ -1,18 +1,12 @@
 // Runs the pickers' commands at the same time, and under kills, power cuts and a failing disk.
 import tasks
 import server/scenarios { check_all_or_nothing, check_concurrent, power_loss, run_command }
-import ./helpers { picks }
-import ./main
+import ./helpers { Sample, picks, with_store }
 
 // Ann has line 1, and lines 2 to 4 are open. One more logged line fits before a checkpoint.
-fn with_store(scene: fn()) {
-  scenarios.run(main.main, autostart: false, () => {
-    _ = picks("init --page-lines 3")
-    _ = picks("create-index open 'status = open'")
-    _ = picks("add-all", "bolt\tA-1\t5\n".repeat(4))
-    _ = picks("take ann")
-    scene()
-  })
+const sample = Sample {
+  commands: ["init --page-lines 3", "create-index open 'status = open'", "add-all", "take ann"],
+  rows: "bolt\tA-1\t5\n".repeat(4),
 }
 
 table Change | command: Str {
@@ -31,18 +25,21 @@ test "each change happens in full or not at all, whatever fails" with scenarios 
     kind => List.filled_by(40, number => "db/data/{number}.{kind}")
   )
   change = each(Change.all)
-  with_store(() => check_all_or_nothing(change.command, "", reads, ignored_files: data_files))
+  with_store(
+    sample,
+    () => check_all_or_nothing(change.command, "", reads, ignored_files: data_files),
+  )
 }
 
 test "two changes at once act as if one ran after the other" with scenarios {
   set_time_limit(300s)
   (first, second) = (each(Change.all), each(Change.all))
-  with_store(() => check_concurrent(first.command, second.command, reads))
+  with_store(sample, () => check_concurrent(first.command, second.command, reads))
 }
 
 test "among several pickers and any fault, no line is given out twice" with scenarios {
   set_time_limit(120s)
-  with_store(() => {
+  with_store(sample, () => {
     var answers = simulate(() => tasks.map_index(3, picker => run_command("db take p{picker}")))
     answers.push(run_command("db take p3 --count 9"))
     power_loss()
@@ -61,7 +58,7 @@ test "among several pickers and any fault, no line is given out twice" with scen
 
 test "a short pick that's sent again after any fault has just one rest" with scenarios {
   set_time_limit(120s)
-  with_store(() => {
+  with_store(sample, () => {
     _ = simulate(() => tasks.map_index(2, _ => run_command(Change.short_pick.command)))
     _ = run_command(Change.short_pick.command)
     power_loss()

@@ -1,7 +1,6 @@
 // Runs the pickers' commands on a simulated machine.
 import server/scenarios { run_command }
-import ./helpers { failure, picks }
-import ./main
+import ./helpers { Sample, failure, on_machine, picks, with_store }
 
 const rows = "bolt\tA-1\t5\nscrew\tA-4\t12\thigh\nwasher\tA-3\t8\turgent\tcanceled\n"
   + "nut\tB-2\t40\turgent\nclip\tA-5\t3\thigh\npin\tC-1\t2\turgent\n"
@@ -13,20 +12,18 @@ const clips = "5\tclip\tA-5\t3\thigh"
 const pins = "6\tpin\tC-1\t2\turgent"
 
 // The store has its lines in the log, or else in pages.
-fn with_store(scene: fn()) {
-  scenarios.run(main.main, autostart: false, () => {
-    _ = picks("init --page-lines {each(4096, 2)}")
-    expect picks("add-all", rows) == "added lines 1 to 6\n"
-    _ = picks("create-index open 'status = open'")
-    scene()
-  })
+fn sample() -> Sample {
+  Sample {
+    commands: ["init --page-lines {each(4096, 2)}", "add-all", "create-index open 'status = open'"],
+    rows,
+  }
 }
 
 fn long_row(id: Int) -> Text { picks("query 'id = {id}' --long").lines()[0] }
 
 test "take gives out the most urgent open lines that match, by index or by scan" with scenarios {
   (option, method) = each(("", "used index open"), ("--scan", "scanned everything"))
-  with_store(() => {
+  with_store(sample(), () => {
     expect picks("take ann 'item = nut or shelf < B' --count 2 {option}")
       == "{nuts}\ttaken\n{screws}\ttaken\n# 2 taken, {method}\n"
     expect picks("take bob {option}") == "{pins}\ttaken\n# 1 taken, {method}\n"
@@ -38,7 +35,7 @@ test "take gives out the most urgent open lines that match, by index or by scan"
 }
 
 test "no filter makes take give out a line that isn't open" with scenarios {
-  with_store(() => {
+  with_store(sample(), () => {
     _ = picks("take ann")
     filter: Str = each("status = taken", "id = 3 or id = 4", "picker = ann or status = canceled")
     expect picks("take bob '{filter}'") == "# 0 taken, used index open\n"
@@ -46,7 +43,7 @@ test "no filter makes take give out a line that isn't open" with scenarios {
 }
 
 test "take uses an index only if it covers the open lines that match" with scenarios {
-  with_store(() => {
+  with_store(sample(), () => {
     _ = picks("drop-index open")
     _ = picks("create-index rush 'status = open and priority >= high'")
     expect picks("take ann 'priority = urgent'") == "{nuts}\ttaken\n# 1 taken, used index rush\n"
@@ -55,7 +52,7 @@ test "take uses an index only if it covers the open lines that match" with scena
 }
 
 test "taken lines can be queried and indexed by their picker" with scenarios {
-  with_store(() => {
+  with_store(sample(), () => {
     _ = picks("create-index held \"picker != ''\"")
     for picker in ["ann", "bob"] { _ = picks("take {picker}") }
     expect picks("query 'status = taken and picker = bob'")
@@ -67,7 +64,7 @@ test "taken lines can be queried and indexed by their picker" with scenarios {
 
 test "set-status takes a line away from its picker" with scenarios {
   status: Str = each("open", "picked", "short", "canceled")
-  with_store(() => {
+  with_store(sample(), () => {
     _ = picks("take ann")
     _ = picks("set-status {status} 4")
     expect long_row(4) == "{nuts}\t{status}\t\t"
@@ -75,7 +72,7 @@ test "set-status takes a line away from its picker" with scenarios {
 }
 
 test "a full pick adds no rest" with scenarios {
-  with_store(() => {
+  with_store(sample(), () => {
     _ = picks("take ann")
     expect picks("confirm ann 4 40 {each("", "--rest D-9")}") == "line 4 picked\n"
     expect picks("query 'id = 4 or id > 6' --long")
@@ -85,7 +82,7 @@ test "a full pick adds no rest" with scenarios {
 
 test "a short pick adds no rest unless it's asked to" with scenarios {
   fetched = each(0, 39)
-  with_store(() => {
+  with_store(sample(), () => {
     _ = picks("take ann")
     expect picks("confirm ann 4 {fetched}") == "line 4 short by {40 - fetched}\n"
     expect picks("query 'id = 4 or id > 6' --long")
@@ -94,7 +91,7 @@ test "a short pick adds no rest unless it's asked to" with scenarios {
 }
 
 test "a short pick adds its rest once, however often it's sent" with scenarios {
-  with_store(() => {
+  with_store(sample(), () => {
     _ = picks("take ann 'item = nut or shelf < B' --count 2")
     expect picks("confirm ann 4 25 --rest D-9") == "line 4 short by 15, added line 7\n"
     expect run_command("db confirm ann 4 25 --rest D-9") == failure(1, "line 4 is short, not taken")
@@ -107,7 +104,7 @@ test "a short pick adds its rest once, however often it's sent" with scenarios {
 test "counts as large as a quantity are kept, and printed in plain digits" with scenarios {
   most = Int.max_value()
   fetched = each(0, most - 1000)
-  with_store(() => {
+  with_store(sample(), () => {
     _ = picks("add sand E-1 {most}")
     _ = picks("take ann 'id = 7'")
     expect picks("confirm ann 7 {fetched} --rest E-2")
@@ -118,7 +115,7 @@ test "counts as large as a quantity are kept, and printed in plain digits" with 
 }
 
 test "confirm is refused unless the line is that picker's, and has that many" with scenarios {
-  with_store(() => {
+  with_store(sample(), () => {
     _ = picks("take ann")
     before = picks("query --long")
     for (arguments, reason) in [
@@ -139,7 +136,7 @@ test "confirm is refused unless the line is that picker's, and has that many" wi
 
 test "set-status keeps a confirmed line's picker and count only if its status stays"
     with scenarios {
-  with_store(() => {
+  with_store(sample(), () => {
     _ = picks("take ann --count 2")
     for arguments in ["4 25", "6 2"] { _ = picks("confirm ann {arguments}") }
     expect picks("set-status short 4 6") == "set 2 lines to short\n"
@@ -148,7 +145,7 @@ test "set-status keeps a confirmed line's picker and count only if its status st
 }
 
 test "release gives back just the lines that one picker still has" with scenarios {
-  with_store(() => {
+  with_store(sample(), () => {
     _ = picks("take ann --count 3")
     _ = picks("take \"ann' or picker = 'ann\"")
     _ = picks("confirm ann 4 25")
@@ -165,7 +162,7 @@ test "release gives back just the lines that one picker still has" with scenario
 }
 
 test "take counts in plain digits, and release as set-status does" with scenarios {
-  scenarios.run(main.main, autostart: false, () => {
+  on_machine(() => {
     _ = picks("init")
     _ = picks("add-all", "bolt\tA-1\t5\n".repeat(1000))
     expect picks("take ann --count 1000").ends_with("\n# 1000 taken, scanned everything\n")
@@ -174,7 +171,7 @@ test "take counts in plain digits, and release as set-status does" with scenario
 }
 
 test "a mistake in the arguments exits with 2, and changes nothing" with scenarios {
-  with_store(() => {
+  with_store(sample(), () => {
     _ = picks("take ann")
     before = picks("query --long")
     for arguments in [

@@ -1,8 +1,9 @@
 import io
 import server/scenarios { check_concurrent, power_loss, remove_file, run_command, write_file }
 import ./frame
-import ./helpers { advice, contents_of, failure, picks, store_files }
-import ./main
+import ./helpers {
+  Sample, advice, contents_of, failure, on_machine, picks, store_files, with_store,
+}
 
 const bolts = "1\tbolt\tA-1\t5\tnormal\topen\n"
 const nuts = "2\tnut\tB-2\t40\tnormal\topen\n"
@@ -14,7 +15,7 @@ fn flip_byte(path: Str, at: Int) {
 }
 
 test "of three adds, the one before the damage is kept" with scenarios {
-  scenarios.run(main.main, autostart: false, () => {
+  on_machine(() => {
     path = "db/data/1.log"
     _ = picks("init")
     _ = picks("add bolt A-1 5")
@@ -42,7 +43,7 @@ test "of three adds, the one before the damage is kept" with scenarios {
 }
 
 test "nothing is lost if only the receipt is bad" with scenarios {
-  scenarios.run(main.main, autostart: false, () => {
+  on_machine(() => {
     _ = picks("init")
     expect picks("add-all", "bolt\tA-1\t5\nnut\tB-2\t40\r\n") == "added lines 1 to 2\n"
     write_file("db/data/1.receipt", [])
@@ -57,23 +58,22 @@ test "nothing is lost if only the receipt is bad" with scenarios {
 }
 
 // The history is in 2.page and 4.page, and the log has two changes to the second of them.
-fn with_store(scene: fn()) {
-  scenarios.run(main.main, autostart: false, () => {
-    _ = picks("init --page-lines 3")
-    _ = picks("create-index open 'status = open'")
-    _ = picks("add-all", "bolt\tA-1\t5\n".repeat(4))
-    _ = picks("set-status picked 4")
-    _ = picks("add nut B-2 40")
-    io.sync(log)  // A power cut would otherwise undo the last seal, and any damage that's added.
-    scene()
-  })
+const sample = Sample {
+  commands: [
+    "init --page-lines 3",
+    "create-index open 'status = open'",
+    "add-all",
+    "set-status picked 4",
+    "add nut B-2 40",
+  ],
+  rows: "bolt\tA-1\t5\n".repeat(4),
 }
 
 const log = "db/data/6.log"
 const receipt = "db/data/6.receipt"
 
 test "a sound log is left as it is, even after a crash" with scenarios {
-  with_store(() => {
+  with_store(sample, () => {
     whole = contents_of(log)
     write_file(log, each(whole, whole + [1, 2, 3], copy whole[..whole.size - frame.header_size]))
     before = store_files()
@@ -86,7 +86,7 @@ test "a sound log is left as it is, even after a crash" with scenarios {
 test "nothing is given up if the manifest or any page of the history is bad" with scenarios {
   path = "db/{each("manifest", "data/2.page", "data/4.page")}"
   problem: Str = each("missing", "damaged")
-  with_store(() => {
+  with_store(sample, () => {
     remove_file(receipt)
     before = store_files()
     whole = contents_of(path)
@@ -100,7 +100,7 @@ test "nothing is given up if the manifest or any page of the history is bad" wit
 }
 
 test "an old manifest doesn't make it remove the newer pages" with scenarios {
-  with_store(() => {
+  with_store(sample, () => {
     old_manifest = contents_of("db/manifest")
     _ = picks("set-status short 1 2 3")
     write_file("db/manifest", old_manifest)
@@ -111,7 +111,7 @@ test "an old manifest doesn't make it remove the newer pages" with scenarios {
 }
 
 test "an index's bad page doesn't stop it, and is still reported afterward" with scenarios {
-  with_store(() => {
+  with_store(sample, () => {
     remove_file(receipt)
     flip_byte("db/data/3.page", 20)
     expect picks("salvage") == "salvaged: 5 lines kept\n"
@@ -120,7 +120,7 @@ test "an index's bad page doesn't stop it, and is still reported afterward" with
 }
 
 test "a data folder that's gone is only replaced if it had no pages" with scenarios {
-  with_store(() => {
+  with_store(sample, () => {
     io.remove_tree("db/data")
     expect run_command("db salvage") == failure(4, "\"db/data\" is missing")
 
@@ -133,6 +133,9 @@ test "a data folder that's gone is only replaced if it had no pages" with scenar
   })
 }
 
+// A power cut would otherwise undo the last seal, and any damage that's added.
+fn sync_log() { io.sync(log) }
+
 // Leaves the first of the log's two changes whole.
 fn damage_last_change() {
   flip_byte(log, contents_of(log).size - frame.header_size - 1)
@@ -140,7 +143,8 @@ fn damage_last_change() {
 
 test "whatever interrupts it, the store is salvaged or still damaged" with scenarios {
   set_time_limit(120s)
-  with_store(() => {
+  with_store(sample, () => {
+    sync_log()
     kept = picks("query 'id <= 4'")
     damage_last_change()
     power_loss()
@@ -162,7 +166,8 @@ test "whatever interrupts it, the store is salvaged or still damaged" with scena
 }
 
 test "a failing disk doesn't make it give up a sound log" with scenarios {
-  with_store(() => {
+  with_store(sample, () => {
+    sync_log()
     before = store_files()
     _ = simulate(() => run_command("db salvage"))
     expect store_files() == before
@@ -172,7 +177,7 @@ test "a failing disk doesn't make it give up a sound log" with scenarios {
 test "salvage and another command act as if one ran after the other" with scenarios {
   set_time_limit(120s)
   other: Str = each("db salvage", "db add pin D-1 2", "db query")
-  with_store(() => {
+  with_store(sample, () => {
     if each(true, false) { damage_last_change() }
     check_concurrent("db salvage", other, ["db query", "db verify"])
   })

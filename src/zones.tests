@@ -1,7 +1,6 @@
 // A zone is a range of shelves. These tests give them to the real main.
 import server/scenarios
-import ./helpers { picks }
-import ./main
+import ./helpers { Sample, picks, with_store }
 
 // The line with id 1 comes first.
 const rows: List<Text> = [
@@ -24,16 +23,12 @@ fn listing(ids: [Int], status: Str = "open") -> Text {
 fn scanned(ids: [Int]) -> Text { "{listing(ids)}# {ids.size} matched, scanned everything\n" }
 
 // The lines are in the log, or else in pages.
-fn with_store(scene: fn()) {
-  scenarios.run(main.main, autostart: false, () => {
-    _ = picks(each("init", "init --page-lines 3"))
-    expect picks("add-all", "{rows.join("\n")}\n") == "added lines 1 to 10\n"
-    scene()
-  })
+fn sample() -> Sample {
+  Sample { commands: [each("init", "init --page-lines 3"), "add-all"], rows: "{rows.join("\n")}\n" }
 }
 
 test "a query compares shelves in the aisle's order, and lists lines by id" with scenarios {
-  with_store(() => {
+  with_store(sample(), () => {
     expect picks("query 'shelf >= A-2 and shelf <= A-10'") == scanned([2, 3, 4, 7, 8])
     expect picks("query 'shelf >= A-10 and shelf <= A-20'") == scanned([4])
     expect picks(`query "shelf > 'A-2/9' and shelf < A-3"`) == scanned([7])
@@ -44,14 +39,14 @@ test "a query compares shelves in the aisle's order, and lists lines by id" with
 }
 
 test "take gives out a zone's lines, with the most urgent first" with scenarios {
-  with_store(() => {
+  with_store(sample(), () => {
     expect picks("take ann 'shelf >= A-9 and shelf <= A-20' --count 5")
       == "{listing([4, 3], "taken")}# 2 taken, scanned everything\n"
   })
 }
 
 test "a zone's index holds its shelves, and covers only the ranges inside it" with scenarios {
-  with_store(() => {
+  with_store(sample(), () => {
     _ = picks("create-index zone 'shelf >= A-2 and shelf <= A-20'")
     expect picks("indexes") == "zone\t5\tshelf >= A-2 and shelf <= A-20\n"
     expect picks("query 'shelf >= A-9 and shelf <= A-10'")
