@@ -1,12 +1,10 @@
 import system { FakeDisk }
-import ./line { Id, Pick }
+import ./line { Id }
+import ./samples { bolt_line }
 
 with Fs, Disk, FileInfo, FileControl = FakeDisk.new()
 
-fn lines_with(ids: [Id]) -> List<Line> {
-  pick = Pick { item: "bolt", shelf: "A-1", quantity: 5, priority: :high, status: :open }
-  ids.map(id => Line { id, pick })
-}
+fn lines_with(ids: [Id]) -> List<Line> { ids.map(id => bolt_line(id)) }
 
 data Files { log: List<u8>, receipt: List<u8> }
 

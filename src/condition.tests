@@ -1,9 +1,7 @@
 import ./line { Assignment, Label, Pick }
+import ./samples { bolt }
 
-fn bolts() -> Line {
-  pick = Pick { item: "bolt", shelf: "B-2", quantity: 5, priority: :high, status: :open }
-  Line { id: 7, pick }
-}
+fn bolts() -> Line { Line { id: 7, pick: Pick { ..bolt, shelf: "B-2" } } }
 
 fn plainly<T: Ordered + Equal>(left: T, operator: Operator, right: T) -> Bool {
   match operator {

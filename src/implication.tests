@@ -1,5 +1,6 @@
 import random
 import ./line { Assignment, Label, Pick }
+import ./samples { bolt }
 import ./syntax { parse }
 
 fn covers(filter: Str, predicate: Str) -> Bool { implies(parse(filter), parse(predicate)) }
@@ -94,7 +95,7 @@ fn holds_for_each_kind_of_line(filter: Condition, predicate: Condition) -> Bool 
   for quantity in 1..=5 {
     for status in Status.all {
       for shelf in ["A-02", "A-2", "A-9", "A-10", "A-100"] {
-        pick = Pick { item: "bolt", shelf, quantity, priority: :low, status }
+        pick = Pick { ..bolt, shelf, quantity, priority: :low, status }
         for name in ["", "A", "B", "C"] {
           assignment = Label.of(name).map(picker => Box.of(Assignment { picker, fetched: none }))
           line = Line { id: 1, pick, assignment }

@@ -1,14 +1,11 @@
 import system { FakeDisk }
-import ./line { Pick }
+import ./samples { bolt_line }
 
 with Fs, Disk, FileInfo, FileControl = FakeDisk.new()
 
 fn open_layout() -> Layout { Layout { folder: io.Folder.open_or_create("db") } }
 
-fn one_line() -> Batch {
-  pick = Pick { item: "bolt", shelf: "A-1", quantity: 5, priority: :high, status: :open }
-  Batch { lines: [Line { id: 1, pick }] }
-}
+fn one_line() -> Batch { Batch { lines: [bolt_line(1)] } }
 
 fn publish_one_page(layout: Layout) -> Manifest {
   layout.folder.make_folders(data_folder)

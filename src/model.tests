@@ -6,6 +6,7 @@ import ./audit
 import ./index { Predicate }
 import ./line { GivenStatus, Id, Line, Pick, Priority }
 import ./location { Location }
+import ./samples { bolt }
 import ./store { Refusal, Store, View }
 import ./syntax
 
@@ -46,14 +47,7 @@ fn Model.take_step(edit self, step: Step) {
   db = Location.find("db")
   match step {
     :add(kinds) => {
-      picks = kinds.map(((priority, given)) => Pick {
-        item: "bolt",
-        shelf: "A-1",
-        quantity: 5,
-        priority,
-        status: given.status,
-      })
-
+      picks = kinds.map(((priority, given)) => Pick { ..bolt, priority, status: given.status })
       expect Store.open(db).add(picks) == @lines.size + 1
       for pick in picks { @lines.push(Line { id: @lines.size + 1, pick }) }
     }

@@ -1,14 +1,13 @@
 import system { FakeDisk }
 import ./index { Predicate }
 import ./layout { page_path }
-import ./line { GivenStatus, Line, Pick }
+import ./line { GivenStatus, Line }
 import ./location { Location }
+import ./samples { bolt }
 import ./store { Store, View }
 import ./syntax { parse }
 
 with Fs, Disk, FileInfo, FileControl = FakeDisk.new()
-
-const pick = Pick { item: "bolt", shelf: "A-1", quantity: 5, priority: :high, status: :open }
 
 type Step = open_view | close_view(u8) | add | set_status(u8, GivenStatus) | toggle_index
 
@@ -30,7 +29,7 @@ test "after a checkpoint, the only old files are the open views' pages" (steps: 
   set_time_limit(120s)
   db = Location.create("db")
   store.create(db, 1)
-  _ = Store.open(db).add(List.filled(4, pick))
+  _ = Store.open(db).add(List.filled(4, bolt))
 
   var views = List<(View, List<Line>)>(), has_index = false
   for step in steps {
@@ -45,7 +44,7 @@ test "after a checkpoint, the only old files are the open views' pages" (steps: 
         if views.size > 0 { _ = views.remove(Int(choice) % views.size) }
         continue
       }
-      :add => _ = Store.open(db).add([pick])
+      :add => _ = Store.open(db).add([bolt])
       :set_status(choice, given) => Store.open(db).set_status(Set.of([Int(choice) % 4 + 1]), given)
       :toggle_index => {
         if has_index {
@@ -90,7 +89,7 @@ test "nothing is removed while a query from before pins is running" {
   db = Location.create("db")
   store.create(db, 1)
   query = io.lock("db/data/", shared: true)
-  _ = Store.open(db).add([pick])
+  _ = Store.open(db).add([bolt])
   expect io.list_names("db/data") == ["1.log", "1.receipt", "2.page", "3.log", "3.receipt"]
 
   _ = take query
@@ -101,7 +100,7 @@ test "nothing is removed while a query from before pins is running" {
 test "only the store's own unused files are removed" {
   db = Location.create("db")
   store.create(db, 1)
-  _ = Store.open(db).add([pick])
+  _ = Store.open(db).add([bolt])
   for name in ["7.page", "8.log", "8.receipt", "notes.log", "2.page.bak"] {
     io.save("db/data/{name}", "x")
   }

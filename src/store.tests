@@ -1,12 +1,12 @@
 import system { FakeDisk }
+import ./samples { bolt }
 import ./syntax { parse }
 
 with Fs, Disk, FileInfo, FileControl = FakeDisk.new()
 
 fn add_open(count: Size) -> Id {
   db = Location.find("db")
-  pick = Pick { item: "bolt", shelf: "A-1", quantity: 5, priority: :high, status: :open }
-  Store.open(db).add(List.filled(count, pick))
+  Store.open(db).add(List.filled(count, bolt))
 }
 
 fn mark_picked(ids: [Id]) {
