@@ -1,7 +1,8 @@
-// Cuts drawn pick lists at every byte. A line that's added has to be a row as it was sent.
+// Gives add-all whole, cut and joined lists. A line that's added has to be a row as it was sent.
 import random { Rng }
 import server/scenarios { run_command }
-import ./helpers { failure, on_machine, picks, picks_in, store_files }
+import ./helpers { failure, on_machine, picks, picks_in, store_files, with_store }
+import ./samples { four_lines }
 
 // `sent` has the row's line break, and `shown` is what a query prints after the id.
 data Row { sent: Text, shown: Text }
@@ -102,5 +103,25 @@ test "lists that are accepted one at a time add the same lines when they're join
     _ = picks("add-all", joined)
     expect picks("query") == picks_in("apart", "query")
     expect not picks("query").contains(mark)
+  })
+}
+
+test "add-all adds every row or none" with scenarios {
+  with_store(four_lines, () => {
+    expect run_command("db add-all", input: "pin\tD-1\t2\nclip D-2 3\n")
+      == failure(2, "row 2: expected 3 to 5 columns, with tabs between them")
+    expect picks("add-all") == "added no lines\n"
+    expect picks("add-all", "pin\tD-1\t2\r\nclip\tD-2\t3\tlow\tshort\n") == "added lines 5 to 6\n"
+    expect picks("query 'id > 4'")
+      == "5\tpin\tD-1\t2\tnormal\topen\n6\tclip\tD-2\t3\tlow\tshort\n# 2 matched, scanned everything\n"
+  })
+}
+
+test "add-all refuses input whose last row has no line break" with scenarios {
+  on_machine(() => {
+    _ = picks("init")
+    expect run_command("db add-all", input: "bolt\tA-1\t5\nnut\tB-2\t4")
+      == failure(2, "row 2: it doesn't end with a line break, so the input may have been cut short")
+    expect picks("add-all", "bolt\tA-1\t5\nnut\tB-2\t40\r\n") == "added lines 1 to 2\n"
   })
 }

@@ -1,11 +1,140 @@
-// Damages any of a store's data files at once. Whatever a command then prints has to be true.
+// Damages a store's files, first in chosen ways and then in drawn ones. Whatever a command then
+// prints has to be true.
 import io
 import random { Rng }
-import server/scenarios { CommandResult, read_file_bytes, remove_file, run_command, write_file }
+import server/scenarios {
+  CommandResult, power_loss, read_file_bytes, remove_file, run_command, write_file,
+}
 import ./frame
-import ./helpers { advice, contents_of, log_name, on_machine, picks, store_files }
+import ./harms { Harm }
+import ./helpers { advice, failure, log_name, on_machine, picks, store_files, with_store }
 import ./layout { page_path }
 import ./location { Location }
+import ./samples { four_indexed_lines, four_lines }
+
+test "a changed or missing file is reported, and never gives a wrong answer" with scenarios {
+  name: Str = each("manifest", "data/2.page", "data/3.log", "data/3.receipt", "data/4.page")
+  with_store(four_indexed_lines, () => {
+    expect picks("verify") == "ok: 4 lines, 2 indexes\n"
+    path = "db/{name}"
+    query = "db query 'status = open' {if name == "data/2.page" { "--scan" } else { "" }}"
+    contents = read_file_bytes(path) else panic("the store has no {name}")
+    ending = if name == "data/4.page" { advice("open") } else { "" }
+
+    // A log's last seal holds no data. The log's own tests cover it.
+    end = contents.size - if name.ends_with(".log") { frame.header_size } else { 0 }
+    for at in 0..end {
+      var changed = copy contents
+      changed[at] ^= 1
+      write_file(path, changed)
+      expect run_command(query) == failure(4, "\"{path}\" is damaged{ending}")
+    }
+
+    expect run_command("db verify") == failure(4, "\"{path}\" is damaged{ending}")
+    remove_file(path)
+    expect run_command(query) == failure(4, "\"{path}\" is missing{ending}")
+  })
+}
+
+test "a missing page, log or manifest is named as damage" with scenarios {
+  path = "db/{each("data/2.page", "data/3.log", "manifest")}"
+  with_store(four_lines, () => {
+    remove_file(path)
+    for command in ["query", "verify", "set-status picked 1"] {
+      expect run_command("db {command}") == failure(4, "\"{path}\" is missing")
+    }
+  })
+}
+
+test "a folder with only a page has lost its manifest" with scenarios {
+  on_machine(() => {
+    write_file("db/data/2.page", "x")
+    expect run_command("db query") == failure(4, "\"db/manifest\" is missing")
+  })
+}
+
+test "a log whose end is zeroed or cut off is reported, and left as it is" with scenarios {
+  on_machine(() => {
+    path = "db/data/1.log"
+    _ = picks("init")
+    _ = picks("add bolt A-1 5")
+    var damaged = read_file_bytes(path) else panic("the log has another number")
+    for _ in 0..2 { _ = picks("add nut B-2 40") }
+    if each(false, true) { power_loss() }
+
+    whole = read_file_bytes(path) else panic("the log has another number")
+    if each(false, true) { damaged.clear() }
+    if each(false, true) { damaged.grow_to(whole.size, 0) }
+    write_file(path, damaged)
+    for command in ["verify", "query", "add pin D-1 2"] {
+      expect run_command("db {command}") == failure(4, "\"{path}\" is damaged")
+    }
+
+    expect read_file_bytes(path) == damaged
+    write_file(path, whole)
+    expect picks("add pin D-1 2") == "added line 4\n"
+  })
+}
+
+test "a log that's emptied along with its receipt is reported" with scenarios {
+  with_store(four_lines, () => {
+    for name in ["3.log", "3.receipt"] { write_file("db/data/{name}", []) }
+    for command in ["verify", "query", "add pin D-1 2"] {
+      expect run_command("db {command}") == failure(4, "\"db/data/3.receipt\" is damaged")
+    }
+  })
+}
+
+test "a log that's cut back is reported if its receipt is gone or empty" with scenarios {
+  on_machine(() => {
+    _ = picks("init")
+    _ = picks("add bolt A-1 5")
+    log = read_file_bytes("db/data/1.log") else panic("the log has another number")
+    for _ in 0..2 { _ = picks("add nut B-2 40") }
+
+    problem: Str = each("missing", "damaged")
+    if problem == "missing" {
+      write_file("db/data/1.log", log)
+      remove_file("db/data/1.receipt")
+    } else {
+      write_file("db/data/1.log", log[..log.size - frame.header_size])
+      write_file("db/data/1.receipt", [])
+    }
+
+    for command in ["query", "verify", "add pin D-1 2", "query"] {
+      expect run_command("db {command}") == failure(4, "\"db/data/1.receipt\" is {problem}")
+    }
+  })
+}
+
+test "a page or a manifest of another length is reported" with scenarios {
+  path = "db/{each("manifest", "data/2.page")}"
+  with_store(four_lines, () => {
+    contents = read_file_bytes(path) else panic("the store has no {path}")
+    longer = contents + [0]
+    for size in 0..=longer.size {
+      if size == contents.size { continue }
+      write_file(path, longer[..size])
+      expect run_command("db query") == failure(4, "\"{path}\" is damaged")
+    }
+  })
+}
+
+test "a page from another store is reported" with scenarios {
+  on_machine(() => {
+    for (folder, item) in [("db", "bolt"), ("other", "nut")] {
+      for arguments in ["init --page-lines 1", "add {item} A-1 5"] {
+        expect run_command("{folder} {arguments}").exit_code == 0
+      }
+    }
+
+    page = read_file_bytes("other/data/2.page") else panic("the page has another number")
+    write_file("db/data/2.page", page)
+    for command in ["query", "verify"] {
+      expect run_command("db {command}") == failure(4, "\"db/data/2.page\" is damaged")
+    }
+  })
+}
 
 const reads: List<Text> = ["query", "query 'status = open'", "indexes", "verify"]
 
@@ -34,46 +163,6 @@ fn build_store(folder: Str, item: Str, seed: u64) {
 
   commands.push("add {item} B-2 7")
   for command in commands { expect run_command("{folder} {command}").exit_code == 0 }
-}
-
-type Harm = spare | swap | empty | cut | grow | zero | flip | remove
-
-// Whether it changes a file's bytes, and leaves its length.
-fn Harm.garbles(self) -> Bool { self is :swap | :zero | :flip }
-
-fn Harm.apply(self, edit rng: Rng, name: Str, may_cut_at_seal: Bool) {
-  path = "db/{name}"
-  var contents = contents_of(path)
-  seals = if name.ends_with(".log") { seals_in(contents) } else { [] }
-  at = if rng.below(2) == 0 and rng.choice(seals) is some(seal) {
-    seal
-  } else {
-    rng.below(contents.size + 1)
-  }
-
-  match self {
-    :spare => return
-    :swap => contents = contents_of("other/{name}")
-    :empty => contents.clear()
-    :cut => contents.truncate(if seals.has(at) and not may_cut_at_seal { at - 1 } else { at })
-    :grow => contents.grow_by(1 + rng.below(20), 0)
-    :zero => for edit byte in contents[at..] { byte = 0 }
-    :flip => if at < contents.size { contents[at] ^= 1 }
-    :remove => return remove_file(path)
-  }
-
-  write_file(path, contents)
-}
-
-// Returns where each of a whole log's seals begins.
-fn seals_in(log: [u8]) -> List<Int> {
-  var seals = List<Int>(), offset = 0
-  while log.le64(offset) is some(size) {
-    if size == 0 { seals.push(offset) }
-    offset += frame.header_size + Int(size)
-  }
-
-  seals
 }
 
 fn index_pages() -> List<Text> {
@@ -149,103 +238,6 @@ test "a command gives the right answer or reports damage" (seed: u64) with scena
         }
 
         check_reads(answers, reports)
-      }
-    }
-  })
-}
-
-// The rows that a query printed when the log had this size.
-data Stage { log_size: Size, rows: List<Text> }
-
-fn Stage.now() -> Stage {
-  rows = picks("query --long").lines().filter(row => not row.starts_with("#")).map(row => "{row}\n")
-  Stage { log_size: contents_of("db/{log_name()}").size, rows }
-}
-
-fn make_change(edit rng: Rng, rows: [Text]) {
-  taken = rows.find_where(row => row.contains("\ttaken\t"))
-  _ = if rows.is_empty() or rng.below(3) == 0 {
-    picks("add-all", "bolt\tA-{rng.below(99)}\t5\n".repeat(1 + rng.below(2)))
-  } else if taken is some(at) and rng.below(3) > 0 {
-    picks(if rng.below(3) == 0 { "release ann" } else { "confirm ann {at + 1} 1 --rest D-9" })
-  } else if rows.any(row => row.contains("\topen\t")) and rng.below(2) == 0 {
-    picks("take ann --count 2")
-  } else {
-    status: Str = if rng.below(3) == 0 { "open" } else { "picked" }
-    picks("set-status {status} {1 + rng.below(rows.size)} {1 + rng.below(rows.size)}")
-  }
-}
-
-// Makes drawn changes, and returns the last checkpoint's stage and then each logged change's.
-fn make_history(edit rng: Rng) -> List<Stage> {
-  _ = picks("init --page-lines {3 + rng.below(8)}")
-  _ = picks("create-index open 'status = open'")
-  var stages: List<Stage> = [Stage.now()]
-  for _ in 0..=rng.below(14) {
-    make_change(edit rng, stages[stages.size - 1].rows)
-    stage = Stage.now()
-    if stage.log_size == 0 { stages.clear() }
-    stages.push(stage)
-  }
-
-  // This index is newer than any change that's lost.
-  _ = picks("create-index picked 'status = picked'")
-  stages
-}
-
-// Returns the stage before the first change that has a byte missing or altered.
-fn last_whole_stage(stages: [Stage], was: [u8], now: [u8]) -> Stage {
-  for at in 1..stages.size {
-    (start, end) = (stages[at - 1].log_size, stages[at].log_size - frame.header_size)
-    if now.slice(start, end) != was[start..end] { return stages[at - 1] }
-  }
-
-  stages[stages.size - 1]
-}
-
-fn check_rows(rows: [Text]) {
-  expect picks("query --long") == "{rows.join("")}# {rows.size} matched, scanned everything\n"
-  for status in ["open", "picked"] {
-    held = rows.filter(row => row.contains("\t{status}\t"))
-    expect picks("query 'status = {status}' --long")
-      == "{held.join("")}# {held.size} matched, used index {status}\n"
-  }
-
-  expect picks("verify") == "ok: {rows.size.with_noun("line", "lines")}, 2 indexes\n"
-  expect picks("add pin D-1 2") == "added line {rows.size + 1}\n"
-}
-
-test "salvage keeps just the changes before the first that's harmed" (seed: u64) with scenarios {
-  set_time_limit(300s)
-  on_machine(() => {
-    var rng = random.new(seed)
-    stages = make_history(edit rng)
-    files = store_files()
-    log = log_name()
-    receipt = log.replace(".log", ".receipt")
-    harms = Harm.all.filter(harm => harm is not :swap)
-    for to_log in harms {
-      for to_receipt in [Harm.spare, harms[1 + rng.below(harms.size - 1)]] {
-        for name, contents in files { write_file("db/{name}", contents) }
-        to_log.apply(edit rng, log, may_cut_at_seal: not to_receipt.garbles())
-        to_receipt.apply(edit rng, receipt, may_cut_at_seal: true)
-
-        // Harm to the last seal, or after it, is what a crash leaves.
-        harmed = read_file_bytes("db/{log}")
-        changes = files[log].first_items(max(files[log].size - frame.header_size, 0))
-        is_sound = read_file_bytes("db/{receipt}") == files[receipt]
-          and harmed is some(contents)
-          and contents.starts_with(changes)
-
-        rows = last_whole_stage(stages, files[log], harmed else []).rows
-        expect picks("salvage")
-          == if is_sound {
-            "the log is sound\n"
-          } else {
-            "salvaged: {rows.size.with_noun("line", "lines")} kept\n"
-          }
-
-        check_rows(rows)
       }
     }
   })

@@ -1,35 +1,15 @@
 // These tests run the real main on a simulated machine.
 import tasks
 import server/scenarios {
-  check_all_or_nothing, check_concurrent, count_files_containing, power_loss, read_file_bytes,
-  remove_file, run_command, write_file,
+  check_all_or_nothing, check_concurrent, count_files_containing, power_loss, run_command,
 }
-import ./frame
-import ./helpers { Sample, advice, cut_last_seal, failure, on_machine, picks, with_store }
+import ./helpers { cut_last_seal, failure, on_machine, picks, with_store }
+import ./samples { four_indexed_lines, four_lines }
 
 const bolts = "1\tbolt\tA-1\t5\thigh\topen\n"
 const nuts = "2\tnut\tB-2\t40\tnormal\tpicked\n"
 const washers = "3\twasher\tA-3\t8\tnormal\topen\n"
 const screws = "4\twood screw\tC-4\t1\turgent\topen\n"
-
-// Its first three lines are in 2.page, and the fourth is in 3.log.
-const four_lines = Sample {
-  commands: [
-    "init --page-lines 3",
-    "add bolt A-1 5 --priority high",
-    "add nut B-2 40 --status picked",
-    "add washer A-3 8",
-    "add 'wood screw' C-4 1 --priority urgent",
-  ],
-}
-
-// The same, with the indexes `open` in 4.page and `rush` in 5.page.
-const four_indexed_lines = Sample {
-  commands: four_lines.commands + [
-    "create-index open 'status = open'",
-    "create-index rush 'status = open and priority >= high'",
-  ],
-}
 
 test "init, add and create-index each say what they did" with scenarios {
   on_machine(() => {
@@ -141,150 +121,6 @@ test "a predicate that spans lines is listed on one" with scenarios {
   with_store(four_lines, () => {
     _ = picks("create-index two 'id = 1\nor id = 2'")
     expect picks("indexes").lines().size == 1
-  })
-}
-
-test "add-all adds every row or none" with scenarios {
-  with_store(four_lines, () => {
-    expect run_command("db add-all", input: "pin\tD-1\t2\nclip D-2 3\n")
-      == failure(2, "row 2: expected 3 to 5 columns, with tabs between them")
-    expect picks("add-all") == "added no lines\n"
-    expect picks("add-all", "pin\tD-1\t2\r\nclip\tD-2\t3\tlow\tshort\n") == "added lines 5 to 6\n"
-    expect picks("query 'id > 4'")
-      == "5\tpin\tD-1\t2\tnormal\topen\n6\tclip\tD-2\t3\tlow\tshort\n# 2 matched, scanned everything\n"
-  })
-}
-
-test "add-all refuses input whose last row has no line break" with scenarios {
-  on_machine(() => {
-    _ = picks("init")
-    expect run_command("db add-all", input: "bolt\tA-1\t5\nnut\tB-2\t4")
-      == failure(2, "row 2: it doesn't end with a line break, so the input may have been cut short")
-    expect picks("add-all", "bolt\tA-1\t5\nnut\tB-2\t40\r\n") == "added lines 1 to 2\n"
-  })
-}
-
-test "a changed or missing file is reported, and never gives a wrong answer" with scenarios {
-  name: Str = each("manifest", "data/2.page", "data/3.log", "data/3.receipt", "data/4.page")
-  with_store(four_indexed_lines, () => {
-    expect picks("verify") == "ok: 4 lines, 2 indexes\n"
-    path = "db/{name}"
-    query = "db query 'status = open' {if name == "data/2.page" { "--scan" } else { "" }}"
-    contents = read_file_bytes(path) else panic("the store has no {name}")
-    ending = if name == "data/4.page" { advice("open") } else { "" }
-
-    // A log's last seal holds no data. The log's own tests cover it.
-    end = contents.size - if name.ends_with(".log") { frame.header_size } else { 0 }
-    for at in 0..end {
-      var changed = copy contents
-      changed[at] ^= 1
-      write_file(path, changed)
-      expect run_command(query) == failure(4, "\"{path}\" is damaged{ending}")
-    }
-
-    expect run_command("db verify") == failure(4, "\"{path}\" is damaged{ending}")
-    remove_file(path)
-    expect run_command(query) == failure(4, "\"{path}\" is missing{ending}")
-  })
-}
-
-test "a missing page, log or manifest is named as damage" with scenarios {
-  path = "db/{each("data/2.page", "data/3.log", "manifest")}"
-  with_store(four_lines, () => {
-    remove_file(path)
-    for command in ["query", "verify", "set-status picked 1"] {
-      expect run_command("db {command}") == failure(4, "\"{path}\" is missing")
-    }
-  })
-}
-
-test "a folder with only a page has lost its manifest" with scenarios {
-  on_machine(() => {
-    write_file("db/data/2.page", "x")
-    expect run_command("db query") == failure(4, "\"db/manifest\" is missing")
-  })
-}
-
-test "a log whose end is zeroed or cut off is reported, and left as it is" with scenarios {
-  on_machine(() => {
-    path = "db/data/1.log"
-    _ = picks("init")
-    _ = picks("add bolt A-1 5")
-    var damaged = read_file_bytes(path) else panic("the log has another number")
-    for _ in 0..2 { _ = picks("add nut B-2 40") }
-    if each(false, true) { power_loss() }
-
-    whole = read_file_bytes(path) else panic("the log has another number")
-    if each(false, true) { damaged.clear() }
-    if each(false, true) { damaged.grow_to(whole.size, 0) }
-    write_file(path, damaged)
-    for command in ["verify", "query", "add pin D-1 2"] {
-      expect run_command("db {command}") == failure(4, "\"{path}\" is damaged")
-    }
-
-    expect read_file_bytes(path) == damaged
-    write_file(path, whole)
-    expect picks("add pin D-1 2") == "added line 4\n"
-  })
-}
-
-test "a log that's emptied along with its receipt is reported" with scenarios {
-  with_store(four_lines, () => {
-    for name in ["3.log", "3.receipt"] { write_file("db/data/{name}", []) }
-    for command in ["verify", "query", "add pin D-1 2"] {
-      expect run_command("db {command}") == failure(4, "\"db/data/3.receipt\" is damaged")
-    }
-  })
-}
-
-test "a log that's cut back is reported if its receipt is gone or empty" with scenarios {
-  on_machine(() => {
-    _ = picks("init")
-    _ = picks("add bolt A-1 5")
-    log = read_file_bytes("db/data/1.log") else panic("the log has another number")
-    for _ in 0..2 { _ = picks("add nut B-2 40") }
-
-    problem: Str = each("missing", "damaged")
-    if problem == "missing" {
-      write_file("db/data/1.log", log)
-      remove_file("db/data/1.receipt")
-    } else {
-      write_file("db/data/1.log", log[..log.size - frame.header_size])
-      write_file("db/data/1.receipt", [])
-    }
-
-    for command in ["query", "verify", "add pin D-1 2", "query"] {
-      expect run_command("db {command}") == failure(4, "\"db/data/1.receipt\" is {problem}")
-    }
-  })
-}
-
-test "a page or a manifest of another length is reported" with scenarios {
-  path = "db/{each("manifest", "data/2.page")}"
-  with_store(four_lines, () => {
-    contents = read_file_bytes(path) else panic("the store has no {path}")
-    longer = contents + [0]
-    for size in 0..=longer.size {
-      if size == contents.size { continue }
-      write_file(path, longer[..size])
-      expect run_command("db query") == failure(4, "\"{path}\" is damaged")
-    }
-  })
-}
-
-test "a page from another store is reported" with scenarios {
-  on_machine(() => {
-    for (folder, item) in [("db", "bolt"), ("other", "nut")] {
-      for arguments in ["init --page-lines 1", "add {item} A-1 5"] {
-        expect run_command("{folder} {arguments}").exit_code == 0
-      }
-    }
-
-    page = read_file_bytes("other/data/2.page") else panic("the page has another number")
-    write_file("db/data/2.page", page)
-    for command in ["query", "verify"] {
-      expect run_command("db {command}") == failure(4, "\"db/data/2.page\" is damaged")
-    }
   })
 }
 

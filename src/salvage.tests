@@ -1,8 +1,12 @@
 import io
-import server/scenarios { check_concurrent, power_loss, remove_file, run_command, write_file }
+import random { Rng }
+import server/scenarios {
+  check_concurrent, power_loss, read_file_bytes, remove_file, run_command, write_file,
+}
 import ./frame
+import ./harms { Harm }
 import ./helpers {
-  Sample, advice, contents_of, failure, on_machine, picks, store_files, with_store,
+  Sample, advice, contents_of, failure, log_name, on_machine, picks, store_files, with_store,
 }
 
 const bolts = "1\tbolt\tA-1\t5\tnormal\topen\n"
@@ -69,13 +73,16 @@ const sample = Sample {
   rows: "bolt\tA-1\t5\n".repeat(4),
 }
 
-const log = "db/data/6.log"
-const receipt = "db/data/6.receipt"
+const sample_log = "db/data/6.log"
+const sample_receipt = "db/data/6.receipt"
 
 test "a sound log is left as it is, even after a crash" with scenarios {
   with_store(sample, () => {
-    whole = contents_of(log)
-    write_file(log, each(whole, whole + [1, 2, 3], copy whole[..whole.size - frame.header_size]))
+    whole = contents_of(sample_log)
+    write_file(
+      sample_log,
+      each(whole, whole + [1, 2, 3], copy whole[..whole.size - frame.header_size]),
+    )
     before = store_files()
     expect picks("salvage") == "the log is sound\n"
     expect store_files() == before
@@ -87,7 +94,7 @@ test "nothing is given up if the manifest or any page of the history is bad" wit
   path = "db/{each("manifest", "data/2.page", "data/4.page")}"
   problem: Str = each("missing", "damaged")
   with_store(sample, () => {
-    remove_file(receipt)
+    remove_file(sample_receipt)
     before = store_files()
     whole = contents_of(path)
     if problem == "missing" { remove_file(path) } else { flip_byte(path, 20) }
@@ -112,7 +119,7 @@ test "an old manifest doesn't make it remove the newer pages" with scenarios {
 
 test "an index's bad page doesn't stop it, and is still reported afterward" with scenarios {
   with_store(sample, () => {
-    remove_file(receipt)
+    remove_file(sample_receipt)
     flip_byte("db/data/3.page", 20)
     expect picks("salvage") == "salvaged: 5 lines kept\n"
     expect run_command("db verify") == failure(4, "\"db/data/3.page\" is damaged{advice("open")}")
@@ -134,11 +141,11 @@ test "a data folder that's gone is only replaced if it had no pages" with scenar
 }
 
 // A power cut would otherwise undo the last seal, and any damage that's added.
-fn sync_log() { io.sync(log) }
+fn sync_log() { io.sync(sample_log) }
 
 // Leaves the first of the log's two changes whole.
 fn damage_last_change() {
-  flip_byte(log, contents_of(log).size - frame.header_size - 1)
+  flip_byte(sample_log, contents_of(sample_log).size - frame.header_size - 1)
 }
 
 test "whatever interrupts it, the store is salvaged or still damaged" with scenarios {
@@ -148,7 +155,7 @@ test "whatever interrupts it, the store is salvaged or still damaged" with scena
     kept = picks("query 'id <= 4'")
     damage_last_change()
     power_loss()
-    expect run_command("db query") == failure(4, "\"{log}\" is damaged")
+    expect run_command("db query") == failure(4, "\"{sample_log}\" is damaged")
 
     first = simulate(() => run_command("db salvage"))
     if each(false, true) { power_loss() }
@@ -156,7 +163,7 @@ test "whatever interrupts it, the store is salvaged or still damaged" with scena
     if query.exit_code == 0 {
       expect query.stdout == kept and picks("salvage") == "the log is sound\n"
     } else {
-      expect first.exit_code != 0 and query == failure(4, "\"{log}\" is damaged")
+      expect first.exit_code != 0 and query == failure(4, "\"{sample_log}\" is damaged")
       expect picks("salvage") == "salvaged: 4 lines kept\n"
     }
 
@@ -180,5 +187,102 @@ test "salvage and another command act as if one ran after the other" with scenar
   with_store(sample, () => {
     if each(true, false) { damage_last_change() }
     check_concurrent("db salvage", other, ["db query", "db verify"])
+  })
+}
+
+// The rows that a query printed when the log had this size.
+data Stage { log_size: Size, rows: List<Text> }
+
+fn Stage.now() -> Stage {
+  rows = picks("query --long").lines().filter(row => not row.starts_with("#")).map(row => "{row}\n")
+  Stage { log_size: contents_of("db/{log_name()}").size, rows }
+}
+
+fn make_change(edit rng: Rng, rows: [Text]) {
+  taken = rows.find_where(row => row.contains("\ttaken\t"))
+  _ = if rows.is_empty() or rng.below(3) == 0 {
+    picks("add-all", "bolt\tA-{rng.below(99)}\t5\n".repeat(1 + rng.below(2)))
+  } else if taken is some(at) and rng.below(3) > 0 {
+    picks(if rng.below(3) == 0 { "release ann" } else { "confirm ann {at + 1} 1 --rest D-9" })
+  } else if rows.any(row => row.contains("\topen\t")) and rng.below(2) == 0 {
+    picks("take ann --count 2")
+  } else {
+    status: Str = if rng.below(3) == 0 { "open" } else { "picked" }
+    picks("set-status {status} {1 + rng.below(rows.size)} {1 + rng.below(rows.size)}")
+  }
+}
+
+// Makes drawn changes, and returns the last checkpoint's stage and then each logged change's.
+fn make_history(edit rng: Rng) -> List<Stage> {
+  _ = picks("init --page-lines {3 + rng.below(8)}")
+  _ = picks("create-index open 'status = open'")
+  var stages: List<Stage> = [Stage.now()]
+  for _ in 0..=rng.below(14) {
+    make_change(edit rng, stages[stages.size - 1].rows)
+    stage = Stage.now()
+    if stage.log_size == 0 { stages.clear() }
+    stages.push(stage)
+  }
+
+  // This index is newer than any change that's lost.
+  _ = picks("create-index picked 'status = picked'")
+  stages
+}
+
+// Returns the stage before the first change that has a byte missing or altered.
+fn last_whole_stage(stages: [Stage], was: [u8], now: [u8]) -> Stage {
+  for at in 1..stages.size {
+    (start, end) = (stages[at - 1].log_size, stages[at].log_size - frame.header_size)
+    if now.slice(start, end) != was[start..end] { return stages[at - 1] }
+  }
+
+  stages[stages.size - 1]
+}
+
+fn check_rows(rows: [Text]) {
+  expect picks("query --long") == "{rows.join("")}# {rows.size} matched, scanned everything\n"
+  for status in ["open", "picked"] {
+    held = rows.filter(row => row.contains("\t{status}\t"))
+    expect picks("query 'status = {status}' --long")
+      == "{held.join("")}# {held.size} matched, used index {status}\n"
+  }
+
+  expect picks("verify") == "ok: {rows.size.with_noun("line", "lines")}, 2 indexes\n"
+  expect picks("add pin D-1 2") == "added line {rows.size + 1}\n"
+}
+
+test "salvage keeps just the changes before the first that's harmed" (seed: u64) with scenarios {
+  set_time_limit(300s)
+  on_machine(() => {
+    var rng = random.new(seed)
+    stages = make_history(edit rng)
+    files = store_files()
+    log = log_name()
+    receipt = log.replace(".log", ".receipt")
+    harms = Harm.all.filter(harm => harm is not :swap)
+    for to_log in harms {
+      for to_receipt in [Harm.spare, harms[1 + rng.below(harms.size - 1)]] {
+        for name, contents in files { write_file("db/{name}", contents) }
+        to_log.apply(edit rng, log, may_cut_at_seal: not to_receipt.garbles())
+        to_receipt.apply(edit rng, receipt, may_cut_at_seal: true)
+
+        // Harm to the last seal, or after it, is what a crash leaves.
+        harmed = read_file_bytes("db/{log}")
+        changes = files[log].first_items(max(files[log].size - frame.header_size, 0))
+        is_sound = read_file_bytes("db/{receipt}") == files[receipt]
+          and harmed is some(contents)
+          and contents.starts_with(changes)
+
+        rows = last_whole_stage(stages, files[log], harmed else []).rows
+        expect picks("salvage")
+          == if is_sound {
+            "the log is sound\n"
+          } else {
+            "salvaged: {rows.size.with_noun("line", "lines")} kept\n"
+          }
+
+        check_rows(rows)
+      }
+    }
   })
 }
