@@ -10,7 +10,7 @@ import ./harms { Harm }
 import ./helpers { advice, failure, log_name, on_machine, picks, store_files, with_store }
 import ./layout { page_path }
 import ./location { Location }
-import ./samples { four_indexed_lines, four_lines }
+import ./samples { four_indexed_lines, four_lines, reads, writes }
 
 test "a changed or missing file is reported, and never gives a wrong answer" with scenarios {
   name: Str = each("manifest", "data/2.page", "data/3.log", "data/3.receipt", "data/4.page")
@@ -136,19 +136,6 @@ test "a page from another store is reported" with scenarios {
   })
 }
 
-const reads: List<Text> = ["query", "query 'status = open'", "indexes", "verify"]
-
-const writes: List<Text> = [
-  "add pin D-1 2",
-  "add-all",
-  "set-status short 1",
-  "take ann",
-  "confirm ann 1 2 --rest D-9",
-  "release ann",
-  "create-index first 'id = 1'",
-  "drop-index open",
-]
-
 // Stores from one seed have files of the same names and sizes, and differ only in their items.
 fn build_store(folder: Str, item: Str, seed: u64) {
   var rng = random.new(seed)
@@ -190,7 +177,7 @@ fn check_reads(answers: [Text], reports: [Text]) {
 
 fn check_refused(path: Str) {
   before = store_files()
-  for command in reads + writes {
+  for command in reads + writes() {
     outcome = run_command("db {command}")
     expect outcome.exit_code == 4 and outcome.stdout == "" and outcome.stderr.contains(path)
   }
@@ -256,7 +243,7 @@ test "with no manifest, a folder is damaged unless init accepts it" (seed: u64) 
 
     if rng.below(8) == 0 { io.remove_tree("db/data") }
 
-    outcomes = (reads + writes).map(command => run_command("db {command}"))
+    outcomes = (reads + writes()).map(command => run_command("db {command}"))
     expected = if run_command("db init").exit_code == 0 {
       CommandResult {
         exit_code: 1,

@@ -2,6 +2,7 @@
 import io
 import server/scenarios { remove_file, run_command, write_file }
 import ./helpers { Sample, leave_room, on_machine, picks, with_store }
+import ./samples { writes }
 
 fn rows(count: Size) -> Text { "bolt\tA-1\t5\n".repeat(count) }
 
@@ -16,17 +17,6 @@ test "after a write that's too large for the disk, one that fits still works" wi
   })
 }
 
-table Write  | arguments: Str                      | row_count: Size {
-  log_only   | "add pin D-1 2"                     | 0
-  new_pages  | "add-all"                           | 12
-  old_pages  | "set-status picked 1 5 9 13"        | 0
-  new_index  | "create-index small 'quantity < 9'" | 0
-  drop_index | "drop-index open"                   | 0
-  take_lines | "take bob --count 6"                | 0
-  short_pick | "confirm ann 1 2 --rest D-9"        | 0
-  release    | "release ann"                       | 0
-}
-
 // Twelve lines are in three pages. The thirteenth is in the log, and so is Ann's take of line 1.
 const sample = Sample {
   commands: [
@@ -39,6 +29,9 @@ const sample = Sample {
   rows: rows(12),
 }
 
+// On that store, `set-status` changes all four pages, and `take` changes two.
+const large_writes = writes(ids: "1 5 9 13", count: 6)
+
 fn file_sizes() -> Map<Text, Int> {
   Map.of(io.list("db/data"), entry => (entry.name, entry.stat.size))
 }
@@ -47,11 +40,11 @@ type Room = Int where 0 <= it <= 2500
 
 test "wherever the room runs out, only a logged change keeps any" (room: Room) with scenarios {
   set_time_limit(120s)
-  write = each(Write.all)
+  write = each(large_writes)
   with_store(sample, () => {
     (lines, indexes, sizes) = (picks("query"), picks("indexes"), file_sizes())
     leave_room(room)
-    outcome = run_command("db {write.arguments}", input: rows(write.row_count))
+    outcome = run_command("db {write}", input: rows(12))
     if outcome.exit_code != 0 {
       expect outcome.exit_code == 3 and file_sizes() == sizes
       expect picks("query") == lines and picks("indexes") == indexes
@@ -84,12 +77,12 @@ test "a salvage that runs out of room keeps none, and gives up nothing" (room: R
 }
 
 test "a write that's refused frees the room that an earlier crash kept" with scenarios {
-  write = each(Write.all)
+  write = each(large_writes)
   with_store(sample, () => {
     write_file("db/data/99.page", List.filled(5000, u8(0)))
     leave_room(0)
-    expect run_command("db {write.arguments}", input: rows(write.row_count)).exit_code == 3
-    _ = picks(write.arguments, rows(write.row_count))
+    expect run_command("db {write}", input: rows(12)).exit_code == 3
+    _ = picks(write, rows(12))
     _ = picks("verify")
   })
 }

@@ -1,10 +1,7 @@
-// These tests run the real main on a simulated machine.
-import tasks
-import server/scenarios {
-  check_all_or_nothing, check_concurrent, count_files_containing, power_loss, run_command,
-}
-import ./helpers { cut_last_seal, failure, on_machine, picks, with_store }
-import ./samples { four_indexed_lines, four_lines }
+// Runs the everyday commands through the real main, on a simulated machine.
+import server/scenarios { run_command }
+import ./helpers { failure, on_machine, picks, with_store }
+import ./samples { four_indexed_lines, four_lines, reads, writes }
 
 const bolts = "1\tbolt\tA-1\t5\thigh\topen\n"
 const nuts = "2\tnut\tB-2\t40\tnormal\tpicked\n"
@@ -124,105 +121,13 @@ test "a predicate that spans lines is listed on one" with scenarios {
   })
 }
 
-// Each kind of write, on the store `four_indexed_lines`.
-table Write  | arguments: Str                         | input: Str {
-  log_only   | "db add pin D-1 2 --priority high"     | ""
-  new_pages  | "db add-all"                           | "pin\tD-1\t2\nclip\tD-2\t3\thigh\ntack\tD-3\t4\n"
-  old_pages  | "db set-status picked 1 4"             | ""
-  new_index  | "db create-index small 'quantity < 9'" | ""
-  drop_index | "db drop-index open"                   | ""
-}
-
-const reads: List<Text> = ["db query", "db query 'status = open'", "db indexes", "db verify"]
-
-test "each write happens in full or not at all, whatever fails" with scenarios {
-  set_time_limit(300s)
-  write = each(Write.all)
-
-  // A fault may leave files that the manifest doesn't name, until the next checkpoint. Those that
-  // it does name are all checked by `reads`.
-  data_files = ["page", "log", "receipt"].flat_map(
-    kind => List.filled_by(40, number => "db/data/{number}.{kind}")
-  )
-  with_store(
-    four_indexed_lines,
-    () => check_all_or_nothing(write.arguments, write.input, reads, ignored_files: data_files),
-  )
-}
-
-test "the next checkpoint removes any old pages and logs that a fault left" with scenarios {
-  with_store(four_lines, () => {
-    _ = simulate(() => run_command("db set-status picked 1 4"))
-    _ = picks("set-status short 1 2 4")
-    expect count_files_containing("bolt") == 1 and count_files_containing("wood screw") == 1
-  })
-}
-
-test "nothing is lost when recovery itself is interrupted" with scenarios {
-  set_time_limit(120s)
-  with_store(four_indexed_lines, () => {
-    before = reads.map(command => run_command(command))
-    cut_last_seal()
-    simulate(() => for _ in 0..2 { _ = run_command("db query") })
-    power_loss()
-    expect reads.map(command => run_command(command)) == before
-  })
-}
-
-test "an interrupted init can be run again" with scenarios {
+// The tests of faults, a full disk, damage and a moved folder go through these lists. `init` and
+// `salvage` need a store that's missing or damaged, so they have cases of their own.
+test "every command but init and salvage is among the sample writes or reads" with scenarios {
   on_machine(() => {
-    first = simulate(() => run_command("db init"))
-    if first.exit_code != 0 { _ = run_command("db init") }
-    expect picks("add bolt A-1 5 --priority high") == "added line 1\n"
-    power_loss()
-    expect picks("query") == "{bolts}# 1 matched, scanned everything\n"
-  })
-}
-
-// Returns the row that the line should have, if it was acknowledged.
-fn try_add(item: Str) -> Text? {
-  id = try run_command("db add {item} D-1 2").stdout.strip_prefix("added line ")
-  "{id.trim()}\t{item}\tD-1\t2\tnormal\topen"
-}
-
-test "among several writers and any fault, what was acknowledged or shown survives" with scenarios {
-  set_time_limit(120s)
-  with_store(four_indexed_lines, () => {
-    var acknowledged = simulate(() => tasks.map_index(3, writer => try_add("part-{writer}")))
-    if each(false, true) {
-      acknowledged.push(try_add("last") else panic("the store doesn't work after the fault"))
-    }
-
-    shown = picks("query")
-    power_loss()
-    expect picks("query") == shown
-    for row in acknowledged.filter_map(row => row) { expect shown.lines().has(row) }
-    _ = picks("verify")
-  })
-}
-
-test "two writes at once act as if one ran after the other" with scenarios {
-  set_time_limit(300s)
-  (first, second) = (each(Write.all), each(Write.all))
-  with_store(
-    four_indexed_lines,
-    () => check_concurrent(
-      first.arguments,
-      second.arguments,
-      reads,
-      first_input: first.input,
-      second_input: second.input,
-    ),
-  )
-}
-
-test "a query beside a write sees all of it or none" with scenarios {
-  set_time_limit(120s)
-  write = each(Write.all)
-  query: Str = each("db query", "db query 'status = open'")
-  with_store(four_indexed_lines, () => if each(true, false) {
-    check_concurrent(query, write.arguments, reads, second_input: write.input)
-  } else {
-    check_concurrent(write.arguments, query, reads, first_input: write.input)
+    help = run_command("--help").stdout.lines().filter(line => line.starts_with("  "))
+    commands = help.map(line => line.trim().cut(' ').0).filter(word => not word.starts_with("-"))
+    listed = (writes() + reads + ["init", "salvage"]).map(command => "{command.cut(' ').0}")
+    expect Set.of(commands.map(command => "{command}")) == Set.of(listed)
   })
 }

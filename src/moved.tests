@@ -4,6 +4,7 @@ import io
 import sim
 import server/scenarios { CommandResult, run_command, start_command, write_file }
 import ./helpers { Sample, leave_room, on_machine, picks, picks_in, store_files, write_files }
+import ./samples { reads, writes }
 
 test "a store that's moved into place during add-all keeps its lines" with scenarios {
   on_machine(() => {
@@ -70,22 +71,13 @@ fn build_store(item: Str) -> Map<Text, List<u8>> {
 
 type Trouble = nothing | torn_log | lost_receipt | full_disk
 
-table Case     | arguments: Str                | trouble: Trouble {
-  add          | "add pin D-1 2"               | :nothing
-  add_all      | "add-all"                     | :nothing
-  set_status   | "set-status picked 2"         | :nothing
-  take_line    | "take bob"                    | :nothing
-  confirm      | "confirm ann 1 2 --rest D-9"  | :nothing
-  release      | "release ann"                 | :nothing
-  query        | "query"                       | :nothing
-  create_index | "create-index first 'id = 1'" | :nothing
-  drop_index   | "drop-index open"             | :nothing
-  indexes      | "indexes"                     | :nothing
-  verify       | "verify"                      | :nothing
-  recovery     | "query"                       | :torn_log
-  salvage      | "salvage"                     | :lost_receipt
-  no_room      | "create-index all 'id > 0'"   | :full_disk
-}
+data Case { arguments: Text, trouble: Trouble = :nothing }
+
+const cases = (writes(ids: "2") + reads).map(arguments => Case { arguments }) + [
+  Case { arguments: "query", trouble: :torn_log },
+  Case { arguments: "salvage", trouble: :lost_receipt },
+  Case { arguments: "create-index all 'id > 0'", trouble: :full_disk },
+]
 
 fn Case.run(self) -> CommandResult {
   if @trouble is :full_disk { leave_room(0) }
@@ -101,7 +93,7 @@ fn contents(folder: Str) -> List<Text> {
 test "whenever its store is swapped, a command does all of its work in the one that it opened"
     with scenarios {
   set_time_limit(300s)
-  (case, swap) = (each(Case.all), each(Swap.all))
+  (case, swap) = (each(cases), each(Swap.all))
   on_machine(() => {
     var first = build_store("bolt")
     second = build_store("nut")

@@ -1,4 +1,4 @@
-// The lines and the stores that several files of tests begin with.
+// The lines, stores and commands that several files of tests use.
 import ./helpers { Sample }
 import ./line { Id, Line, Pick, Priority, Status }
 
@@ -26,3 +26,22 @@ pub const four_indexed_lines = Sample {
     "create-index rush 'status = open and priority >= high'",
   ],
 }
+
+// One command for each kind of write, on a store that has an index `open` and in which Ann has
+// taken line 1. `ids` are for `set-status` and `count` is for `take`, and `add-all` needs some
+// input. main.tests checks that no command is left out.
+pub fn writes(ids: Str = "1", count: Size = 1) -> List<Text> {
+  [
+    "add pin D-1 2 --priority high",
+    "add-all",
+    "set-status picked {ids}",
+    "take bob --count {count}",
+    "confirm ann 1 2 --rest D-9",
+    "release ann",
+    "create-index small 'quantity < 9'",
+    "drop-index open",
+  ]
+}
+
+// Between them, these show all that such a store holds.
+pub const reads: List<Text> = ["query --long", "query 'status = open'", "indexes", "verify"]
