@@ -1,5 +1,7 @@
-// Compares a store with a plain list of lines, over generated histories. Each condition is written
-// twice: as text for the store, and as code for the model.
+// Calls Store and View directly, and compares them with a plain list of lines, over generated
+// histories with power cuts and torn writes. command_line_model.tests goes through main instead.
+//
+// Each condition is written twice: as text for the store, and as code for the model.
 import io
 import system { FakeDisk }
 import ./audit

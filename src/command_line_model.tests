@@ -1,4 +1,5 @@
-// Compares what the commands print with a plain list of rows, over drawn lines and conditions.
+// Runs the real main, and compares what it prints with a plain list of rows, over drawn lines and
+// conditions. store_model.tests calls the store directly instead, with a few fixed conditions.
 //
 // A condition is drawn as its text together with a meaning that shares no code with the program.
 // So it's checked on its whole way: parsed, saved as a predicate, read back and answered.
