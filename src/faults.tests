@@ -17,7 +17,8 @@ const sample = Sample {
     "create-index open 'status = open'",
     "create-index rush 'status = open and priority >= high'",
   ],
-  rows: "bolt\tA-1\t5\nnut\tB-2\t40\tnormal\tpicked\nwasher\tA-3\t8\thigh\nhook\tA-4\t9\nrivet\tA-5\t7\n",
+  rows: "bolt\tA-1\t5\nnut\tB-2\t40\tnormal\tpicked\nwasher\tA-3\t8\thigh\n"
+    + "hook\tA-4\t9\nrivet\tA-5\t7\n",
 }
 
 // On that store, `set-status` changes both pages, and `add-all` begins a third.
